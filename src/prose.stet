@@ -1,0 +1,155 @@
+// Reads a document as a list of words. Each word knows where it is, how it's joined to the one
+// before, and whether it starts a sentence.
+import unicode
+
+// Lines and columns count from 1, and columns count characters.
+pub data Place { document: Int, line: Int, column: Int }
+
+// What separates a word from the one before it. `text` is how a report writes that.
+pub table Joint | text: Str | is_in_phrase: Bool {
+  space         | " "       | true
+  hyphen        | "-"       | true
+  slash         | "/"       | true
+  stop          | " "       | false
+}
+
+pub data Word { text: Text, place: Place, joint: Joint, starts_sentence: Bool }
+
+// Writes words on one line, with their hyphens and slashes.
+pub fn phrase_text(words: [Word]) -> Text {
+  var text = ""
+  for at, word in words {
+    if at > 0 { text.add(word.joint.text) }
+    text.add(word.text)
+  }
+
+  text
+}
+
+// `gap` is all that was read since the last word, and is none at the start of a block. A block is a
+// paragraph or the like, which no phrase or sentence can leave.
+type Reader { words: List<Word> = [], gap: Text? = none }
+
+pub fn read_words(text: Str, document: Int = 0) -> List<Word> {
+  var reader = Reader {}
+  for index, line in text.trim_prefix("\u{feff}").lines() {
+    if unicode.trim(line).is_empty() { reader.end_block() }
+    reader.read_line(line.char_list(), document, index + 1)
+  }
+
+  reader.end_block()
+  reader.words
+}
+
+fn Reader.read_line(edit self, chars: [Char], document: Int, line: Int) {
+  var at = 0
+  while at < chars.size {
+    if starts_word(chars, at) {
+      end = word_end(chars, at)
+      @add_word(normalized(chars[at..end]), Place { document, line, column: at + 1 })
+      at = end
+    } else {
+      @add_to_gap(chars[at])
+      at += 1
+    }
+  }
+
+  @add_to_gap('\n')
+}
+
+fn Reader.add_to_gap(edit self, c: Char) {
+  edit gap = @gap else return
+  match c {
+    '\n' => gap.push('\n')
+    '\u{2010}' | '\u{2011}' => gap.push('-')
+    else => gap.push_char(if c.is_space() { ' ' } else { c })
+  }
+}
+
+fn Reader.add_word(edit self, take text: Text, place: Place) {
+  var word = Word { text, place, joint: :stop, starts_sentence: true }
+  if @gap is some(gap) and @words.last() is some(previous) {
+    word.joint = joint_of(gap)
+    word.starts_sentence =
+      opens_sentence(gap) or (previous.starts_sentence and is_label(previous.text, gap))
+  }
+
+  @words.push(word)
+  @gap = ""
+}
+
+fn Reader.end_block(edit self) { @gap = none }
+
+fn joint_of(gap: Str) -> Joint {
+  is_attached = not gap.starts_with(" ") and not gap.starts_with("\n")
+  is_tight = is_attached and (gap.size == 1 or gap.has('\n'))
+  match gap.trim() {
+    "" if not gap.is_empty() => :space
+    "-" if is_tight => :hyphen
+    "/" if is_tight => :slash
+    else => :stop
+  }
+}
+
+// This leans toward yes. A wrong yes only hides one capital, but a wrong no invents a variant.
+fn opens_sentence(gap: Str) -> Bool {
+  is_dash = gap.contains("--") or gap.contains(" -") or gap.contains("\n-")
+  is_dash
+    or gap.chars.any(c => c is '.' | '!' | '?' | ':' | '…' | '—' | '–' | '•' | '¿' | '¡' | '。')
+    or ["\"", "'", "“", "‘", "«", "("].any(opener => gap.ends_with(opener))
+}
+
+// A label, such as the number in "2.1 Setup" or the letter in "b) Setup", comes before the word
+// that really starts the sentence.
+fn is_label(text: Str, gap_after: Str) -> Bool {
+  not has_letter(text) or gap_after.starts_with(")")
+}
+
+pub fn has_letter(text: Str) -> Bool { text.chars.any(c => unicode.is_letter(c)) }
+
+fn is_alphanumeric(c: Char) -> Bool { unicode.is_letter(c) or unicode.is_digit(c) }
+
+fn is_alphanumeric_at(chars: [Char], at: Int) -> Bool {
+  chars.get(at) is some(c) and is_alphanumeric(c)
+}
+
+// A word may start with a dot, as .NET does, and "&" is a word.
+fn starts_word(chars: [Char], at: Int) -> Bool {
+  match chars[at] {
+    '.' => (at == 0 or chars[at - 1].is_space()) and is_alphanumeric_at(chars, at + 1)
+    '&' => true
+    else => is_alphanumeric(chars[at])
+  }
+}
+
+// Keeps don't, Node.js, snake_case, R&D, C++ and C# whole.
+fn word_end(chars: [Char], start: Int) -> Int {
+  var at = start + 1
+  while chars.get(at) is some(c) {
+    is_inside = match c {
+      '\'' | '’' | '.' | '_' | '&' | '\u{ad}' => is_alphanumeric_at(chars, at + 1)
+      '+' | '#' => not is_alphanumeric_at(chars, at + 1)
+      else => is_alphanumeric(c) or is_accent(c)
+    }
+
+    if not is_inside { break }
+    at += 1
+  }
+
+  at
+}
+
+fn is_accent(c: Char) -> Bool { unicode.category(c) is :nonspacing_mark | :spacing_mark }
+
+// Removes the differences that a reader can't see: soft hyphens, the two kinds of apostrophe, and
+// the two ways to encode an accent.
+fn normalized(chars: [Char]) -> Text {
+  var text = ""
+  for c in chars {
+    if c != '\u{ad}' {
+      text.push_char(if c == '’' { '\'' } else { c })
+    }
+  }
+
+  if text.bytes.is_ascii() { text } else { unicode.nfc(text) }
+}

@@ -1,0 +1,39 @@
+fn texts(text: Str) -> List<Text> { read_words(text).map(word => word.text) }
+
+fn second_joint(text: Str) -> Joint { read_words(text)[1].joint }
+
+fn sentence_starts(text: Str) -> List<Text> {
+  read_words(text).filter(word => word.starts_sentence).map(word => word.text)
+}
+
+test "punctuation inside a word is part of it" {
+  expect texts("Don’t use Node.js, .NET, C++ or C# for R&D.")
+    == ["Don't", "use", "Node.js", ".NET", "C++", "or", "C#", "for", "R&D"]
+  expect texts("'snake_case' a+b end...next") == ["snake_case", "a", "b", "end", "next"]
+}
+
+test "differences that can't be seen are removed" {
+  expect texts("cafe\u{301} docu\u{ad}ment") == ["café", "document"]
+}
+
+test "a line break joins words as a space does, and keeps a hyphen" {
+  expect second_joint(each("sign in", "sign\nin", "sign \r\n  in", "sign\u{a0}in")) == :space
+  expect second_joint(each("sign-in", "sign-\nin", "sign- \r\n  in", "sign\u{2011}in")) == :hyphen
+  expect second_joint("and/or") == :slash
+}
+
+test "punctuation or a blank line ends a phrase" {
+  expect second_joint(each("sign. In", "sign\n \nin", "sign - in", "sign--in", "pre- and")) == :stop
+}
+
+test "sentences start after their punctuation and labels, and not after a line break" {
+  expect sentence_starts("One two. Three\nFour? Five: Six, \"Seven\" Eight; Nine\n\nTen")
+    == ["One", "Three", "Five", "Six", "Seven", "Ten"]
+  expect sentence_starts("2.1 One Two\n\nb) Three Four") == ["2.1", "One", "b", "Three"]
+}
+
+test "columns count characters, and not a byte-order mark" {
+  places = read_words("\u{feff}é b\r\n\r\n  c", document: 4).map(word => word.place)
+  expect places.map(place => (place.document, place.line, place.column))
+    == [(4, 1, 1), (4, 1, 3), (4, 3, 3)]
+}
