@@ -1,0 +1,53 @@
+// Decides which spelling wins, from the glossary or else from the counts.
+
+pub data Candidate { spelling: Text, votes: Int }
+
+pub type Verdict =
+  | glossary(List<Text>)  // These are the spellings that it allows. A ban allows none.
+  | majority(Text)
+  | tie(List<Text>)
+
+// `allowed` is none if the glossary says nothing about the term.
+pub fn decide(allowed: List<Text>?, candidates: [Candidate]) -> Verdict {
+  // The glossary decides whenever it speaks, whatever the votes are.
+  claim (result is :glossary(_)) == (allowed is not none)
+  claim if result is :glossary(spellings) { allowed == spellings }
+
+  // A winner has more votes than each of the others.
+  claim if result is :majority(winner) {
+    any at in 0..candidates.size {
+      candidates[at].spelling == winner and is_ahead(candidates, at)
+    }
+  }
+
+  // It's only a tie if nobody is ahead.
+  claim if result is :tie(_) {
+    every at in 0..candidates.size { not is_ahead(candidates, at) }
+  }
+
+  if allowed is some(spellings) { return :glossary(spellings) }
+  if sole_leader(candidates) is some(at) { return :majority(candidates[at].spelling) }
+  most = candidates.map(candidate => candidate.votes).max()
+  :tie(candidates.filter(candidate => candidate.votes == most).map(tied => tied.spelling))
+}
+
+spec fn is_ahead(candidates: [Candidate], at: Int) -> Bool {
+  0 <= at < candidates.size and every other in 0..candidates.size {
+    other == at or candidates[other].votes < candidates[at].votes
+  }
+}
+
+// Returns the position of the candidate that has more votes than any other.
+pub fn sole_leader(candidates: [Candidate]) -> Int? {
+  claim if result is some(at) { is_ahead(candidates, at) }
+  claim if result is none {
+    every at in 0..candidates.size { not is_ahead(candidates, at) }
+  }
+
+  best = try candidates.find_max_by(candidate => candidate.votes)
+  for at, rival in candidates {
+    if at != best and rival.votes == candidates[best].votes { return none }
+  }
+
+  best
+}
