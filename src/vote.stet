@@ -27,8 +27,13 @@ pub fn decide(allowed: List<Text>?, candidates: [Candidate]) -> Verdict {
 
   if allowed is some(spellings) { return :glossary(spellings) }
   if sole_leader(candidates) is some(at) { return :majority(candidates[at].spelling) }
+  :tie(leading_spellings(candidates))
+}
+
+// Returns the spellings that have the most votes.
+pub fn leading_spellings(candidates: [Candidate]) -> List<Text> {
   most = candidates.map(candidate => candidate.votes).max()
-  :tie(candidates.filter(candidate => candidate.votes == most).map(tied => tied.spelling))
+  candidates.filter(candidate => candidate.votes == most).map(leader => leader.spelling)
 }
 
 spec fn is_ahead(candidates: [Candidate], at: Int) -> Bool {
@@ -38,7 +43,7 @@ spec fn is_ahead(candidates: [Candidate], at: Int) -> Bool {
 }
 
 // Returns the position of the candidate that has more votes than any other.
-pub fn sole_leader(candidates: [Candidate]) -> Int? {
+fn sole_leader(candidates: [Candidate]) -> Int? {
   claim if result is some(at) { is_ahead(candidates, at) }
   claim if result is none {
     every at in 0..candidates.size { not is_ahead(candidates, at) }

@@ -1,0 +1,71 @@
+// Counts the uses of one term under its competing spellings, and picks out those to list.
+import ./forms { Form }
+import ./prose { Place }
+import ./vote { Candidate, Verdict }
+
+// `text` is the occurrence as the document has it.
+pub data Occurrence { form: Form, place: Place, text: Text }
+
+// A row has one spelling, or else several that tie and that its uses' capitals can't tell apart.
+// `listed` has the uses that may need to change.
+pub data Row { spellings: List<Text>, count: Int, listed: List<Occurrence> }
+
+pub data Group { verdict: Verdict, rows: List<Row> }
+
+pub fn Group.has_findings(self) -> Bool { @rows.any(row => not row.listed.is_empty()) }
+
+// `allowed` has the spellings that the glossary allows, and is none if it doesn't know the term.
+pub fn tally(occurrences: [Occurrence], allowed: List<Text>?) -> Group {
+  preferred = allowed else []
+  candidates = count_votes(occurrences, preferred)
+  verdict = vote.decide(allowed, candidates)
+
+  var rows = List<Row>()
+  for occurrence in occurrences {
+    spellings = best_fits(occurrence.form, candidates, preferred)
+    count_in(edit rows, spellings, occurrence, not is_right(occurrence.form, verdict))
+  }
+
+  rows.sort_by(
+    row => (not row.spellings.any(s => preferred.has(s)), -row.count, row.spellings.join("/"))
+  )
+  Group { verdict, rows }
+}
+
+// A use votes for each spelling that it fits. So one that starts a sentence helps "sign-in" to beat
+// "signin", but doesn't help either of "sign-in" and "Sign-in" to beat the other.
+fn count_votes(occurrences: [Occurrence], preferred: [Text]) -> List<Candidate> {
+  var counts = Map<Form, Int>()
+  for occurrence in occurrences { counts.increment(occurrence.form) }
+
+  forms.spellings(counts.keys(), preferred).map(spelling => {
+    var votes = 0
+    for form, count in counts {
+      if form.fits(spelling) { votes += count }
+    }
+
+    Candidate { spelling, votes }
+  })
+}
+
+// Of the spellings that a form fits, returns the glossary's, or else those with the most votes.
+fn best_fits(form: Form, candidates: [Candidate], preferred: [Text]) -> List<Text> {
+  if preferred.first_where(spelling => form.fits(spelling)) is some(spelling) { return [spelling] }
+  vote.leading_spellings(candidates.filter(candidate => form.fits(candidate.spelling)))
+}
+
+// In a tie, a use is only right if it would be right whichever spelling were chosen.
+fn is_right(form: Form, verdict: Verdict) -> Bool {
+  match verdict {
+    :glossary(allowed) => allowed.any(spelling => form.fits(spelling))
+    :majority(winner) => form.fits(winner)
+    :tie(tied) => tied.all(spelling => form.fits(spelling))
+  }
+}
+
+fn count_in(edit rows: List<Row>, spellings: List<Text>, occurrence: Occurrence, is_listed: Bool) {
+  at = rows.find_where(row => row.spellings == spellings) else rows.size
+  if at == rows.size { rows.push(Row { spellings, count: 0, listed: [] }) }
+  rows[at].count += 1
+  if is_listed { rows[at].listed.push(occurrence) }
+}
