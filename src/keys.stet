@@ -1,0 +1,58 @@
+// A phrase's key is what's left without its spaces, hyphens and capitals, so variants share a key.
+import unicode
+import ./prose { Word }
+
+pub fn key_of(words: [Word]) -> Text {
+  var key = ""
+  for at, word in words {
+    if at > 0 { key.add(link(words[at - 1], word)) }
+    key.add(unicode.fold_simple(word.text))
+  }
+
+  key
+}
+
+// What a key has between two words. Numbers stay apart, since "1-2" isn't a way to write "12".
+pub fn link(left: Word, right: Word) -> Str {
+  if right.joint == :slash { return "/" }
+  is_between_digits =
+    left.text.bytes.last() is some('0'..='9') and right.text.get(0) is some('0'..='9')
+  if is_between_digits { "-" } else { "" }
+}
+
+// A trie, which numbers its keys from 0. A phrase can be looked up a word at a time, and given up
+// as soon as no key begins that way.
+pub type Index { edges: Map<(Size, Char), Size>, nodes: List<Size?>, key_count: Size }
+
+// How far a lookup has got.
+pub data Cursor { node: Size = 0, letters: Size = 0 }
+
+pub fn Index.new() -> Index { Index { edges: Map(), nodes: [none], key_count: 0 } }
+
+// Returns the key's number, which is the next one if the key is new.
+pub fn Index.add(edit self, key: Str) -> Size {
+  var node: Size = 0
+  for c in key.chars {
+    node = @edges.get_or_insert((node, c), @nodes.size)
+    if node == @nodes.size { @nodes.push(none) }
+  }
+
+  if @nodes[node] is some(number) { return number }
+  @nodes[node] = @key_count
+  @key_count += 1
+  @key_count - 1
+}
+
+// Ignores the case of `text`.
+pub fn Index.advance(self, from: Cursor, text: Str) -> Cursor? {
+  var cursor = from
+  for c in text.chars {
+    cursor.node = try @edges.get((cursor.node, unicode.fold_char(c)))
+    cursor.letters += 1
+  }
+
+  cursor
+}
+
+// Returns the number of the key that ends here.
+pub fn Index.key_at(self, cursor: Cursor) -> Size? { @nodes[cursor.node] }

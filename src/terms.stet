@@ -1,0 +1,104 @@
+// Finds the terms that the documents write in more than one way, and groups their uses.
+//
+// Each word is a term, and so is each hyphenated compound. Words with spaces between them are a
+// use of a term if they have its key, so "sign in" is noticed once someone writes "signin".
+import ./forms { Form }
+import ./keys { Cursor, Index }
+import ./longest { Match }
+import ./prose { Word }
+import ./tally { Group, Occurrence }
+
+// `forms` says whether one spelling could explain all the matches so far.
+type Term { forms: Agreement = :unseen }
+type Agreement = unseen | agreed(Form) | contested
+
+// A term's position in `terms` is its number in `index`.
+type Lexicon { index: Index, terms: List<Term> }
+
+// Returns the groups that have something to report, in the order of their first uses.
+pub fn find_groups(words: [Word]) -> List<Group> {
+  var lexicon = Lexicon { index: Index.new(), terms: [] }
+  lexicon.add_written_terms(words)
+
+  var matches = List<Match>()
+  for from in 0..words.size { lexicon.find_matches(words, from, edit matches) }
+  for found in matches {
+    lexicon.terms[found.term].note(Form.of(words[found.from..found.to]))
+  }
+
+  // A phrase that's always written one way doesn't compete for its words. Otherwise one
+  // "Github-hosted" would hide its "Github".
+  matches.retain(found => lexicon.terms[found.term].forms is :contested)
+
+  var uses = Map<Size, List<Occurrence>>()
+  for found in longest.choose(matches, words.size).sorted_by(chosen => chosen.from) {
+    uses.get_or_insert(found.term, []).push(occurrence(words, found))
+  }
+
+  uses.map((_, occurrences) => tally.tally(occurrences, none)).filter(group => group.has_findings())
+}
+
+fn Lexicon.add(edit self, key: Str) -> Size {
+  number = @index.add(key)
+  if number == @terms.size { @terms.push(Term {}) }
+  number
+}
+
+fn Lexicon.add_written_terms(edit self, words: [Word]) {
+  for at, word in words {
+    if prose.has_letter(word.text) { _ = @add(keys.key_of(words[at..at + 1])) }
+  }
+
+  for (from, to) in runs(words, at => words[at].joint == :hyphen) {
+    if words[from..to].any(word => prose.has_letter(word.text)) {
+      _ = @add(keys.key_of(words[from..to]))
+    }
+  }
+}
+
+// Returns each longest stretch of two or more words in which all but the first continue it.
+fn runs(words: [Word], continues: fn(Int) -> Bool) -> List<(Int, Int)> {
+  var found = List<(Int, Int)>(), from = 0
+  for at in 1..=words.size {
+    if at < words.size and continues(at) { continue }
+    if at - from > 1 { found.push((from, at)) }
+    from = at
+  }
+
+  found
+}
+
+// Adds each phrase that starts at the word `from` and spells a term.
+fn Lexicon.find_matches(self, words: [Word], from: Size, edit matches: List<Match>) {
+  var cursor = Cursor {}
+  for last in from..words.size {
+    if last > from {
+      if not words[last].joint.is_in_phrase { return }
+      cursor = @index.advance(cursor, keys.link(words[last - 1], words[last])) else return
+    }
+
+    cursor = @index.advance(cursor, words[last].text) else return
+    if @index.key_at(cursor) is some(term) {
+      matches.push(Match {
+        from,
+        to: last + 1,
+        term,
+        letters: cursor.letters,
+        is_in_glossary: false,
+      })
+    }
+  }
+}
+
+fn Term.note(edit self, take form: Form) {
+  @forms = match @forms {
+    :unseen => :agreed(form)
+    :agreed(so_far) => if so_far.common(form) is some(both) { :agreed(both) } else { :contested }
+    :contested => :contested
+  }
+}
+
+fn occurrence(words: [Word], found: Match) -> Occurrence {
+  phrase = words[found.from..found.to]
+  Occurrence { form: Form.of(phrase), place: phrase[0].place, text: prose.phrase_text(phrase) }
+}
