@@ -1,0 +1,15 @@
+// Reads the documents that the command line names.
+import cli
+import io
+
+pub data Document { name: Text, text: Text }
+
+// With no operands, the one document is standard input.
+pub fn load(operands: [cli.File]) -> List<Document> {
+  if operands.is_empty() {
+    text = io.read_stdin().into_text() else fail io.error("standard input", :not_utf8)
+    return [Document { name: "stdin", text }]
+  }
+
+  operands.map(file => Document { name: file.text(), text: io.read_text(file.path()) })
+}
