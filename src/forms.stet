@@ -1,6 +1,7 @@
 // A form is a phrase as it was written, along with what's unknown about its capitals. "Sign-in" at
 // the start of a sentence is one form, which fits two spellings: "Sign-in" and "sign-in".
 import unicode
+import ./endings { Ending }
 import ./prose { Word }
 
 // The two differ only for a capital that its position explains.
@@ -17,7 +18,8 @@ pub fn Form.exact(spelling: Str) -> Form {
   Form { letters: spelling.char_list().map(c => certain(c)) }
 }
 
-pub fn Form.of(words: [Word]) -> Form {
+// An ending is no part of a form, so "sign-ins" has the same one as "sign-in".
+pub fn Form.of(words: [Word], ending: Ending? = none) -> Form {
   var letters = List<Letter>()
   for at, word in words {
     if at > 0 {
@@ -25,7 +27,8 @@ pub fn Form.of(words: [Word]) -> Form {
     }
 
     first = letters.size
-    for c in word.text.chars {
+    base = if at == words.size - 1 { ending?.base_of(word.text) } else { none }
+    for c in (base else word.text).chars {
       is_explained = word.starts_sentence and letters.size == first
       letters.push(Letter {
         written: c,

@@ -54,5 +54,7 @@ pub fn Index.advance(self, from: Cursor, text: Str) -> Cursor? {
   cursor
 }
 
-// Returns the number of the key that ends here.
-pub fn Index.key_at(self, cursor: Cursor) -> Size? { @nodes[cursor.node] }
+// Returns the number of the key that `text` completes.
+pub fn Index.number_after(self, cursor: Cursor, text: Str) -> Size? {
+  @nodes[(try @advance(cursor, text)).node]
+}

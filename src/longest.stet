@@ -1,9 +1,16 @@
 // Chooses among phrases that overlap, so that each word is counted once.
+import ./endings { Ending }
 
-// The words `from..to` spell a term. `letters` measures the phrase without its spaces and hyphens,
-// so that all the variants of a term are equally long.
-pub data Match { from: Size, to: Size, term: Size, letters: Size, is_in_glossary: Bool }
-  where from < to
+// The words `from..to` spell a term, and then any `ending`. `letters` measures the phrase without
+// its spaces and hyphens, so that those don't make one variant longer than another.
+pub data Match {
+  from: Size,
+  to: Size,
+  term: Size,
+  ending: Ending? = none,
+  letters: Size,
+  is_in_glossary: Bool,
+} where from < to
 
 spec fn overlaps(a: Match, b: Match) -> Bool { a.from < b.to and b.from < a.to }
 

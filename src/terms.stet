@@ -2,14 +2,18 @@
 //
 // Each word is a term, and so is each hyphenated compound. Words with spaces between them are a
 // use of a term if they have its key, so "sign in" is noticed once someone writes "signin".
+import ./endings { Ending }
 import ./forms { Form }
 import ./keys { Cursor, Index }
 import ./longest { Match }
 import ./prose { Word }
 import ./tally { Group, Occurrence }
 
-// `forms` says whether one spelling could explain all the matches so far.
-type Term { forms: Agreement = :unseen }
+type Term {
+  is_acronym: Bool = false,    // Someone wrote it like HTTPS, so its s isn't an ending.
+  forms: Agreement = :unseen,  // Could one spelling explain all of its matches so far?
+}
+
 type Agreement = unseen | agreed(Form) | contested
 
 // A term's position in `terms` is its number in `index`.
@@ -22,9 +26,7 @@ pub fn find_groups(words: [Word]) -> List<Group> {
 
   var matches = List<Match>()
   for from in 0..words.size { lexicon.find_matches(words, from, edit matches) }
-  for found in matches {
-    lexicon.terms[found.term].note(Form.of(words[found.from..found.to]))
-  }
+  for found in matches { lexicon.terms[found.term].note(form_of(words, found)) }
 
   // A phrase that's always written one way doesn't compete for its words. Otherwise one
   // "Github-hosted" would hide its "Github".
@@ -46,7 +48,9 @@ fn Lexicon.add(edit self, key: Str) -> Size {
 
 fn Lexicon.add_written_terms(edit self, words: [Word]) {
   for at, word in words {
-    if prose.has_letter(word.text) { _ = @add(keys.key_of(words[at..at + 1])) }
+    if not prose.has_letter(word.text) { continue }
+    term = @add(keys.key_of(words[at..at + 1]))
+    if endings.is_acronym_in_s(word.text) { @terms[term].is_acronym = true }
   }
 
   for (from, to) in runs(words, at => words[at].joint == :hyphen) {
@@ -77,17 +81,25 @@ fn Lexicon.find_matches(self, words: [Word], from: Size, edit matches: List<Matc
       cursor = @index.advance(cursor, keys.link(words[last - 1], words[last])) else return
     }
 
-    cursor = @index.advance(cursor, words[last].text) else return
-    if @index.key_at(cursor) is some(term) {
-      matches.push(Match {
-        from,
-        to: last + 1,
-        term,
-        letters: cursor.letters,
-        is_in_glossary: false,
-      })
+    if @term_ending_with(cursor, words[last]) is some((term, ending)) {
+      letters = cursor.letters + words[last].text.char_count()
+      matches.push(Match { from, to: last + 1, term, ending, letters, is_in_glossary: false })
     }
+
+    cursor = @index.advance(cursor, words[last].text) else return
   }
+}
+
+// Returns the term that `word` completes, and the ending that it has to lose for that.
+fn Lexicon.term_ending_with(self, cursor: Cursor, word: Word) -> (Size, Ending?)? {
+  whole = @index.number_after(cursor, word.text)
+  if whole is some(term) and @terms[term].is_acronym { return (term, none) }
+  for ending in Ending.all {
+    base = ending.base_of(word.text) else continue
+    if @index.number_after(cursor, base) is some(term) { return (term, ending) }
+  }
+
+  (try whole, none)
 }
 
 fn Term.note(edit self, take form: Form) {
@@ -98,7 +110,15 @@ fn Term.note(edit self, take form: Form) {
   }
 }
 
+fn form_of(words: [Word], found: Match) -> Form {
+  Form.of(words[found.from..found.to], found.ending)
+}
+
 fn occurrence(words: [Word], found: Match) -> Occurrence {
   phrase = words[found.from..found.to]
-  Occurrence { form: Form.of(phrase), place: phrase[0].place, text: prose.phrase_text(phrase) }
+  Occurrence {
+    form: form_of(words, found),
+    place: phrase[0].place,
+    text: prose.phrase_text(phrase),
+  }
 }

@@ -32,3 +32,17 @@ test "numbers aren't run together" {
   expect groups("steps 1-2, 1 2 and 12, v1 2 and v12") == []
   expect groups("in UTF-8, UTF-8 or UTF8") == ["UTF-8 2, UTF8 1"]
 }
+
+test "a use with an ending counts under its spelling" {
+  expect groups("the sign-ins, sign-in's, signin, sign ins") == ["sign-in 2, sign in 1, signin 1"]
+  expect groups("we e-mailed, emailing, email") == ["email 2, e-mail 1"]
+  expect groups("the sub-queries, a subquery, a subquery") == ["subquery 2, sub-query 1"]
+}
+
+test "an ending alone is no variant" {
+  expect groups("a sign-in, sign-ins, a file, files, filed, an API, APIs") == []
+}
+
+test "an acronym keeps its S" {
+  expect groups("use HTTP, HTTPS, HTTPS or https") == ["HTTPS 2, https 1"]
+}

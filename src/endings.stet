@@ -1,0 +1,49 @@
+// The simple English endings. A word only loses one if what's left is a term that someone wrote,
+// so these rules needn't know that "bus" isn't the plural of "bu".
+import unicode
+
+// The rows are in the order to try them. `restored` is what the ending had replaced.
+pub table Ending | suffix: Str | restored: Str {
+  possessive     | "'s"        | ""
+  s              | "s"         | ""
+  es             | "es"        | ""
+  ies            | "ies"       | "y"
+  ied            | "ied"       | "y"
+  ed_for_e       | "ed"        | "e"
+  ed             | "ed"        | ""
+  doubled_ed     | "ed"        | ""
+  ing_for_e      | "ing"       | "e"
+  ing            | "ing"       | ""
+  doubled_ing    | "ing"       | ""
+}
+
+// Returns the word without this ending, or none if it doesn't have it.
+pub fn Ending.base_of(self, word: Str) -> Text? {
+  if not word.last_bytes(@suffix.size).equals_no_case_ascii(@suffix) { return none }
+  stem = word[..word.size - @suffix.size]
+  if stem.char_count() < 2 or not @can_follow(stem.lower_ascii()) { return none }
+  if self is :doubled_ed | :doubled_ing { return copy stem[..stem.size - 1] }
+  is_shouted = not word.chars.any(c => unicode.is_lower(c))
+  "{stem}{if is_shouted { @restored.upper_ascii() } else { copy @restored }}"
+}
+
+const vowels = ascii_set("aeiouy")
+
+fn Ending.can_follow(self, stem: Str) -> Bool {
+  // This keeps "thing" from "the", and "seed" from "see".
+  is_verb = stem.bytes.find_in(vowels) is not none and not (@suffix == "ed" and stem.ends_with("e"))
+  match self {
+    :possessive | :ies | :ied => true
+    :s => not stem.ends_with("s") and not stem.ends_with("'")
+    :es => ["s", "x", "z", "ch", "sh", "o"].any(end => stem.ends_with(end))
+    :ed_for_e | :ed | :ing_for_e | :ing => is_verb
+    :doubled_ed | :doubled_ing => is_verb and ends_with_double_letter(stem)
+  }
+}
+
+fn ends_with_double_letter(stem: Str) -> Bool {
+  stem.bytes.last() is some(last) and last.is_letter() and stem.get(stem.size - 2) == last
+}
+
+// The S of HTTPS or iOS isn't a plural. A longer word in capitals is more likely to be shouted.
+pub fn is_acronym_in_s(word: Str) -> Bool { word.ends_with("S") and word.size <= 5 }

@@ -1,0 +1,27 @@
+fn bases(word: Str) -> List<Text> { Ending.all.filter_map(ending => ending.base_of(word)) }
+
+test "each ending comes off" {
+  for (word, base) in [
+    ("user's", "user"),
+    ("logins", "login"),
+    ("checkboxes", "checkbox"),
+    ("retries", "retry"),
+    ("retried", "retry"),
+    ("cached", "cache"),
+    ("emailed", "email"),
+    ("blogged", "blog"),
+    ("caching", "cache"),
+    ("emailing", "email"),
+    ("blogging", "blog"),
+    ("APIs", "API"),
+    ("RETRIES", "RETRY"),
+    ("cafés", "café"),
+  ] {
+    expect bases(word).has(base)
+  }
+}
+
+test "letters that only look like an ending stay on" {
+  expect bases(each("", "s", "as", "class", "thing", "seed", "red", "é")) == []
+  expect not bases("notes").has("not")
+}
