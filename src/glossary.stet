@@ -1,0 +1,128 @@
+// Reads a glossary of preferred and banned phrases. README.md gives the format.
+import unicode
+import ./keys
+import ./prose { Word }
+
+// `replace` holds the key of the preferred phrase to use instead.
+pub type Rule = prefer(List<Text>) | replace(Text) | ban
+
+// There's one rule for each key, so it covers all the ways to write that phrase.
+pub type Glossary { pub readonly rules: Map<Text, Rule> = Map(), lines: Map<Text, Int> = Map() }
+
+pub data Invalid { line: Int, problem: Problem }
+
+pub type Problem = not_a_rule | not_a_phrase(Text) | conflict(phrase: Text, other_line: Int)
+
+pub fn Problem.message(self) -> Text {
+  match self {
+    :not_a_rule => "expected \"prefer:\" or \"ban:\""
+    :not_a_phrase(text) => "\"{text}\" isn't words joined by spaces, hyphens or slashes"
+    :conflict(phrase, other_line) => "\"{phrase}\" conflicts with the rule on line {other_line}"
+  }
+}
+
+data Phrase { spelling: Text, key: Text, line: Int }
+
+type Entry = prefer(List<Phrase>) | ban(phrases: List<Phrase>, replacement: Phrase?)
+
+pub fn Glossary.empty() -> Glossary { Glossary {} }
+
+pub fn parse(text: Str) -> Glossary {
+  var entries = List<Entry>()
+  for index, line in text.trim_prefix("\u{feff}").lines() {
+    rule = unicode.trim(line)
+    if not rule.is_empty() and not rule.starts_with("#") {
+      entries.push(parse_entry(rule, index + 1))
+    }
+  }
+
+  // Each kind of rule is checked against the kinds before it, so the order of lines doesn't matter.
+  var glossary = Glossary {}
+  for entry in entries {
+    if entry is :prefer(phrases) {
+      for phrase in phrases { glossary.prefer(phrase, phrases) }
+    }
+  }
+
+  for entry in entries {
+    if entry is :ban(_, some(replacement)) { glossary.prefer(replacement, [replacement]) }
+  }
+
+  for entry in entries {
+    if entry is :ban(phrases, replacement) {
+      for phrase in phrases { glossary.ban(phrase, replacement) }
+    }
+  }
+
+  glossary
+}
+
+fn parse_entry(rule: Str, line: Int) -> Entry {
+  match rule.cut(':') {
+    ("prefer", some(list)) => :prefer(parse_phrases(list, line))
+    ("ban", some(rest)) => {
+      (list, replacement) = rest.cut_text("->")
+      phrases = parse_phrases(list, line)
+      :ban(phrases, if replacement is some(text) { parse_phrase(text, line) } else { none })
+    }
+    else => fail Invalid { line, problem: :not_a_rule }
+  }
+}
+
+fn parse_phrases(list: Str, line: Int) -> List<Phrase> {
+  var phrases = List<Phrase>()
+  for text in list.split(',') { phrases.push(parse_phrase(text, line)) }
+  phrases
+}
+
+fn parse_phrase(padded: Str, line: Int) -> Phrase {
+  text = unicode.nfc(unicode.trim(padded))
+  words = prose.read_words(text)
+  if not is_phrase(text, words) { fail Invalid { line, problem: :not_a_phrase(text) } }
+  Phrase { spelling: prose.phrase_text(words), key: keys.key_of(words), line }
+}
+
+// Other punctuation is refused, or a ban on "--force" would quietly ban "force". The last dot of
+// "e.g." is let through.
+fn is_phrase(text: Str, words: [Word]) -> Bool {
+  last = words.last() else return false
+  words[0].place.column == 1
+    and words[1..].all(word => word.joint.is_in_phrase)
+    and text.trim_suffix(".").char_list().last() == last.text.char_list().last()
+}
+
+// Spellings of one key are all allowed if they share a line, as "setup, set up" would. On separate
+// lines they're more likely to be a mistake.
+fn Glossary.prefer(edit self, phrase: Phrase, same_line: [Phrase]) {
+  allowed = same_line.filter(other => other.key == phrase.key).map(other => other.spelling)
+  match @rules.get(phrase.key) {
+    none => @add(phrase, :prefer(allowed))
+    some(:prefer(spellings)) if spellings.has(phrase.spelling) => {}
+    else => fail @conflict(phrase)
+  }
+}
+
+fn Glossary.ban(edit self, phrase: Phrase, replacement: Phrase?) {
+  rule: Rule = if replacement is some(better) { :replace(better.key) } else { :ban }
+  match @rules.get(phrase.key) {
+    none => @add(phrase, rule)
+
+    // Preferring "sign-in" has already ruled out "signin".
+    some(:prefer(spellings)) => {
+      is_implied =
+        not spellings.has(phrase.spelling) and (rule == :ban or rule == :replace(phrase.key))
+      if not is_implied { fail @conflict(phrase) }
+    }
+    some(earlier) => if earlier != rule { fail @conflict(phrase) }
+  }
+}
+
+fn Glossary.add(edit self, phrase: Phrase, rule: Rule) {
+  @rules[phrase.key] = rule
+  @lines[phrase.key] = phrase.line
+}
+
+fn Glossary.conflict(self, phrase: Phrase) -> Invalid {
+  other_line = @lines.get(phrase.key) else panic("each rule has a line")
+  Invalid { line: phrase.line, problem: :conflict(phrase.spelling, other_line) }
+}
