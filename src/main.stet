@@ -1,6 +1,8 @@
 import cli
 import io
+import system
 import ./documents { Document }
+import ./glossary { Glossary }
 import ./prose
 import ./report
 import ./terms
@@ -9,24 +11,40 @@ import ./terms
 // Exits with 0 if they're consistent, 1 if it finds anything, and 2 if it can't check them.
 data Options {
   paths: List<cli.File>,  // the documents, in reading order (default: standard input)
+  glossary: cli.File?,    // a file of preferred and banned phrases
 }
 
-Options is cli.Cli { paths as "PATH" }
+Options is cli.Cli { paths as "PATH", glossary as "-g --glossary FILE" }
 
 // Returns the report, which is empty if there's nothing to find.
-fn check(set: [Document]) -> Text {
+fn check(set: [Document], style: Glossary) -> Text {
   var words = List<prose.Word>()
   for number, document in set { words.append(prose.read_words(document.text, number)) }
-  report.render(terms.find_groups(words), set.map(document => document.name))
+  report.render(terms.find_groups(words, style), set.map(document => document.name))
+}
+
+type BadGlossary { message: Text }
+
+fn load_glossary(file: cli.File) -> Glossary {
+  text = io.read_text(file.path())
+  glossary.parse(text) catch e {
+    fail BadGlossary { message: "{file.text()}:{e.line}: {e.problem.message()}" }
+  }
 }
 
 fn run(options: Options) -> u8 {
-  findings = check(documents.load(options.paths))
+  style = if options.glossary is some(file) { load_glossary(file) } else { Glossary.empty() }
+  findings = check(documents.load(options.paths), style)
   io.with_stdout(add => add(findings))
   if findings.is_empty() { 0 } else { 1 }
 }
 
 fn main() -> u8 {
   options = cli.read<Options>("terms") catch e { return cli.report(e) }
-  run(options) catch e { io.report(2, "terms: {e}") }
+  run(options) catch e {
+    match e {
+      io.Error(reason) => io.report(2, "terms: {reason}")
+      BadGlossary(bad) => io.report(2, "terms: {system.unquoted_line(bad.message)}")
+    }
+  }
 }

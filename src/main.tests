@@ -55,3 +55,37 @@ test "a document that can't be read stops the check" with scenarios {
     expect run_command("a binary") == refused("\"binary\": it isn't UTF-8 text")
   })
 }
+
+test "a glossary names the winners and the bans" with scenarios {
+  with_files(
+    [
+      ("rules", "prefer: sign-in\nban: whitelist -> allowlist\nban: simply\n"),
+      ("a", "Simply signin, and signin again.\nYou're whitelisted on the allowlist."),
+    ],
+    () => {
+      expect run_command("--glossary rules a") == found("""
+        Banned by the glossary
+             1  Simply
+                  a:1:1: Simply
+
+        Use "sign-in" (glossary)
+             2  signin
+                  a:1:8: signin
+                  a:1:20: signin
+
+        Use "allowlist" (glossary)
+             1  allowlist
+             1  whitelist
+                  a:2:8: whitelisted
+        """)
+    },
+  )
+}
+
+test "a glossary that's missing or wrong stops the check" with scenarios {
+  with_files([("rules", "prefer: sign-in\nprefer: signin\n"), ("a", "")], () => {
+    expect run_command("-g x a") == refused("\"x\": no such file or folder")
+    expect run_command("-g rules a")
+      == refused("rules:2: \"signin\" conflicts with the rule on line 1")
+  })
+}

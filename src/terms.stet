@@ -1,15 +1,17 @@
 // Finds the terms that the documents write in more than one way, and groups their uses.
 //
-// Each word is a term, and so is each hyphenated compound. Words with spaces between them are a
-// use of a term if they have its key, so "sign in" is noticed once someone writes "signin".
+// Each glossary phrase, each word and each hyphenated compound is a term. Words with spaces between
+// them are a use of a term if they have its key, so "sign in" is noticed once there's a "signin".
 import ./endings { Ending }
 import ./forms { Form }
+import ./glossary { Glossary, Rule }
 import ./keys { Cursor, Index }
 import ./longest { Match }
 import ./prose { Word }
 import ./tally { Group, Occurrence }
 
 type Term {
+  rule: Rule? = none,
   is_acronym: Bool = false,    // Someone wrote it like HTTPS, so its s isn't an ending.
   forms: Agreement = :unseen,  // Could one spelling explain all of its matches so far?
 }
@@ -20,8 +22,13 @@ type Agreement = unseen | agreed(Form) | contested
 type Lexicon { index: Index, terms: List<Term> }
 
 // Returns the groups that have something to report, in the order of their first uses.
-pub fn find_groups(words: [Word]) -> List<Group> {
+pub fn find_groups(words: [Word], style: Glossary) -> List<Group> {
   var lexicon = Lexicon { index: Index.new(), terms: [] }
+  for key, rule in style.rules {
+    term = lexicon.add(key)
+    lexicon.terms[term].rule = rule
+  }
+
   lexicon.add_written_terms(words)
 
   var matches = List<Match>()
@@ -30,14 +37,29 @@ pub fn find_groups(words: [Word]) -> List<Group> {
 
   // A phrase that's always written one way doesn't compete for its words. Otherwise one
   // "Github-hosted" would hide its "Github".
-  matches.retain(found => lexicon.terms[found.term].forms is :contested)
+  matches.retain(found => found.is_in_glossary or lexicon.terms[found.term].forms is :contested)
 
   var uses = Map<Size, List<Occurrence>>()
   for found in longest.choose(matches, words.size).sorted_by(chosen => chosen.from) {
-    uses.get_or_insert(found.term, []).push(occurrence(words, found))
+    uses.get_or_insert(lexicon.group_of(found.term), []).push(occurrence(words, found))
   }
 
-  uses.map((_, occurrences) => tally.tally(occurrences, none)).filter(group => group.has_findings())
+  uses
+    .map((term, occurrences) => tally.tally(occurrences, lexicon.terms[term].allowed()))
+    .filter(group => group.has_findings())
+}
+
+// A banned phrase is counted in the group of its replacement.
+fn Lexicon.group_of(self, term: Size) -> Size {
+  some(:replace(key)) = @terms[term].rule else return term
+  @index.number_after(Cursor {}, key) else panic("each replacement is in the glossary")
+}
+
+fn Term.allowed(self) -> List<Text>? {
+  match try @rule {
+    :prefer(spellings) => spellings
+    :replace(_) | :ban => []
+  }
 }
 
 fn Lexicon.add(edit self, key: Str) -> Size {
@@ -83,20 +105,29 @@ fn Lexicon.find_matches(self, words: [Word], from: Size, edit matches: List<Matc
 
     if @term_ending_with(cursor, words[last]) is some((term, ending)) {
       letters = cursor.letters + words[last].text.char_count()
-      matches.push(Match { from, to: last + 1, term, ending, letters, is_in_glossary: false })
+      is_in_glossary = @is_in_glossary(term)
+      matches.push(Match { from, to: last + 1, term, ending, letters, is_in_glossary })
     }
 
     cursor = @index.advance(cursor, words[last].text) else return
   }
 }
 
+fn Lexicon.is_in_glossary(self, term: Size) -> Bool { @terms[term].rule is not none }
+
 // Returns the term that `word` completes, and the ending that it has to lose for that.
 fn Lexicon.term_ending_with(self, cursor: Cursor, word: Word) -> (Size, Ending?)? {
   whole = @index.number_after(cursor, word.text)
-  if whole is some(term) and @terms[term].is_acronym { return (term, none) }
+  if whole is some(term) and (@is_in_glossary(term) or endings.is_acronym_in_s(word.text)) {
+    return (term, none)
+  }
+
+  // One author's "BUGS" mustn't hide everyone's "bugs" from a rule about "bug".
+  is_acronym = whole is some(term) and @terms[term].is_acronym
   for ending in Ending.all {
     base = ending.base_of(word.text) else continue
-    if @index.number_after(cursor, base) is some(term) { return (term, ending) }
+    term = @index.number_after(cursor, base) else continue
+    if not is_acronym or @is_in_glossary(term) { return (term, ending) }
   }
 
   (try whole, none)

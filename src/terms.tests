@@ -1,7 +1,7 @@
 import ./summaries
 
-fn groups(text: Str) -> List<Text> {
-  find_groups(prose.read_words(text)).map(group => summaries.counts(group))
+fn groups(text: Str, rules: Str = "") -> List<Text> {
+  find_groups(prose.read_words(text), glossary.parse(rules)).map(group => summaries.counts(group))
 }
 
 test "spacing, hyphens and capitals make variants" {
@@ -45,4 +45,31 @@ test "an ending alone is no variant" {
 
 test "an acronym keeps its S" {
   expect groups("use HTTP, HTTPS, HTTPS or https") == ["HTTPS 2, https 1"]
+}
+
+test "the glossary outranks even a unanimous majority" {
+  expect groups("a signin, signin, sign-in", "prefer: sign-in") == ["sign-in 1, signin 2"]
+  expect groups("a signin, signins", "prefer: sign-in") == ["signin 2"]
+  expect groups("Sign-in is a sign-in", "prefer: sign-in") == []
+}
+
+test "a banned phrase is found however it's written, and counted with its replacement" {
+  expect groups("Whitelisted, white\nlist, an allowlist", "ban: whitelist -> allowlist")
+    == ["allowlist 1, white list 1, whitelist 1"]
+  expect groups("many BUGS, bugs, debug", "ban: bug") == ["bug 1"]
+}
+
+test "a longer glossary phrase protects a banned word inside it, even across a line break" {
+  expect groups("a master\nkey, a master", "ban: master\nprefer: master key") == ["master 1"]
+}
+
+test "the majority's longer phrase can't hide a banned word" {
+  expect groups("a master-node, master node, master node", "ban: master") == ["master 3"]
+}
+
+test "the glossary can allow two spellings, or a word that looks like a plural" {
+  expect groups("a setup, set up, set-up", "prefer: setup, set up")
+    == ["set up 1, setup 1, set-up 1"]
+  expect groups("a window, on Windows, on windows", "prefer: Windows") == ["Windows 1, windows 1"]
+  expect groups("use HTTP or HTTPS", "ban: HTTP -> HTTPS") == ["HTTPS 1, HTTP 1"]
 }
