@@ -1,6 +1,7 @@
 // Reads a document as a list of words. Each word knows where it is, how it's joined to the one
 // before, and whether it starts a sentence.
 import unicode
+import ./markup { Format }
 
 // Lines and columns count from 1, and columns count characters.
 pub data Place { document: Int, line: Int, column: Int }
@@ -30,10 +31,9 @@ pub fn phrase_text(words: [Word]) -> Text {
 // paragraph or the like, which no phrase or sentence can leave.
 type Reader { words: List<Word> = [], gap: Text? = none }
 
-pub fn read_words(text: Str, document: Int = 0) -> List<Word> {
+pub fn read_words(text: Str, document: Int = 0, format: Format = :markdown) -> List<Word> {
   var reader = Reader {}
-  for index, line in text.trim_prefix("\u{feff}").lines() {
-    if unicode.trim(line).is_empty() { reader.end_block() }
+  for index, line in markup.mask(text.trim_prefix("\u{feff}"), format).lines() {
     reader.read_line(line.char_list(), document, index + 1)
   }
 
@@ -58,8 +58,10 @@ fn Reader.read_line(edit self, chars: [Char], document: Int, line: Int) {
 }
 
 fn Reader.add_to_gap(edit self, c: Char) {
+  if c == markup.boundary { return @end_block() }
   edit gap = @gap else return
   match c {
+    _ if c == markup.invisible => {}
     '\n' => gap.push('\n')
     '\u{2010}' | '\u{2011}' => gap.push('-')
     else => gap.push_char(if c.is_space() { ' ' } else { c })

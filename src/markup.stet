@@ -1,0 +1,138 @@
+// Hides whatever isn't prose, such as code and Markdown's own marks. Each hidden character is
+// replaced by one placeholder, so lines and columns stay as they were.
+
+// The placeholders are Unicode noncharacters, which are set aside for this kind of use.
+pub const invisible: Char = '\u{fdd0}'  // A phrase reads straight through it.
+pub const opaque: Char = '\u{fdd1}'     // It ends a phrase, but not a sentence.
+pub const boundary: Char = '\u{fdd2}'   // It ends a block, such as a heading or a list item.
+
+// In plain text, indented lines are prose, and a line of tildes is an underline and not a fence.
+pub type Format = markdown | plain
+
+type Role = prose | invisible | opaque | boundary
+
+// There's a role for each byte of the text.
+type Page { bytes: [u8], roles: List<Role> }
+
+pub fn mask(text: Str, format: Format) -> Text {
+  var page = Page { bytes: text.bytes, roles: List.filled(text.size, Role.prose) }
+  page.mark_blocks(text, format)
+
+  var masked = "", at = 0
+  for c in text.chars {
+    masked.push_char(match page.roles[at] {
+      :prose => c
+      :invisible => invisible
+      :opaque => opaque
+      :boundary => boundary
+    })
+
+    if c == '\n' and page.roles[at] != :prose { masked.push('\n') }
+    at += c.utf8_size()
+  }
+
+  masked
+}
+
+fn Page.mark(edit self, from: Int, to: Int, role: Role) {
+  for at in from..to { @roles[at] = role }
+}
+
+// What the lines so far mean for the next one. `fence` is the run of marks that opened a code
+// block.
+type Context {
+  fence: Text? = none,
+  quote_depth: Int = 0,
+  is_in_list: Bool = false,
+  is_in_paragraph: Bool = false,
+}
+
+fn Page.mark_blocks(edit self, text: Str, format: Format) {
+  var from = front_matter_size(text), context = Context {}
+  @mark(0, from, :boundary)
+  for line in text[from..].split_inclusive('\n') {
+    @mark_line(line, from, format, edit context)
+    from += line.size
+  }
+}
+
+// Front matter begins with a setting. Otherwise the first line is just a rule across the page.
+fn front_matter_size(text: Str) -> Int {
+  lines = text.split_inclusive('\n')
+  [first, second, ..] = lines else return 0
+  if first.trim_end() != "---" or not second.has(':') { return 0 }
+  last = lines[1..].find_where(line => line.trim_end() == "---") else return 0
+  lines[..last + 2].sum(line => line.size)
+}
+
+const margin = ascii_set(" \t>")
+
+fn Page.mark_line(edit self, line: Str, from: Int, format: Format, edit context: Context) {
+  indent = line.bytes.skip(0, margin)
+  marker = list_marker_size(line[indent..])
+  body = line[indent + marker..].trim()
+  is_indented = line.starts_with("    ") or line.starts_with("\t")
+  is_indented_code =
+    format == :markdown and is_indented and not context.is_in_paragraph and not context.is_in_list
+  if is_indented_code or context.read_fence(body, format) or has_no_prose(body) {
+    @mark(from, from + line.size, :boundary)
+    context.is_in_paragraph = false
+    return
+  }
+
+  quote_depth = line[..indent].count(">")
+  is_heading = body.starts_with("#") and body.trim_start_chars("#").starts_with(" ")
+  starts_block =
+    marker > 0 or is_heading or not context.is_in_paragraph or quote_depth > context.quote_depth
+  @mark(from, from + indent + marker, if starts_block { :boundary } else { :invisible })
+  if is_heading {
+    @roles[from + indent + marker] = :boundary
+    if line.ends_with("\n") { @roles[from + line.size - 1] = :boundary }
+  }
+
+  if starts_block {
+    context.is_in_list = marker > 0 or (context.is_in_list and indent > 0)
+  }
+
+  context.quote_depth = quote_depth
+  context.is_in_paragraph = not is_heading
+}
+
+// Returns true if the line opens a fenced code block, is in one or closes it.
+fn Context.read_fence(edit self, body: Str, format: Format) -> Bool {
+  marks = body[..body.bytes.skip(0, fence_marks)]
+  if @fence is some(opening) {
+    if marks == body and marks.starts_with(opening) { @fence = none }
+    return true
+  }
+
+  opens = (marks.starts_with("~~~") and format == :markdown)
+    or (marks.starts_with("```") and not body[marks.size..].has('`'))
+  if opens { @fence = marks }
+  opens
+}
+
+const fence_marks = ascii_set("`~")
+const rule_marks = ascii_set("-=*_~|:+ \t")
+const digits = ascii_set("0123456789")
+
+// A blank line, a rule, a heading's underline or a link's definition.
+fn has_no_prose(body: Str) -> Bool {
+  if body.trim_chars(rule_marks).is_empty() { return true }
+  (label, some(rest)) = body.cut(']') else return false
+  label.starts_with("[") and not label.starts_with("[^") and rest.starts_with(":")
+}
+
+// Measures a marker such as "- ", "12. " or "* [x] ", and returns 0 if there's none.
+fn list_marker_size(line: Str) -> Int {
+  number = line.bytes.skip(0, digits)
+  is_marker = match line.get(number) {
+    some('-' | '*' | '+') => number == 0
+    some('.' | ')') => number > 0
+    else => false
+  }
+
+  if not is_marker or line.get(number + 1) is not some(' ' | '\t') { return 0 }
+  has_checkbox = ["[ ] ", "[x] ", "[X] "].any(box => line[number + 2..].starts_with(box))
+  number + if has_checkbox { 6 } else { 2 }
+}
