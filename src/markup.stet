@@ -1,5 +1,6 @@
 // Hides whatever isn't prose, such as code and Markdown's own marks. Each hidden character is
 // replaced by one placeholder, so lines and columns stay as they were.
+part inline_markup
 
 // The placeholders are Unicode noncharacters, which are set aside for this kind of use.
 pub const invisible: Char = '\u{fdd0}'  // A phrase reads straight through it.
@@ -9,7 +10,7 @@ pub const boundary: Char = '\u{fdd2}'   // It ends a block, such as a heading or
 // In plain text, indented lines are prose, and a line of tildes is an underline and not a fence.
 pub type Format = markdown | plain
 
-type Role = prose | invisible | opaque | boundary
+type Role = prose | space | invisible | opaque | boundary
 
 // There's a role for each byte of the text.
 type Page { bytes: [u8], roles: List<Role> }
@@ -17,11 +18,13 @@ type Page { bytes: [u8], roles: List<Role> }
 pub fn mask(text: Str, format: Format) -> Text {
   var page = Page { bytes: text.bytes, roles: List.filled(text.size, Role.prose) }
   page.mark_blocks(text, format)
+  page.mark_inline()
 
   var masked = "", at = 0
   for c in text.chars {
     masked.push_char(match page.roles[at] {
       :prose => c
+      :space => ' '
       :invisible => invisible
       :opaque => opaque
       :boundary => boundary

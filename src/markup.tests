@@ -47,3 +47,34 @@ test "hidden text leaves places as they were" {
   words = prose.read_words("```\r\né\r\n```\r\n# a\r\n> - b")
   expect words.map(word => (word.place.line, word.place.column)) == [(4, 3), (5, 5)]
 }
+
+test "inline code is skipped, and ends a phrase" {
+  expect read("a `b` c ``d ` e`` f `g\nh` i <code>j</code> k") == "/a,c,f,i,k"
+  expect read("a ` b\n\nc ` d") == "/a b/c d"
+}
+
+test "a phrase reads through emphasis and links, but not their targets" {
+  expect read("a **sign** _in_ [b](https://c.d/e_f) [g][h] <em>i</em>&nbsp;j_k **.NET**")
+    == "/a sign in b g i j_k .NET"
+}
+
+test "cells, pictures and HTML blocks start sentences" {
+  expect read("| a b | c |\n|-|-|\n| d ![e](f.png) <p class=\"g\">h<!-- i\n\nj --> k")
+    == "/a b/c/d/e/h/k"
+}
+
+test "an element that's never closed hides nothing" {
+  expect read("a <style> b <!-- c") == "/a/b/c"
+}
+
+test "a sign isn't a tag" { expect read("a < b and c<d\n\ne > f") == "/a,b and c,d/e,f" }
+
+test "addresses are skipped, and leave their sentence's end" {
+  expect read("a https://b.c/sign-in. D e@f.g h /etc/i j docs/k.md l --m n and/or o")
+    == "/a/D,h,j,l,n and/or o"
+}
+
+test "the words after inline markup keep their columns" {
+  places = prose.read_words("`é\né` [b](c) d").map(word => (word.place.line, word.place.column))
+  expect places == [(2, 5), (2, 11)]
+}

@@ -44,7 +44,7 @@ pub fn read_words(text: Str, document: Int = 0, format: Format = :markdown) -> L
 fn Reader.read_line(edit self, chars: [Char], document: Int, line: Int) {
   var at = 0
   while at < chars.size {
-    if starts_word(chars, at) {
+    if @starts_word(chars, at) {
       end = word_end(chars, at)
       @add_word(normalized(chars[at..end]), Place { document, line, column: at + 1 })
       at = end
@@ -116,9 +116,10 @@ fn is_alphanumeric_at(chars: [Char], at: Int) -> Bool {
 }
 
 // A word may start with a dot, as .NET does, and "&" is a word.
-fn starts_word(chars: [Char], at: Int) -> Bool {
+fn Reader.starts_word(self, chars: [Char], at: Int) -> Bool {
+  is_after_space = @gap is none or @gap?.bytes.last() is some(' ' | '\n' | '(')
   match chars[at] {
-    '.' => (at == 0 or chars[at - 1].is_space()) and is_alphanumeric_at(chars, at + 1)
+    '.' => is_after_space and is_alphanumeric_at(chars, at + 1)
     '&' => true
     else => is_alphanumeric(chars[at])
   }

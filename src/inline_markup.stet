@@ -1,0 +1,131 @@
+// The markup inside a block: code, links, emphasis, HTML and addresses.
+part of markup
+
+fn Page.mark_inline(edit self) {
+  var at = 0
+  while at < @bytes.size {
+    if @roles[at] == :prose and @markup_at(at) is some((to, role)) {
+      @mark(at, to, role)
+      at = to
+    } else {
+      at += 1
+    }
+  }
+}
+
+// If markup starts here, returns where it ends and how to read it.
+fn Page.markup_at(self, at: Int) -> (Int, Role)? {
+  if @address_end(at) is some(to) { return (to, :opaque) }
+  rest = @bytes[at..]
+  match rest[0] {
+    '`' => @code_span(at)
+    '<' => {
+      (size, role) = try html(rest)
+      (at + size, role)
+    }
+    '&' => {
+      size = rest.skip(1, entity_name) + 1
+      if size == 2 or rest.get(size - 1) != ';' { return none }
+      if rest.starts_with("&nbsp;") { (at + size, :space) } else { (at + size, :opaque) }
+    }
+    ']' => (at + 1 + link_target_size(rest[1..]), :invisible)
+    '!' if rest.starts_with("![") => (at + 2, :boundary)
+    '|' => (at + 1, :boundary)
+    '_'
+      if at > 0
+        and is_word_byte(@bytes[at - 1])
+        and rest.get(1) is some(next)
+        and is_word_byte(next) => none
+    '_' | '*' | '~' | '[' => (at + 1, :invisible)
+    else => none
+  }
+}
+
+const entity_name = ascii_set_where(c => c.is_letter() or c.is_digit() or c == '#')
+const tag_name = ascii_set_where(c => c.is_letter() or c.is_digit())
+const backticks = ascii_set("`")
+
+fn is_word_byte(byte: u8) -> Bool { byte.is_letter() or byte.is_digit() or byte >= 0x80 }
+
+// A span ends at an equally long run of backticks in the same block. Without one, it's just marks.
+fn Page.code_span(self, from: Int) -> (Int, Role) {
+  opened = @bytes.skip(from, backticks)
+  var at = opened
+  while at < @bytes.size and @roles[at] != :boundary {
+    end = @bytes.skip(at, backticks)
+    if end - at == opened - from { return (end, :opaque) }
+    at = max(end, at + 1)
+  }
+
+  (opened, :invisible)
+}
+
+// Measures the "(url)" or "[label]" that follows a link's text, or returns 0.
+fn link_target_size(rest: [u8]) -> Int {
+  closer: u8 = match rest.first() {
+    some('(') => ')'
+    some('[') => ']'
+    else => return 0
+  }
+
+  end = rest[1..].find_where(byte => byte is ')' | '[' | ']' | '\n') else return 0
+  if rest[end + 1] == closer { end + 2 } else { 0 }
+}
+
+const angle_brackets = ascii_set("<>")
+
+// Measures the comment, tag or code element that `rest` starts with.
+fn html(rest: [u8]) -> (Int, Role)? {
+  if rest.starts_with("<!--") { return (try size_through(rest, "<!--", "-->"), :boundary) }
+  is_closing = rest.starts_with("</")
+  name_from = if is_closing { 2 } else { 1 }
+  if not (try rest.get(name_from)).is_letter() { return none }
+  size = (try rest[1..].find_in(angle_brackets)) + 2
+
+  // A blank line shows that the "<" was only a sign.
+  tag = rest[..size]
+  if not tag.ends_with(">") or tag.contains("\n\n") or tag.contains("\n\r\n") { return none }
+
+  name = tag[name_from..tag.skip(name_from, tag_name)].utf8_lossy().lower_ascii()
+  match name {
+    "code" | "pre" | "script" | "style" => {
+      end = if is_closing { size } else { size_through(rest, "<{name}", "</{name}>") else size }
+      (end, if name == "code" { :opaque } else { :boundary })
+    }
+    "a" | "abbr" | "b" | "em" | "i" | "span" | "strong" | "u" => (size, :invisible)
+    else => (size, :boundary)
+  }
+}
+
+// An opener with no closer of its own hides nothing, or prose that mentions <style> would go
+// unread.
+fn size_through(rest: [u8], opener: Str, closer: Str) -> Int? {
+  for at in 1..rest.size {
+    if rest[at..].starts_with(closer) { return at + closer.size }
+    if rest[at..].starts_with(opener) { return none }
+  }
+
+  none
+}
+
+const token_edges = ascii_set(" \t\r\n<>()[]\"*`|")
+const trailing_punctuation = ascii_set(".,;:!?'")
+
+// URLs, e-mail addresses, paths and options are spelled for a machine, whatever the house style is.
+fn Page.address_end(self, at: Int) -> Int? {
+  if at > 0 and not token_edges.has(@bytes[at - 1]) { return none }
+  var size = @bytes[at..].find_in(token_edges) else @bytes.size - at
+  while size > 0 and trailing_punctuation.has(@bytes[at + size - 1]) { size -= 1 }
+  if is_address(@bytes[at..at + size]) { at + size } else { none }
+}
+
+fn is_address(token: [u8]) -> Bool {
+  has_address_start = ["www.", "/", "./", "../", "~/", "--"].any(start => {
+    token.starts_with(start) and token.size > start.size and token[start.size] != '-'
+  })
+
+  has_address_start or token.contains("://") or token.has('@') or is_file_path(token)
+}
+
+// "docs/intro.md" is a path, but "and/or" is prose.
+fn is_file_path(token: [u8]) -> Bool { token.cut_last('/').1 is some(name) and name.has('.') }
