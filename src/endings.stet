@@ -1,6 +1,6 @@
 // The simple English endings. A word only loses one if what's left is a term that someone wrote,
 // so these rules needn't know that "bus" isn't the plural of "bu".
-import unicode
+import ./prose
 
 // The rows are in the order to try them. `restored` is what the ending had replaced.
 pub table Ending | suffix: Str | restored: Str {
@@ -23,7 +23,7 @@ pub fn Ending.base_of(self, word: Str) -> Text? {
   stem = word[..word.size - @suffix.size]
   if stem.char_count() < 2 or not @can_follow(stem.lower_ascii()) { return none }
   if self is :doubled_ed | :doubled_ing { return copy stem[..stem.size - 1] }
-  is_shouted = not word.chars.any(c => unicode.is_lower(c))
+  is_shouted = not prose.has_lower_case(word)
   "{stem}{if is_shouted { @restored.upper_ascii() } else { copy @restored }}"
 }
 

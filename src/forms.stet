@@ -29,7 +29,8 @@ pub fn Form.of(words: [Word], ending: Ending? = none) -> Form {
     first = letters.size
     base = if at == words.size - 1 { ending?.base_of(word.text) } else { none }
     for c in (base else word.text).chars {
-      is_explained = word.starts_sentence and letters.size == first
+      is_explained = word.casing == :capitals
+        or (letters.size == first and (word.starts_sentence or word.casing == :title))
       letters.push(Letter {
         written: c,
         lowered: if is_explained { unicode.lower_char(c) } else { c },
@@ -84,9 +85,13 @@ pub fn spellings(forms: [Form], given: [Text]) -> List<Text> {
 
   // Where a capital is still unknown, follow the other spellings. So "Signin" is shown as "signin"
   // beside "sign-in", but "Github" keeps its capital beside "GitHub".
-  is_common_noun = found.any(form => is_lower_case(form.written()))
+  is_common_noun = found.any(form => not prose.has_capital(form.written()))
   found.map(form => {
-    if is_common_noun and is_lower_case(form.lowered()) { form.lowered() } else { form.written() }
+    if is_common_noun and not prose.has_capital(form.lowered()) {
+      form.lowered()
+    } else {
+      form.written()
+    }
   })
 }
 
@@ -100,5 +105,3 @@ fn add_or_narrow(edit found: List<Form>, form: Form) {
 
   found.push(form)
 }
-
-fn is_lower_case(text: Str) -> Bool { not text.chars.any(c => unicode.is_upper(c)) }

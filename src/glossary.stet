@@ -7,7 +7,10 @@ import ./prose { Word }
 pub type Rule = prefer(List<Text>) | replace(Text) | ban
 
 // There's one rule for each key, so it covers all the ways to write that phrase.
-pub type Glossary { pub readonly rules: Map<Text, Rule> = Map(), lines: Map<Text, Int> = Map() }
+pub type Glossary {
+  pub readonly rules: Map<Text, Rule> = Map(),
+  sources: Map<Text, Phrase> = Map(),
+}
 
 pub data Invalid { line: Int, problem: Problem }
 
@@ -26,6 +29,12 @@ data Phrase { spelling: Text, key: Text, line: Int }
 type Entry = prefer(List<Phrase>) | ban(phrases: List<Phrase>, replacement: Phrase?)
 
 pub fn Glossary.empty() -> Glossary { Glossary {} }
+
+pub fn Glossary.is_in_capitals(self, key: Str) -> Bool {
+  @sources.get(key) is some(phrase)
+    and prose.has_capital(phrase.spelling)
+    and not prose.has_lower_case(phrase.spelling)
+}
 
 pub fn parse(text: Str) -> Glossary {
   var entries = List<Entry>()
@@ -119,10 +128,10 @@ fn Glossary.ban(edit self, phrase: Phrase, replacement: Phrase?) {
 
 fn Glossary.add(edit self, phrase: Phrase, rule: Rule) {
   @rules[phrase.key] = rule
-  @lines[phrase.key] = phrase.line
+  @sources[phrase.key] = phrase
 }
 
 fn Glossary.conflict(self, phrase: Phrase) -> Invalid {
-  other_line = @lines.get(phrase.key) else panic("each rule has a line")
-  Invalid { line: phrase.line, problem: :conflict(phrase.spelling, other_line) }
+  other = @sources.get(phrase.key) else panic("each rule has a source")
+  Invalid { line: phrase.line, problem: :conflict(phrase.spelling, other.line) }
 }

@@ -1,6 +1,7 @@
 // Reads a document as a list of words. Each word knows where it is, how it's joined to the one
 // before, and whether it starts a sentence.
 import unicode
+import ./english
 import ./markup { Format }
 
 // Lines and columns count from 1, and columns count characters.
@@ -14,7 +15,16 @@ pub table Joint | text: Str | is_in_phrase: Bool {
   stop          | " "       | false
 }
 
-pub data Word { text: Text, place: Place, joint: Joint, starts_sentence: Bool }
+// How the block around a word is capitalized: Like this, Like This or LIKE THIS.
+pub type Casing = sentence | title | capitals
+
+pub data Word {
+  text: Text,
+  place: Place,
+  joint: Joint,
+  starts_sentence: Bool,
+  casing: Casing = :sentence,
+}
 
 // Writes words on one line, with their hyphens and slashes.
 pub fn phrase_text(words: [Word]) -> Text {
@@ -29,7 +39,7 @@ pub fn phrase_text(words: [Word]) -> Text {
 
 // `gap` is all that was read since the last word, and is none at the start of a block. A block is a
 // paragraph or the like, which no phrase or sentence can leave.
-type Reader { words: List<Word> = [], gap: Text? = none }
+type Reader { words: List<Word> = [], gap: Text? = none, block_start: Size = 0 }
 
 pub fn read_words(text: Str, document: Int = 0, format: Format = :markdown) -> List<Word> {
   var reader = Reader {}
@@ -80,7 +90,26 @@ fn Reader.add_word(edit self, take text: Text, place: Place) {
   @gap = ""
 }
 
-fn Reader.end_block(edit self) { @gap = none }
+fn Reader.end_block(edit self) {
+  casing = casing_of(@words[@block_start..], @gap else return)
+  for edit word in @words[@block_start..] { word.casing = casing }
+  @block_start = @words.size
+  @gap = none
+}
+
+// Titles are told by their look, so that plain text, table headings and contents pages have them
+// too.
+fn casing_of(block: [Word], last_gap: Str) -> Casing {
+  if not block.any(word => has_lower_case(word.text)) { return :capitals }
+  is_title = not last_gap.has('.') and block.all(word => {
+    has_capital(word.text)
+      or not has_letter(word.text)
+      or word.joint == :hyphen
+      or english.is_minor(word.text)
+  })
+
+  if is_title { :title } else { :sentence }
+}
 
 fn joint_of(gap: Str) -> Joint {
   is_attached = not gap.starts_with(" ") and not gap.starts_with("\n")
@@ -108,6 +137,10 @@ fn is_label(text: Str, gap_after: Str) -> Bool {
 }
 
 pub fn has_letter(text: Str) -> Bool { text.chars.any(c => unicode.is_letter(c)) }
+
+pub fn has_capital(text: Str) -> Bool { text.chars.any(c => unicode.is_upper(c)) }
+
+pub fn has_lower_case(text: Str) -> Bool { text.chars.any(c => unicode.is_lower(c)) }
 
 fn is_alphanumeric(c: Char) -> Bool { unicode.is_letter(c) or unicode.is_digit(c) }
 

@@ -3,6 +3,7 @@
 // Each glossary phrase, each word and each hyphenated compound is a term. Words with spaces between
 // them are a use of a term if they have its key, so "sign in" is noticed once there's a "signin".
 import ./endings { Ending }
+import ./english
 import ./forms { Form }
 import ./glossary { Glossary, Rule }
 import ./keys { Cursor, Index }
@@ -12,8 +13,9 @@ import ./tally { Group, Occurrence }
 
 type Term {
   rule: Rule? = none,
-  is_acronym: Bool = false,    // Someone wrote it like HTTPS, so its s isn't an ending.
-  forms: Agreement = :unseen,  // Could one spelling explain all of its matches so far?
+  needs_capitals: Bool = false,  // The glossary has it as IT or US, which "it" and "us" aren't.
+  is_acronym: Bool = false,      // Someone wrote it like HTTPS, so its s isn't an ending.
+  forms: Agreement = :unseen,    // Could one spelling explain all of its matches so far?
 }
 
 type Agreement = unseen | agreed(Form) | contested
@@ -26,7 +28,10 @@ pub fn find_groups(words: [Word], style: Glossary) -> List<Group> {
   var lexicon = Lexicon { index: Index.new(), terms: [] }
   for key, rule in style.rules {
     term = lexicon.add(key)
-    lexicon.terms[term].rule = rule
+    lexicon.terms[term] = Term {
+      rule,
+      needs_capitals: english.is_common(key) and style.is_in_capitals(key),
+    }
   }
 
   lexicon.add_written_terms(words)
@@ -70,7 +75,11 @@ fn Lexicon.add(edit self, key: Str) -> Size {
 
 fn Lexicon.add_written_terms(edit self, words: [Word]) {
   for at, word in words {
-    if not prose.has_letter(word.text) { continue }
+    // "IT" isn't a variant of "it", nor the A of "Appendix A" of "a".
+    if not prose.has_letter(word.text) or word.text.size == 1 or english.is_common(word.text) {
+      continue
+    }
+
     term = @add(keys.key_of(words[at..at + 1]))
     if endings.is_acronym_in_s(word.text) { @terms[term].is_acronym = true }
   }
@@ -103,13 +112,24 @@ fn Lexicon.find_matches(self, words: [Word], from: Size, edit matches: List<Matc
       cursor = @index.advance(cursor, keys.link(words[last - 1], words[last])) else return
     }
 
-    if @term_ending_with(cursor, words[last]) is some((term, ending)) {
+    if @term_ending_with(cursor, words[last]) is some((term, ending))
+        and not @terms[term].is_lookalike(words[from..last + 1]) {
       letters = cursor.letters + words[last].text.char_count()
       is_in_glossary = @is_in_glossary(term)
       matches.push(Match { from, to: last + 1, term, ending, letters, is_in_glossary })
     }
 
     cursor = @index.advance(cursor, words[last].text) else return
+  }
+}
+
+// Returns true for ordinary English that only happens to have this term's key.
+fn Term.is_lookalike(self, phrase: [Word]) -> Bool {
+  match phrase {
+    [word] => @needs_capitals and prose.has_lower_case(word.text)
+    [first, second, ..] =>
+      @rule is none and second.joint == :space and english.is_chance_pair(first.text, second.text)
+    [] => false
   }
 }
 

@@ -73,3 +73,22 @@ test "the glossary can allow two spellings, or a word that looks like a plural" 
   expect groups("a window, on Windows, on windows", "prefer: Windows") == ["Windows 1, windows 1"]
   expect groups("use HTTP or HTTPS", "ban: HTTP -> HTTPS") == ["HTTPS 1, HTTP 1"]
 }
+
+test "a title's capitals make no variants, but its hyphens do" {
+  expect groups("# Using the Sign-In Page\n\nSIGN-IN PAGE\n\nOpen the sign-in page.") == []
+  expect groups("# Sign In\n\nA sign-in is a sign-in.") == ["sign-in 2, sign in 1"]
+}
+
+test "a heading that isn't in title case is read as a sentence" {
+  expect groups("# Adding a Webhook\n\n# Test your Webhook\n\nA webhook is a webhook.")
+    == ["webhook 3, Webhook 1"]
+}
+
+test "ordinary English isn't taken for a variant" {
+  expect groups("ask IT if it is in Appendix A, a long way along, or may be, or maybe") == []
+  expect groups("tell us, in the US", "ban: US -> United States") == ["US 1"]
+}
+
+test "the glossary can still rule on ordinary English" {
+  expect groups("log in to it, Very well", "prefer: into\nban: very") == ["in to 1", "Very 1"]
+}
