@@ -41,6 +41,11 @@ pub fn Form.of(words: [Word], ending: Ending? = none) -> Form {
   Form { letters }
 }
 
+// Also fits the spelling whose first letter is in lower case.
+pub fn Form.excuse_first_capital(edit self) {
+  @letters[0].lowered = unicode.lower_char(@letters[0].written)
+}
+
 pub fn Form.fits(self, spelling: Str) -> Bool {
   chars = spelling.char_list()
   chars.size == @letters.size and every at in 0..chars.size { @letters[at].fits(chars[at]) }

@@ -101,14 +101,18 @@ fn Reader.end_block(edit self) {
 // too.
 fn casing_of(block: [Word], last_gap: Str) -> Casing {
   if not block.any(word => has_lower_case(word.text)) { return :capitals }
-  is_title = not last_gap.has('.') and block.all(word => {
-    has_capital(word.text)
-      or not has_letter(word.text)
-      or word.joint == :hyphen
-      or english.is_minor(word.text)
-  })
+  is_title = not last_gap.has('.')
+    and (has_capital(block[0].text) or not has_letter(block[0].text))
+    and block.all(word => fits_title(word))
 
   if is_title { :title } else { :sentence }
+}
+
+fn fits_title(word: Word) -> Bool {
+  has_capital(word.text)
+    or not has_letter(word.text)
+    or word.joint == :hyphen
+    or english.is_minor(word.text)
 }
 
 fn joint_of(gap: Str) -> Joint {

@@ -1,7 +1,7 @@
 // Finds the terms that the documents write in more than one way, and groups their uses.
 //
-// Each glossary phrase, each word and each hyphenated compound is a term. Words with spaces between
-// them are a use of a term if they have its key, so "sign in" is noticed once there's a "signin".
+// Each glossary phrase, word, hyphenated compound and capitalized name is a term. Any words that
+// have a term's key are a use of it, so "sign in" is noticed once there's a "signin".
 import ./endings { Ending }
 import ./english
 import ./forms { Form }
@@ -14,8 +14,9 @@ import ./tally { Group, Occurrence }
 type Term {
   rule: Rule? = none,
   needs_capitals: Bool = false,  // The glossary has it as IT or US, which "it" and "us" aren't.
-  is_acronym: Bool = false,      // Someone wrote it like HTTPS, so its s isn't an ending.
-  forms: Agreement = :unseen,    // Could one spelling explain all of its matches so far?
+  is_acronym: Bool = false,  // Someone wrote it like HTTPS, so its s isn't an ending.
+  is_name: Bool = false,  // Someone wrote it like Control Panel, in the middle of a sentence.
+  forms: Agreement = :unseen,  // Could one spelling explain all of its matches so far?
 }
 
 type Agreement = unseen | agreed(Form) | contested
@@ -38,7 +39,10 @@ pub fn find_groups(words: [Word], style: Glossary) -> List<Group> {
 
   var matches = List<Match>()
   for from in 0..words.size { lexicon.find_matches(words, from, edit matches) }
-  for found in matches { lexicon.terms[found.term].note(form_of(words, found)) }
+  is_in_name = lexicon.words_in_names(words, matches)
+  for found in matches {
+    lexicon.terms[found.term].note(form_of(found, words, is_in_name))
+  }
 
   // A phrase that's always written one way doesn't compete for its words. Otherwise one
   // "Github-hosted" would hide its "Github".
@@ -46,7 +50,11 @@ pub fn find_groups(words: [Word], style: Glossary) -> List<Group> {
 
   var uses = Map<Size, List<Occurrence>>()
   for found in longest.choose(matches, words.size).sorted_by(chosen => chosen.from) {
-    uses.get_or_insert(lexicon.group_of(found.term), []).push(occurrence(words, found))
+    uses.get_or_insert(lexicon.group_of(found.term), []).push(Occurrence {
+      form: form_of(found, words, is_in_name),
+      place: words[found.from].place,
+      text: prose.phrase_text(words[found.from..found.to]),
+    })
   }
 
   uses
@@ -89,6 +97,35 @@ fn Lexicon.add_written_terms(edit self, words: [Word]) {
       _ = @add(keys.key_of(words[from..to]))
     }
   }
+
+  for (from, to) in runs(words, at => {
+    words[at].joint is :space | :hyphen and is_name_part(words[at - 1]) and is_name_part(words[at])
+  }) {
+    term = @add(keys.key_of(words[from..to]))
+    @terms[term].is_name = true
+  }
+}
+
+fn is_name_part(word: Word) -> Bool {
+  is_capitalized(word)
+    and prose.has_lower_case(word.text)
+    and not word.starts_sentence
+    and word.casing == :sentence
+}
+
+fn is_capitalized(word: Word) -> Bool { prose.has_capital(word.text.first_chars(1)) }
+
+// Says for each word whether it's part of a name that has all its capitals.
+fn Lexicon.words_in_names(self, words: [Word], matches: [Match]) -> List<Bool> {
+  var is_in_name = List.filled(words.size, false)
+  for found in matches {
+    phrase = words[found.from..found.to]
+    if @terms[found.term].is_name and phrase.size > 1 and phrase.all(word => is_capitalized(word)) {
+      for at in found.from..found.to { is_in_name[at] = true }
+    }
+  }
+
+  is_in_name
 }
 
 // Returns each longest stretch of two or more words in which all but the first continue it.
@@ -161,15 +198,10 @@ fn Term.note(edit self, take form: Form) {
   }
 }
 
-fn form_of(words: [Word], found: Match) -> Form {
-  Form.of(words[found.from..found.to], found.ending)
-}
-
-fn occurrence(words: [Word], found: Match) -> Occurrence {
-  phrase = words[found.from..found.to]
-  Occurrence {
-    form: form_of(words, found),
-    place: phrase[0].place,
-    text: prose.phrase_text(phrase),
-  }
+// The "Panel" of "Control Panel" isn't a variant of "panel", unless the glossary says so.
+fn form_of(found: Match, words: [Word], is_in_name: [Bool]) -> Form {
+  var form = Form.of(words[found.from..found.to], found.ending)
+  is_name_word = found.to == found.from + 1 and is_in_name[found.from]
+  if is_name_word and not found.is_in_glossary { form.excuse_first_capital() }
+  form
 }

@@ -92,3 +92,14 @@ test "ordinary English isn't taken for a variant" {
 test "the glossary can still rule on ordinary English" {
   expect groups("log in to it, Very well", "prefer: into\nban: very") == ["in to 1", "Very 1"]
 }
+
+test "a name's capitals are compared as a phrase, and not word by word" {
+  expect groups("Control Panel is the Control Panel, a panel that you control.") == []
+  expect groups("the Control Panel, the Control Panel, the control panel, a panel")
+    == ["Control Panel 2, control panel 1"]
+}
+
+test "a name hides no other mistake in its words" {
+  expect groups("on GitHub, GitHub and Github Actions") == ["GitHub 2, Github 1"]
+  expect groups("the Webhook Editor", "prefer: webhook") == ["Webhook 1"]
+}
