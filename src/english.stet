@@ -16,7 +16,7 @@ const other_common_words = word_set("""
 // Each of these means one thing closed up, and another with a space.
 const closed_words = word_set("""
   already altogether always anybody anyone anytime anyway everybody everyday everyone however indeed
-  into maybe nobody onto overall somebody someone sometime sometimes upon within without
+  into maybe nobody onto overall somebody someone sometime sometimes soon upon within without
   """)
 
 // A phrase that starts with one of these is just grammar: "a long", "be low", "for mat".

@@ -127,5 +127,11 @@ fn is_address(token: [u8]) -> Bool {
   has_address_start or token.contains("://") or token.has('@') or is_file_path(token)
 }
 
-// "docs/intro.md" is a path, but "and/or" is prose.
-fn is_file_path(token: [u8]) -> Bool { token.cut_last('/').1 is some(name) and name.has('.') }
+// "src/app.js" and "SIGN-IN.md" name files, but "and/or" and "Node.js" are prose.
+fn is_file_path(token: [u8]) -> Bool {
+  (_, some(extension)) = token.cut_last('.') else return false
+  if token.has('/') { return not extension.has('/') }
+  ["md", "txt", "html", "pdf", "png", "json", "xml", "yaml", "yml"].any(
+    known => extension == known.bytes
+  )
+}

@@ -74,6 +74,10 @@ test "addresses are skipped, and leave their sentence's end" {
     == "/a/D,h,j,l,n and/or o"
 }
 
+test "a file's name is skipped, but not a product's" {
+  expect read("a SIGN-IN.md b Node.js") == "/a,b Node.js"
+}
+
 test "the words after inline markup keep their columns" {
   places = prose.read_words("`é\né` [b](c) d").map(word => (word.place.line, word.place.column))
   expect places == [(2, 5), (2, 11)]

@@ -85,7 +85,9 @@ test "a heading that isn't in title case is read as a sentence" {
 }
 
 test "ordinary English isn't taken for a variant" {
-  expect groups("ask IT if it is in Appendix A, a long way along, or may be, or maybe") == []
+  expect groups(
+    "ask IT if it is in Appendix A, a long way along, or may be, or maybe soon, and so on"
+  ) == []
   expect groups("tell us, in the US", "ban: US -> United States") == ["US 1"]
 }
 
