@@ -12,6 +12,8 @@ pub table Joint | text: Str | is_in_phrase: Bool {
   space         | " "       | true
   hyphen        | "-"       | true
   slash         | "/"       | true
+  comma         | ", "      | false
+  bracket       | " ("      | false
   stop          | " "       | false
 }
 
@@ -24,6 +26,7 @@ pub data Word {
   joint: Joint,
   starts_sentence: Bool,
   casing: Casing = :sentence,
+  closes_bracket: Bool = false,
 }
 
 // Writes words on one line, with their hyphens and slashes.
@@ -86,11 +89,22 @@ fn Reader.add_word(edit self, take text: Text, place: Place) {
       opens_sentence(gap) or (previous.starts_sentence and is_label(previous.text, gap))
   }
 
+  @close_gap()
   @words.push(word)
   @gap = ""
 }
 
+fn Reader.close_gap(edit self) {
+  gap = @gap else return
+  @words[@words.size - 1].closes_bracket = without_quotes(gap).starts_with(")")
+}
+
+fn without_quotes(gap: Str) -> Str {
+  unicode.trim_where(gap, c => c.is_space() or c is '"' | '\'' | '“' | '”' | '‘' | '’')
+}
+
 fn Reader.end_block(edit self) {
+  @close_gap()
   casing = casing_of(@words[@block_start..], @gap else return)
   for edit word in @words[@block_start..] { word.casing = casing }
   @block_start = @words.size
@@ -122,6 +136,8 @@ fn joint_of(gap: Str) -> Joint {
     "" if not gap.is_empty() => :space
     "-" if is_tight => :hyphen
     "/" if is_tight => :slash
+    "," => :comma
+    _ if without_quotes(gap) == "(" => :bracket
     else => :stop
   }
 }

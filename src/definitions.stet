@@ -1,0 +1,72 @@
+// Recognizes where an abbreviation is spelled out: "single sign-on (SSO)" or "SSO (single
+// sign-on)". The words have to supply its letters, or else "SSO (see below)" would count.
+import unicode
+import ./english
+import ./prose { Word }
+
+// If the word at `at` is `abbreviation`, returns the range of words that spell it out there.
+pub fn long_form(words: [Word], at: Size, abbreviation: Str) -> (Int, Int)? {
+  if words[at].joint == :bracket and words[at].closes_bracket {
+    if spelling_start(words[..at], abbreviation) is some(from) { return (from, at) }
+  }
+
+  to = try bracket_end(words, at + 1)
+  from = at + 1 + try spelling_start(words[at + 1..to], abbreviation)
+  if words[at + 1..from].all(word => english.is_minor(word.text)) { (from, to) } else { none }
+}
+
+// If a bracket opens before the word `from` and holds just a phrase, returns where that ends.
+fn bracket_end(words: [Word], from: Size) -> Int? {
+  if (try words.get(from)).joint != :bracket { return none }
+  for at in from..words.size {
+    if at > from and not continues_long_form(words[at]) { return none }
+    if words[at].closes_bracket { return at + 1 }
+  }
+
+  none
+}
+
+fn continues_long_form(word: Word) -> Bool { word.joint.is_in_phrase or word.joint == :comma }
+
+// Finds the longest phrase at the end of `words` that spells the abbreviation. Each word gives its
+// initial and perhaps later letters, as "hypertext" gives HT, but a minor word may give none.
+fn spelling_start(words: [Word], abbreviation: Str) -> Int? {
+  letters = unicode.fold_simple(abbreviation).char_list().filter(c => unicode.is_letter(c))
+
+  // Working backward, these are the numbers of letters that could still be left to supply.
+  var remaining = Set<Int>.of([letters.size]), start: Int? = none
+  for at in reverse 0..words.size {
+    word = words[at]
+    if is_echo(word.text, abbreviation) { break }
+    chars = unicode.fold_simple(word.text).char_list()
+    var next = Set<Int>()
+    for count in remaining {
+      if count < letters.size and english.is_minor(word.text) { next.add(count) }
+      for left in max(count - chars.size, 0)..count {
+        if not supplies(chars, letters[left..count]) { continue }
+        if left == 0 { start = at } else { next.add(left) }
+      }
+    }
+
+    remaining = next
+    if remaining.is_empty() or not continues_long_form(word) { break }
+  }
+
+  start
+}
+
+// "SSL (SSLv3)" and "SSL (ssl)" explain nothing.
+fn is_echo(word: Str, abbreviation: Str) -> Bool {
+  word.starts_with(abbreviation) or unicode.equals_no_case(word, abbreviation)
+}
+
+// An X may stand for "ex", as in XML.
+fn supplies(word: [Char], letters: [Char]) -> Bool {
+  has_initial = word[0] == letters[0] or (letters[0] == 'x' and word is ['e', 'x', ..])
+  var found = 1
+  for c in word[1..] {
+    if letters.get(found) == c { found += 1 }
+  }
+
+  has_initial and found == letters.size
+}
