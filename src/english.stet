@@ -30,6 +30,12 @@ pub fn is_common(word: Str) -> Bool {
   minor_words.has(lower) or other_common_words.has(lower)
 }
 
+// These are written in capitals for stress or as labels, and don't stand for anything.
+pub fn is_often_in_capitals(word: Str) -> Bool {
+  is_common(word)
+    or word.lower_ascii() is "fixme" | "hint" | "info" | "note" | "ok" | "tip" | "todo"
+}
+
 // Returns true if two words with a space between only look like the word that they'd make.
 pub fn is_chance_pair(first: Str, second: Str) -> Bool {
   grammar_words.has(first.lower_ascii()) or closed_words.has("{first}{second}".lower_ascii())

@@ -1,6 +1,7 @@
 import cli
 import io
 import system
+import ./abbreviations
 import ./documents { Document }
 import ./glossary { Glossary }
 import ./prose
@@ -23,7 +24,11 @@ fn check(set: [Document], style: Glossary) -> Text {
     words.append(prose.read_words(document.text, number, document.format()))
   }
 
-  report.render(terms.find_groups(words, style), set.map(document => document.name))
+  report.render(
+    terms.find_groups(words, style),
+    abbreviations.find_problems(words),
+    set.map(document => document.name),
+  )
 }
 
 type BadGlossary { message: Text }

@@ -89,3 +89,28 @@ test "a glossary that's missing or wrong stops the check" with scenarios {
       == refused("rules:2: \"signin\" conflicts with the rule on line 1")
   })
 }
+
+test "abbreviations are followed through the documents in the order given" with scenarios {
+  with_files(
+    [
+      ("a", "The CMS has an API."),
+      ("b", "A content management system (CMS)\nisn't a CMS (case management system)."),
+    ],
+    () => {
+      expect run_command("a b") == found("""
+        CMS is used before it's spelled out, at b:1:3
+                  a:1:5: CMS
+
+        CMS is spelled out inconsistently. No winner: "case management system" and "content management system" are tied
+             1  case management system
+                  b:2:14: case management system
+             1  content management system
+                  b:1:3: content management system
+
+        API is never spelled out (1 use)
+                  a:1:16: API
+        """)
+      expect not run_command("b a").stdout.contains("used before")
+    },
+  )
+}

@@ -1,12 +1,35 @@
 // Writes findings for a person to read. Each location is file:line:column, which editors follow.
 import printf
+import ./abbreviations { Finding }
 import ./prose { Place }
 import ./tally { Group, Row }
 import ./vote { Verdict }
 
 // `names` has each document's name, by its number.
-pub fn render(groups: [Group], names: [Text]) -> Text {
-  groups.map(group => "{advice(group.verdict)}\n{rows_text(group.rows, names)}").join("\n")
+pub fn render(groups: [Group], findings: [Finding], names: [Text]) -> Text {
+  sections = groups.map(group => group_text(group, names))
+    + findings.map(finding => finding_text(finding, names))
+  sections.join("\n")
+}
+
+fn group_text(group: Group, names: [Text]) -> Text {
+  "{advice(group.verdict)}\n{rows_text(group.rows, names)}"
+}
+
+fn finding_text(finding: Finding, names: [Text]) -> Text {
+  short = finding.abbreviation
+  match finding.problem {
+    :used_early(uses, place) => {
+      lines = uses.map(word => use_line(word.place, word.text, names)).join("")
+      "{short} is used before it's spelled out, at {location(place, names)}\n{lines}"
+    }
+    :never_spelled_out(first, count) => {
+      line = use_line(first.place, first.text, names)
+      "{short} is never spelled out ({count.with_noun("use", "uses")})\n{line}"
+    }
+    :spelled_out_differently(group) =>
+      "{short} is spelled out inconsistently. {group_text(group, names)}"
+  }
 }
 
 fn advice(verdict: Verdict) -> Text {

@@ -1,0 +1,44 @@
+import ./summaries
+
+fn problems(text: Str) -> List<Text> {
+  find_problems(prose.read_words(text)).map(finding => {
+    details = match finding.problem {
+      :used_early(uses, place) => "on {uses.map(word => word.place.line)} before {place.line}"
+      :never_spelled_out(first, count) => "never, {count} from {first.place.line}"
+      :spelled_out_differently(group) => summaries.counts(group)
+    }
+
+    "{finding.abbreviation}: {details}"
+  })
+}
+
+test "an abbreviation that's spelled out first is fine" {
+  expect problems(
+    each("Use single sign-on (SSO). SSO works.", "Use SSO (single sign-on). SSO works.")
+  ) == []
+}
+
+test "each use before the first definition is listed, whatever its ending" {
+  expect problems("Two VMs,\na VM's disk,\nvirtual machines (VMs),\na VM,\na virtual machine (VM)")
+    == ["VM: on [1, 2] before 3"]
+  expect problems("# IoT\nThe Internet of Things (IoT)") == ["IoT: on [1] before 2"]
+}
+
+test "an abbreviation that's never spelled out is reported once" {
+  expect problems("a b\nan API, two APIs") == ["API: never, 2 from 2"]
+}
+
+test "other capitals needn't be spelled out" {
+  expect problems("# FAQ\n\nNOTE: do NOT STOP at part IV of GitHub's README, or stop on UTF8.")
+    == []
+}
+
+test "different long forms compete" {
+  expect problems(
+    "a content management system (CMS), CMS (case management system), case management systems (CMS)"
+  ) == ["CMS: case management system 2, content management system 1"]
+}
+
+test "variants of one long form don't" {
+  expect problems("Single Sign-On (SSO) is single sign\non (SSO), or single sign-ons (SSOs).") == []
+}
