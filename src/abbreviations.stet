@@ -2,9 +2,9 @@
 // The documents are read as one, in order.
 import unicode
 import ./definitions
-import ./endings { Ending }
 import ./english
 import ./forms { Form }
+import ./glossary { Glossary, Phrase }
 import ./keys
 import ./prose { Place, Word }
 import ./tally { Group, Occurrence }
@@ -21,45 +21,34 @@ data Definition { at: Size, from: Int, to: Int }
 type History { uses: List<Size> = [], definitions: List<Definition> = [] }
 
 // Returns the findings in the order of their abbreviations' first uses.
-pub fn find_problems(words: [Word]) -> List<Finding> {
+pub fn find_problems(words: [Word], style: Glossary) -> List<Finding> {
   var histories = Map<Text, History>(), ordinary_words = Set<Str>()
   for at, word in words {
-    abbreviation = abbreviation_in(word.text) else {
+    abbreviation = abbreviation_in(word.text, style) else {
       ordinary_words.add(word.text)
       continue
     }
 
     edit history = histories.get_or_insert(abbreviation, History {})
     history.uses.push(at)
-    if definitions.long_form(words, at, abbreviation) is some((from, to)) {
+    official_key = style.long_forms.get(abbreviation)?.key
+    if definitions.long_form(words, at, abbreviation, official_key) is some((from, to)) {
       history.definitions.push(Definition { at, from, to })
     }
   }
 
   var findings = List<Finding>()
   for abbreviation, history in histories {
-    if history.definitions.is_empty() {
-      uses = history.uses.filter(at => words[at].casing != :capitals)
-      if uses.first() is some(first) and needs_spelling_out(abbreviation, ordinary_words) {
-        findings.push(Finding {
-          abbreviation,
-          problem: :never_spelled_out(words[first], history.uses.size),
-        })
-      }
-
+    if history.definitions.is_empty()
+        and not needs_spelling_out(abbreviation, style, ordinary_words) {
       continue
     }
 
-    first = history.definitions[0]
-    early = uses_before(history.uses, first.at).map(at => words[at])
-    if not early.is_empty() {
-      findings.push(Finding {
-        abbreviation,
-        problem: :used_early(early, words[min(first.at, first.from)].place),
-      })
+    if history.order_problem(words) is some(problem) {
+      findings.push(Finding { abbreviation, problem })
     }
 
-    group = compare_long_forms(history.definitions, words)
+    group = compare_long_forms(history.definitions, words, style.long_forms.get(abbreviation))
     if group.has_findings() {
       findings.push(Finding { abbreviation, problem: :spelled_out_differently(group) })
     }
@@ -68,10 +57,20 @@ pub fn find_problems(words: [Word]) -> List<Finding> {
   findings
 }
 
-fn uses_before(uses: [Size], definition: Size) -> List<Size> { uses.filter(at => at < definition) }
+fn History.order_problem(self, words: [Word]) -> Problem? {
+  first = @definitions.first() else {
+    // Text that's all in capitals is no sign of an abbreviation.
+    at = try @uses.first_where(use => words[use].casing != :capitals)
+    return :never_spelled_out(words[at], @uses.size)
+  }
+
+  early = @uses.filter(at => at < first.at).map(at => words[at])
+  if early.is_empty() { none } else { :used_early(early, words[min(first.at, first.from)].place) }
+}
 
 // Any word with two capitals could be an abbreviation, such as SSO, IoT or the API of "APIs".
-fn abbreviation_in(word: Str) -> Str? {
+fn abbreviation_in(word: Str, style: Glossary) -> Str? {
+  if style.long_forms.has(word) { return word }
   if word.char_list().count(c => unicode.is_upper(c)) < 2 { return none }
   if word.strip_suffix("'s") is some(owner) { return owner }
   if word.strip_suffix("s") is some(one) and not prose.has_lower_case(one.last_bytes(1)) {
@@ -81,9 +80,11 @@ fn abbreviation_in(word: Str) -> Str? {
   }
 }
 
-// With no definition to go by, only a few plain capitals are taken for an abbreviation, and not if
-// they're a Roman numeral or an ordinary word that's being stressed.
-fn needs_spelling_out(abbreviation: Str, ordinary_words: Set<Str>) -> Bool {
+// With no definition or glossary to go by, only a few plain capitals are taken for an abbreviation,
+// and not if they're a Roman numeral or an ordinary word that's being stressed.
+fn needs_spelling_out(abbreviation: Str, style: Glossary, ordinary_words: Set<Str>) -> Bool {
+  if style.prefers_or_bans(abbreviation) { return false }
+  if style.long_forms.has(abbreviation) { return true }
   abbreviation.char_count() <= 5
     and abbreviation.chars.all(c => unicode.is_upper(c))
     and not abbreviation.chars.all(c => c is 'I' | 'V' | 'X')
@@ -93,20 +94,20 @@ fn needs_spelling_out(abbreviation: Str, ordinary_words: Set<Str>) -> Bool {
 
 // Long forms that differ only as a term's variants do are one way of spelling it out. Those
 // differences are reported with the terms.
-fn compare_long_forms(found: [Definition], words: [Word]) -> Group {
+fn compare_long_forms(found: [Definition], words: [Word], official: Phrase?) -> Group {
   var ways = Map<Text, Text>()  // From each key to the first long form that had it.
+  if official is some(long) { ways[long.key] = long.spelling }
   occurrences = found.map(definition => {
     phrase = words[definition.from..definition.to]
     text = prose.phrase_text(phrase)
     Occurrence { form: Form.exact(way_of(edit ways, phrase)), place: phrase[0].place, text }
   })
 
-  tally.tally(occurrences, none)
+  tally.tally(occurrences, if official is some(long) { [long.spelling] } else { none })
 }
 
 fn way_of(edit ways: Map<Text, Text>, phrase: [Word]) -> Text {
-  key = keys.key_of(phrase)
-  variants = [key] + Ending.all.filter_map(ending => ending.base_of(key))
+  variants = keys.variants(phrase)
   way = variants.filter_map(variant => ways.get(variant)).first() else prose.phrase_text(phrase)
   for variant in variants { _ = ways.get_or_insert(variant, way) }
   way

@@ -1,7 +1,7 @@
 import ./summaries
 
-fn problems(text: Str) -> List<Text> {
-  find_problems(prose.read_words(text)).map(finding => {
+fn problems(text: Str, rules: Str = "") -> List<Text> {
+  find_problems(prose.read_words(text), glossary.parse(rules)).map(finding => {
     details = match finding.problem {
       :used_early(uses, place) => "on {uses.map(word => word.place.line)} before {place.line}"
       :never_spelled_out(first, count) => "never, {count} from {first.place.line}"
@@ -41,4 +41,21 @@ test "different long forms compete" {
 
 test "variants of one long form don't" {
   expect problems("Single Sign-On (SSO) is single sign\non (SSO), or single sign-ons (SSOs).") == []
+}
+
+test "the glossary's long form outranks the majority's" {
+  rules = "abbreviation: CMS = content management system"
+  expect problems("a case management system (CMS), case management system (CMS)", rules)
+    == ["CMS: case management system 2"]
+  expect problems("Content-management systems (CMS)", rules) == []
+}
+
+test "the glossary can give an abbreviation that the letters wouldn't" {
+  rules = "abbreviation: K8s = Kubernetes"
+  expect problems("on K8s,\non Kubernetes (K8s)", rules) == ["K8s: on [1] before 2"]
+  expect problems("on K8s", rules) == ["K8s: never, 1 from 1"]
+}
+
+test "an abbreviation that the glossary prefers needn't be spelled out" {
+  expect problems("an API", "prefer: API") == []
 }

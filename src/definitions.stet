@@ -2,16 +2,22 @@
 // sign-on)". The words have to supply its letters, or else "SSO (see below)" would count.
 import unicode
 import ./english
+import ./keys
 import ./prose { Word }
 
 // If the word at `at` is `abbreviation`, returns the range of words that spell it out there.
-pub fn long_form(words: [Word], at: Size, abbreviation: Str) -> (Int, Int)? {
+pub fn long_form(
+  words: [Word],
+  at: Size,
+  abbreviation: Str,
+  official_key: Text? = none,
+) -> (Int, Int)? {
   if words[at].joint == :bracket and words[at].closes_bracket {
-    if spelling_start(words[..at], abbreviation) is some(from) { return (from, at) }
+    if long_form_start(words[..at], abbreviation, official_key) is some(from) { return (from, at) }
   }
 
   to = try bracket_end(words, at + 1)
-  from = at + 1 + try spelling_start(words[at + 1..to], abbreviation)
+  from = at + 1 + try long_form_start(words[at + 1..to], abbreviation, official_key)
   if words[at + 1..from].all(word => english.is_minor(word.text)) { (from, to) } else { none }
 }
 
@@ -19,14 +25,28 @@ pub fn long_form(words: [Word], at: Size, abbreviation: Str) -> (Int, Int)? {
 fn bracket_end(words: [Word], from: Size) -> Int? {
   if (try words.get(from)).joint != :bracket { return none }
   for at in from..words.size {
-    if at > from and not continues_long_form(words[at]) { return none }
+    if at > from and not words[at].joint.is_in_long_form { return none }
     if words[at].closes_bracket { return at + 1 }
   }
 
   none
 }
 
-fn continues_long_form(word: Word) -> Bool { word.joint.is_in_phrase or word.joint == :comma }
+// The glossary's long form counts whatever its letters are, as "Kubernetes" does for K8s.
+fn long_form_start(words: [Word], abbreviation: Str, official_key: Text?) -> Int? {
+  key = official_key else return spelling_start(words, abbreviation)
+  key_start(words, key) else spelling_start(words, abbreviation)
+}
+
+// Finds the phrase at the end of `words` that has this key, apart from an ending.
+fn key_start(words: [Word], key: Str) -> Int? {
+  for at in reverse max(words.size - key.size, 0)..words.size {
+    if keys.variants(words[at..]).any(variant => variant == key) { return at }
+    if not words[at].joint.is_in_long_form { break }
+  }
+
+  none
+}
 
 // Finds the longest phrase at the end of `words` that spells the abbreviation. Each word gives its
 // initial and perhaps later letters, as "hypertext" gives HT, but a minor word may give none.
@@ -49,7 +69,7 @@ fn spelling_start(words: [Word], abbreviation: Str) -> Int? {
     }
 
     remaining = next
-    if remaining.is_empty() or not continues_long_form(word) { break }
+    if remaining.is_empty() or not word.joint.is_in_long_form { break }
   }
 
   start

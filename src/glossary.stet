@@ -10,23 +10,33 @@ pub type Rule = prefer(List<Text>) | replace(Text) | ban
 pub type Glossary {
   pub readonly rules: Map<Text, Rule> = Map(),
   sources: Map<Text, Phrase> = Map(),
+  pub readonly long_forms: Map<Text, Phrase> = Map(),  // by abbreviation
+  named: Set<Text> = Set(),  // every spelling on a line that prefers or bans it
 }
 
 pub data Invalid { line: Int, problem: Problem }
 
-pub type Problem = not_a_rule | not_a_phrase(Text) | conflict(phrase: Text, other_line: Int)
+pub type Problem =
+  | not_a_rule
+  | not_a_phrase(Text)
+  | not_a_word(Text)
+  | conflict(phrase: Text, other_line: Int)
 
 pub fn Problem.message(self) -> Text {
   match self {
-    :not_a_rule => "expected \"prefer:\" or \"ban:\""
+    :not_a_rule => "expected \"prefer: A\", \"ban: A\", \"ban: A -> B\" or \"abbreviation: A = B\""
     :not_a_phrase(text) => "\"{text}\" isn't words joined by spaces, hyphens or slashes"
+    :not_a_word(text) => "\"{text}\" isn't a single word"
     :conflict(phrase, other_line) => "\"{phrase}\" conflicts with the rule on line {other_line}"
   }
 }
 
-data Phrase { spelling: Text, key: Text, line: Int }
+pub data Phrase { spelling: Text, key: Text, line: Int }
 
-type Entry = prefer(List<Phrase>) | ban(phrases: List<Phrase>, replacement: Phrase?)
+type Entry =
+  | prefer(List<Phrase>)
+  | ban(phrases: List<Phrase>, replacement: Phrase?)
+  | abbreviation(short: Phrase, long: Phrase)
 
 pub fn Glossary.empty() -> Glossary { Glossary {} }
 
@@ -35,6 +45,8 @@ pub fn Glossary.is_in_capitals(self, key: Str) -> Bool {
     and prose.has_capital(phrase.spelling)
     and not prose.has_lower_case(phrase.spelling)
 }
+
+pub fn Glossary.prefers_or_bans(self, spelling: Str) -> Bool { @named.has(spelling) }
 
 pub fn parse(text: Str) -> Glossary {
   var entries = List<Entry>()
@@ -50,16 +62,19 @@ pub fn parse(text: Str) -> Glossary {
   for entry in entries {
     if entry is :prefer(phrases) {
       for phrase in phrases { glossary.prefer(phrase, phrases) }
+      glossary.named.extend(phrases.map(phrase => phrase.spelling))
     }
   }
 
   for entry in entries {
     if entry is :ban(_, some(replacement)) { glossary.prefer(replacement, [replacement]) }
+    if entry is :abbreviation(short, long) { glossary.abbreviate(short, long) }
   }
 
   for entry in entries {
     if entry is :ban(phrases, replacement) {
       for phrase in phrases { glossary.ban(phrase, replacement) }
+      glossary.named.extend(phrases.map(phrase => phrase.spelling))
     }
   }
 
@@ -71,9 +86,12 @@ fn parse_entry(rule: Str, line: Int) -> Entry {
     ("prefer", some(list)) => :prefer(parse_phrases(list, line))
     ("ban", some(rest)) => {
       (list, replacement) = rest.cut_text("->")
+      if replacement?.has(',') == true { fail Invalid { line, problem: :not_a_rule } }
       phrases = parse_phrases(list, line)
       :ban(phrases, if replacement is some(text) { parse_phrase(text, line) } else { none })
     }
+    ("abbreviation", some(rest)) if rest.cut('=') is (short, some(long)) =>
+      :abbreviation(parse_word(short, line), parse_phrase(long, line))
     else => fail Invalid { line, problem: :not_a_rule }
   }
 }
@@ -82,6 +100,15 @@ fn parse_phrases(list: Str, line: Int) -> List<Phrase> {
   var phrases = List<Phrase>()
   for text in list.split(',') { phrases.push(parse_phrase(text, line)) }
   phrases
+}
+
+fn parse_word(text: Str, line: Int) -> Phrase {
+  phrase = parse_phrase(text, line)
+  if prose.read_words(phrase.spelling).size > 1 {
+    fail Invalid { line, problem: :not_a_word(phrase.spelling) }
+  }
+
+  phrase
 }
 
 fn parse_phrase(padded: Str, line: Int) -> Phrase {
@@ -96,7 +123,7 @@ fn parse_phrase(padded: Str, line: Int) -> Phrase {
 fn is_phrase(text: Str, words: [Word]) -> Bool {
   last = words.last() else return false
   words[0].place.column == 1
-    and words[1..].all(word => word.joint.is_in_phrase)
+    and words[1..].all(word => word.joint.is_in_long_form)
     and text.trim_suffix(".").char_list().last() == last.text.char_list().last()
 }
 
@@ -109,6 +136,16 @@ fn Glossary.prefer(edit self, phrase: Phrase, same_line: [Phrase]) {
     some(:prefer(spellings)) if spellings.has(phrase.spelling) => {}
     else => fail @conflict(phrase)
   }
+}
+
+fn Glossary.abbreviate(edit self, short: Phrase, long: Phrase) {
+  if @long_forms.get(short.spelling) is some(earlier) and earlier.key != long.key {
+    fail Invalid { line: long.line, problem: :conflict(long.spelling, earlier.line) }
+  }
+
+  @long_forms[short.spelling] = long
+  @prefer(short, [short])
+  @prefer(long, [long])
 }
 
 fn Glossary.ban(edit self, phrase: Phrase, replacement: Phrase?) {

@@ -32,6 +32,7 @@ test "rules that disagree are refused" {
     "prefer: login\nban: log-in -> sign-in",
     "ban: a -> b\nban: b -> c",
     "ban: a -> b\nban: a -> c",
+    "abbreviation: PC = personal computer\nabbreviation: PC = program counter",
   )
 
   expect parse(text) fails Invalid { line: 2, problem: :conflict(_, 1) }
@@ -46,4 +47,15 @@ test "a line that isn't a rule is refused" {
   expect parse(
     each("prefer:", "ban: a,", "ban: a ->", "ban: --force", "ban: a!", "prefer: a -> b")
   ) fails Invalid { line: 1, problem: :not_a_phrase(_) }
+}
+
+test "an abbreviation and its long form are both preferred spellings" {
+  style = parse("abbreviation: RW = read, write")
+  expect style.long_forms.get("RW")?.spelling == "read, write"
+  expect style.rules.values() == [:prefer(["RW"]), :prefer(["read, write"])]
+  expect parse("abbreviation: R W = read write") fails Invalid { line: 1, problem: :not_a_word(_) }
+  expect parse(each("abbreviation: RW", "ban: a -> b, c")) fails Invalid {
+    line: 1,
+    problem: :not_a_rule,
+  }
 }

@@ -1,5 +1,6 @@
 // A phrase's key is what's left without its spaces, hyphens and capitals, so variants share a key.
 import unicode
+import ./endings { Ending }
 import ./prose { Word }
 
 pub fn key_of(words: [Word]) -> Text {
@@ -10,6 +11,12 @@ pub fn key_of(words: [Word]) -> Text {
   }
 
   key
+}
+
+// Returns the phrase's key, and then each that it could have without an ending.
+pub fn variants(words: [Word]) -> List<Text> {
+  key = key_of(words)
+  [key] + Ending.all.filter_map(ending => ending.base_of(key))
 }
 
 // What a key has between two words. Numbers stay apart, since "1-2" isn't a way to write "12".

@@ -26,7 +26,7 @@ fn check(set: [Document], style: Glossary) -> Text {
 
   report.render(
     terms.find_groups(words, style),
-    abbreviations.find_problems(words),
+    abbreviations.find_problems(words, style),
     set.map(document => document.name),
   )
 }

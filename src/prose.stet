@@ -7,14 +7,15 @@ import ./markup { Format }
 // Lines and columns count from 1, and columns count characters.
 pub data Place { document: Int, line: Int, column: Int }
 
-// What separates a word from the one before it. `text` is how a report writes that.
-pub table Joint | text: Str | is_in_phrase: Bool {
-  space         | " "       | true
-  hyphen        | "-"       | true
-  slash         | "/"       | true
-  comma         | ", "      | false
-  bracket       | " ("      | false
-  stop          | " "       | false
+// What separates a word from the one before it. `text` is how a report writes that. The long form
+// of an abbreviation may have commas, as CRUD's does, which no other phrase may.
+pub table Joint | text: Str | is_in_phrase: Bool | is_in_long_form: Bool {
+  space         | " "       | true               | true
+  hyphen        | "-"       | true               | true
+  slash         | "/"       | true               | true
+  comma         | ", "      | false              | true
+  bracket       | " ("      | false              | false
+  stop          | " "       | false              | false
 }
 
 // How the block around a word is capitalized: Like this, Like This or LIKE THIS.
