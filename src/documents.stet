@@ -15,12 +15,54 @@ fn format_of(name: Str) -> Format? {
   }
 }
 
-// With no operands, the one document is standard input.
-pub fn load(operands: [cli.File]) -> List<Document> {
+// `seen` identifies the files that were read, so that one that's named twice is counted once.
+type Loader { documents: List<Document> = [], seen: Set<(Int, Int)> = Set() }
+
+pub type EmptyFolder { pub name: Text }
+
+// With no operands, the one document is standard input. The glossary is never a document, even if
+// it's in a folder that's named.
+pub fn load(operands: [cli.File], glossary: cli.File?) -> List<Document> {
   if operands.is_empty() {
     text = io.read_stdin().into_text() else fail io.error("standard input", :not_utf8)
     return [Document { name: "stdin", text }]
   }
 
-  operands.map(file => Document { name: file.text(), text: io.read_text(file.path()) })
+  var loader = Loader {}
+  if glossary is some(file) { _ = loader.is_new(file.path()) }
+  for operand in operands {
+    if io.stat(operand.path())?.kind == :folder {
+      loader.add_folder(operand.path(), operand.text())
+    } else {
+      loader.add_file(operand.path(), operand.text())
+    }
+  }
+
+  loader.documents
+}
+
+fn Loader.add_folder(edit self, folder: Path, name: Str) {
+  entries = io.walk(folder, enter: below => not is_hidden(below)).filter(entry => {
+    entry.stat.kind == :file and not is_hidden(entry.name) and format_of(entry.name) is not none
+  })
+
+  // Finding nothing to read mustn't look like finding nothing wrong.
+  if entries.is_empty() { fail EmptyFolder { name } }
+  for entry in entries {
+    path = folder.inside(entry.name) else panic("a walk stays inside its folder")
+    @add_file(path, "{name.trim_end_chars("/")}/{entry.name}")
+  }
+}
+
+fn is_hidden(path: Str) -> Bool { path.split('/').any(name => name.starts_with(".")) }
+
+fn Loader.add_file(edit self, path: Path, name: Str) {
+  if @is_new(path) { @documents.push(Document { name, text: io.read_text(path) }) }
+}
+
+fn Loader.is_new(edit self, path: Path) -> Bool {
+  stat = io.stat(path) else fail io.error(path, :missing)
+  is_new = not @seen.has((stat.device, stat.inode))
+  @seen.add((stat.device, stat.inode))
+  is_new
 }

@@ -11,7 +11,7 @@ import ./terms
 // Finds competing spellings, hyphenations and abbreviations in a set of documents.
 // Exits with 0 if they're consistent, 1 if it finds anything, and 2 if it can't check them.
 data Options {
-  paths: List<cli.File>,  // the documents, in reading order (default: standard input)
+  paths: List<cli.File>,  // files or folders, in reading order (default: standard input)
   glossary: cli.File?,    // a file of preferred and banned phrases
 }
 
@@ -42,7 +42,7 @@ fn load_glossary(file: cli.File) -> Glossary {
 
 fn run(options: Options) -> u8 {
   style = if options.glossary is some(file) { load_glossary(file) } else { Glossary.empty() }
-  findings = check(documents.load(options.paths), style)
+  findings = check(documents.load(options.paths, options.glossary), style)
   io.with_stdout(add => add(findings))
   if findings.is_empty() { 0 } else { 1 }
 }
@@ -52,6 +52,8 @@ fn main() -> u8 {
   run(options) catch e {
     match e {
       io.Error(reason) => io.report(2, "terms: {reason}")
+      documents.EmptyFolder(folder) =>
+        io.report(2, "terms: {folder.name} has no Markdown or text files")
       BadGlossary(bad) => io.report(2, "terms: {system.unquoted_line(bad.message)}")
     }
   }

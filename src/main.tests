@@ -114,3 +114,37 @@ test "abbreviations are followed through the documents in the order given" with 
     },
   )
 }
+
+test "a folder's Markdown and text files are read, but not hidden files or the glossary"
+    with scenarios {
+  with_files(
+    [
+      ("docs/b/two.TXT", "    an email"),
+      ("docs/a.md", "an email\n\n    an email in code"),
+      ("docs/app.js", "an email"),
+      ("docs/.drafts/c.md", "an email"),
+      ("docs/rules.txt", "prefer: e-mail\nban: email"),
+    ],
+    () => {
+      expect run_command("-g docs/rules.txt docs/") == found("""
+        Use "e-mail" (glossary)
+             2  email
+                  docs/a.md:1:4: email
+                  docs/b/two.TXT:1:8: email
+        """)
+    },
+  )
+}
+
+test "a file that's named twice is counted once" with scenarios {
+  with_files([("docs/a.md", "an email"), ("docs/b.md", "an e-mail")], () => {
+    expect run_command("docs docs/a.md ./docs/a.md") == run_command("docs")
+    expect run_command("docs").stdout.starts_with("No winner")
+  })
+}
+
+test "a folder with no documents stops the check" with scenarios {
+  with_files([("docs/app.js", "")], () => {
+    expect run_command("docs") == refused("docs has no Markdown or text files")
+  })
+}
