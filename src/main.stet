@@ -18,7 +18,7 @@ data Options {
 Options is cli.Cli { paths as "PATH", glossary as "-g --glossary FILE" }
 
 // Returns the report, which is empty if there's nothing to find.
-fn check(set: [Document], style: Glossary) -> Text {
+pub fn check(set: [Document], style: Glossary) -> Text {
   var words = List<prose.Word>()
   for number, document in set {
     words.append(prose.read_words(document.text, number, document.format()))

@@ -148,3 +148,57 @@ test "a folder with no documents stops the check" with scenarios {
     expect run_command("docs") == refused("docs has no Markdown or text files")
   })
 }
+
+table Piece   | text: Str {
+  sign        | "sign"
+  word_in     | "in"
+  signins     | "signins"
+  capital     | "Sign"
+  short       | "SI"
+  accent      | "É"
+  digit       | "1"
+  space       | " "
+  indent      | "    "
+  newline     | "\n"
+  return_key  | "\r"
+  hyphen      | "-"
+  dot         | "."
+  slash       | "/"
+  quote       | ">"
+  hash        | "#"
+  tick        | "`"
+  fence       | "```"
+  star        | "*"
+  open        | "("
+  close       | ")"
+  open_link   | "["
+  close_link  | "]"
+  tag         | "<"
+  code        | "<code>"
+  end_code    | "</code>"
+  comment     | "<!--"
+  end_comment | "-->"
+  entity      | "&"
+  semicolon   | ";"
+}
+
+test "whatever the markup, each listed place has the word that's reported there" (
+  pieces: List<Piece>,
+) {
+  text = pieces.map(piece => piece.text).join("")
+  findings =
+    check([Document { name: "a.md", text }], glossary.parse("prefer: sign-in\nban: sign, in, é, 1"))
+  for line in findings.lines() {
+    listing = line.trim().strip_prefix("a.md:") else continue
+    [row, column, phrase] = listing.split_n(':', 3) else panic("a place and a phrase")
+    source = text.lines()[(row.to_int() else panic("a line")) - 1].char_list()
+    first_word = phrase.trim().split_in(ascii_set(" -/"))[0].char_list()
+    at = (column.to_int() else panic("a column")) - 1
+    expect source[at..at + first_word.size] == first_word
+  }
+}
+
+test "any text can be checked, and any glossary is read or refused" (text: Text) {
+  _ = check([Document { name: each("a.md", "a.txt"), text }], Glossary.empty())
+  _ = glossary.parse("{each("", "prefer:", "ban:", "abbreviation: A =")}{text}") catch _ { return }
+}

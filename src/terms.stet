@@ -13,6 +13,7 @@ import ./tally { Group, Occurrence }
 
 type Term {
   rule: Rule? = none,
+  is_guess: Bool = false,  // It's a term less an ending, and hasn't been seen without one.
   needs_capitals: Bool = false,  // The glossary has it as IT or US, which "it" and "us" aren't.
   is_acronym: Bool = false,  // Someone wrote it like HTTPS, so its s isn't an ending.
   is_name: Bool = false,  // Someone wrote it like Control Panel, in the middle of a sentence.
@@ -36,9 +37,9 @@ pub fn find_groups(words: [Word], style: Glossary) -> List<Group> {
   }
 
   lexicon.add_written_terms(words)
+  lexicon.confirm_guesses(words)
 
-  var matches = List<Match>()
-  for from in 0..words.size { lexicon.find_matches(words, from, edit matches) }
+  var matches = lexicon.find_matches(words)
   is_in_name = lexicon.words_in_names(words, matches)
   for found in matches {
     lexicon.terms[found.term].note(form_of(found, words, is_in_name))
@@ -75,10 +76,32 @@ fn Term.allowed(self) -> List<Text>? {
   }
 }
 
-fn Lexicon.add(edit self, key: Str) -> Size {
+fn Lexicon.add(edit self, key: Str, is_guess: Bool = false) -> Size {
   number = @index.add(key)
-  if number == @terms.size { @terms.push(Term {}) }
+  if number == @terms.size { @terms.push(Term { is_guess: true }) }
+  if is_guess or not @terms[number].is_guess { return number }
+
+  @terms[number].is_guess = false
+  for base in Ending.all.filter_map(ending => ending.base_of(key)) {
+    if not english.is_common(base) { _ = @add(base, is_guess: true) }
+  }
+
   number
+}
+
+// "sign-ins" suggests a term "signin", which is real if someone wrote it, even just as "sign in".
+fn Lexicon.confirm_guesses(edit self, words: [Word]) {
+  var seen = Set<Size>()
+  for from in 0..words.size {
+    @each_phrase(words, from, (last, cursor) => {
+      term = @index.number_after(cursor, words[last].text) else return
+      if @terms[term].is_guess and not @terms[term].is_lookalike(words[from..last + 1]) {
+        seen.add(term)
+      }
+    })
+  }
+
+  for term in seen { @terms[term].is_guess = false }
 }
 
 fn Lexicon.add_written_terms(edit self, words: [Word]) {
@@ -140,8 +163,9 @@ fn runs(words: [Word], continues: fn(Int) -> Bool) -> List<(Int, Int)> {
   found
 }
 
-// Adds each phrase that starts at the word `from` and spells a term.
-fn Lexicon.find_matches(self, words: [Word], from: Size, edit matches: List<Match>) {
+// Visits the last word of each phrase that starts at `from` and could be a term. The cursor has
+// passed the words before that one.
+fn Lexicon.each_phrase(self, words: [Word], from: Size, visit: fn(Size, Cursor)) {
   var cursor = Cursor {}
   for last in from..words.size {
     if last > from {
@@ -149,15 +173,25 @@ fn Lexicon.find_matches(self, words: [Word], from: Size, edit matches: List<Matc
       cursor = @index.advance(cursor, keys.link(words[last - 1], words[last])) else return
     }
 
-    if @term_ending_with(cursor, words[last]) is some((term, ending))
-        and not @terms[term].is_lookalike(words[from..last + 1]) {
+    visit(last, cursor)
+    cursor = @index.advance(cursor, words[last].text) else return
+  }
+}
+
+// Returns every phrase that spells a term, in order of where it starts. They may overlap.
+fn Lexicon.find_matches(self, words: [Word]) -> List<Match> {
+  var matches = List<Match>()
+  for from in 0..words.size {
+    @each_phrase(words, from, (last, cursor) => {
+      (term, ending) = @term_ending_with(cursor, words[last]) else return
+      if @terms[term].is_lookalike(words[from..last + 1]) { return }
       letters = cursor.letters + words[last].text.char_count()
       is_in_glossary = @is_in_glossary(term)
       matches.push(Match { from, to: last + 1, term, ending, letters, is_in_glossary })
-    }
-
-    cursor = @index.advance(cursor, words[last].text) else return
+    })
   }
+
+  matches
 }
 
 // Returns true for ordinary English that only happens to have this term's key.
@@ -184,6 +218,7 @@ fn Lexicon.term_ending_with(self, cursor: Cursor, word: Word) -> (Size, Ending?)
   for ending in Ending.all {
     base = ending.base_of(word.text) else continue
     term = @index.number_after(cursor, base) else continue
+    if @terms[term].is_guess { continue }
     if not is_acronym or @is_in_glossary(term) { return (term, ending) }
   }
 

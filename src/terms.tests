@@ -28,6 +28,10 @@ test "a compound that has no rival hides nothing" {
   expect groups("on GitHub, on GitHub, a Github-hosted runner") == ["GitHub 2, Github 1"]
 }
 
+test "part of a compound doesn't make a term" {
+  expect groups("a state-of-the-art view of the end of the road") == []
+}
+
 test "numbers aren't run together" {
   expect groups("steps 1-2, 1 2 and 12, v1 2 and v12") == []
   expect groups("in UTF-8, UTF-8 or UTF8") == ["UTF-8 2, UTF8 1"]
@@ -37,6 +41,10 @@ test "a use with an ending counts under its spelling" {
   expect groups("the sign-ins, sign-in's, signin, sign ins") == ["sign-in 2, sign in 1, signin 1"]
   expect groups("we e-mailed, emailing, email") == ["email 2, e-mail 1"]
   expect groups("the sub-queries, a subquery, a subquery") == ["subquery 2, sub-query 1"]
+}
+
+test "a term is found even if it's only hyphenated or closed up with an ending" {
+  expect groups("we sign in, sign in, for sign-ins") == ["sign in 2, sign-in 1"]
 }
 
 test "an ending alone is no variant" {
