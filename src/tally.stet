@@ -16,6 +16,14 @@ pub fn Group.has_findings(self) -> Bool { @rows.any(row => not row.listed.is_emp
 
 // `allowed` has the spellings that the glossary allows, and is none if it doesn't know the term.
 pub fn tally(occurrences: [Occurrence], allowed: List<Text>?) -> Group {
+  // Each use is counted once, and as many are listed as go against the verdict.
+  claim result.rows.sum(row => row.count) == occurrences.size
+  claim result.rows.sum(row => row.listed.size)
+    == occurrences.count(use => not is_right(use.form, result.verdict))
+
+  // Whenever the glossary knows the term, its spellings are the verdict.
+  claim if allowed is some(spellings) { result.verdict == :glossary(spellings) }
+
   preferred = allowed else []
   candidates = count_votes(occurrences, preferred)
   verdict = vote.decide(allowed, candidates)
@@ -64,6 +72,10 @@ fn is_right(form: Form, verdict: Verdict) -> Bool {
 }
 
 fn count_in(edit rows: List<Row>, spellings: List<Text>, occurrence: Occurrence, is_listed: Bool) {
+  claim rows.sum(row => row.count) == (old rows).sum(row => row.count) + 1
+  claim rows.sum(row => row.listed.size)
+    == (old rows).sum(row => row.listed.size) + if is_listed { 1 } else { 0 }
+
   at = rows.find_where(row => row.spellings == spellings) else rows.size
   if at == rows.size { rows.push(Row { spellings, count: 0, listed: [] }) }
   rows[at].count += 1
