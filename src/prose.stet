@@ -91,8 +91,24 @@ fn Reader.add_word(edit self, take text: Text, place: Place) {
   }
 
   @close_gap()
+  if @follows_title_line(word) {
+    @end_block()
+    word.starts_sentence = true
+  }
+
   @words.push(word)
   @gap = ""
+}
+
+// Plain text may have a heading with no blank line under it. The word keeps its joint, in case this
+// is just a name that was wrapped.
+fn Reader.follows_title_line(self, word: Word) -> Bool {
+  block = @words[@block_start..]
+  last = block.last() else return false
+  block[0].place.line == last.place.line < word.place.line
+    and has_capital(word.text.first_chars(1))
+    and not english.is_common(last.text)
+    and casing_of(block, @gap else "") != :sentence
 }
 
 fn Reader.close_gap(edit self) {
@@ -146,7 +162,9 @@ fn joint_of(gap: Str) -> Joint {
 // This leans toward yes. A wrong yes only hides one capital, but a wrong no invents a variant.
 fn opens_sentence(gap: Str) -> Bool {
   is_dash = gap.contains("--") or gap.contains(" -") or gap.contains("\n-")
+  is_hard_break = gap.contains("  \n") or gap.contains("\\\n")
   is_dash
+    or is_hard_break
     or gap.chars.any(c => c is '.' | '!' | '?' | ':' | '…' | '—' | '–' | '•' | '¿' | '¡' | '。')
     or ["\"", "'", "“", "‘", "«", "("].any(opener => gap.ends_with(opener))
 }

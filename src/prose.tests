@@ -32,6 +32,13 @@ test "sentences start after their punctuation and labels, and not after a line b
   expect sentence_starts("2.1 One Two\n\nb) Three Four") == ["2.1", "One", "b", "Three"]
 }
 
+test "a sentence starts after a hard break, or a heading that has no blank line under it" {
+  expect sentence_starts("One two  \nThree four\\\nFive") == ["One", "Three", "Five"]
+  expect sentence_starts("Getting Started\nOne two") == ["Getting", "One"]
+  expect sentence_starts("Open the\nPanel") == ["Open"]
+  expect second_joint("Sign\nIn now") == :space
+}
+
 test "columns count characters, and not a byte-order mark" {
   places = read_words("\u{feff}é b\r\n\r\n  c", document: 4).map(word => word.place)
   expect places.map(place => (place.document, place.line, place.column))
