@@ -12,13 +12,30 @@ pub fn long_form(
   abbreviation: Str,
   official_key: Text? = none,
 ) -> (Int, Int)? {
-  if words[at].joint == :bracket and words[at].closes_bracket {
-    if long_form_start(words[..at], abbreviation, official_key) is some(from) { return (from, at) }
-  }
-
+  if long_form_before(words, at, abbreviation, official_key) is some(range) { return range }
   to = try bracket_end(words, at + 1)
   from = at + 1 + try long_form_start(words[at + 1..to], abbreviation, official_key)
   if words[at + 1..from].all(word => english.is_minor(word.text)) { (from, to) } else { none }
+}
+
+// A bracket may hold several abbreviations, as "(CI/CD)" does. Their long forms come in that order.
+fn long_form_before(
+  words: [Word],
+  at: Size,
+  abbreviation: Str,
+  official_key: Text?,
+) -> (Int, Int)? {
+  first = try words[..at + 1].find_last_where(word => word.joint != :slash)
+  end = try bracket_end(words, first)
+  if end <= at or words[first + 1..end].any(word => word.joint != :slash) { return none }
+
+  var to: Int = first
+  for later in reverse at + 1..end {
+    to = try spelling_start(words[..to], words[later].text)
+    if to > 0 and english.is_minor(words[to - 1].text) { to -= 1 }
+  }
+
+  (try long_form_start(words[..to], abbreviation, official_key), to)
 }
 
 // If a bracket opens before the word `from` and holds just a phrase, returns where that ends.

@@ -31,6 +31,12 @@ test "a word may give several letters, and a minor word none" {
   }
 }
 
+test "one bracket can spell out two abbreviations" {
+  text = "Use continuous integration{each("/", " and ")}continuous delivery (CI/CD)."
+  expect spelled(text, "CI") == "continuous integration"
+  expect spelled(text, "CD") == "continuous delivery"
+}
+
 test "other brackets spell nothing out" {
   text = each(
     "SSO (see below)",
