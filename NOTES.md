@@ -18,3 +18,38 @@
 5. A capital that merely starts a sentence never makes a variant.
 6. Every minority use is listed, at the place where it's written.
 7. An abbreviation is reported if it's used before it's spelled out, or is spelled out in two ways.
+
+## Other rules that a user would notice
+**Groups**
+- Only groups with something to list are printed, in order of first use. Abbreviations come last.
+- In a tie, every use is listed, except one that would be right whichever spelling won.
+- Length is measured in letters. Of two equally long phrases that overlap, the earlier wins.
+- Words with spaces between them are a term only if the glossary has them, or someone wrote them as
+  one word, a whole hyphenated compound or a capitalized name.
+- Outside the glossary, a phrase that's always written one way doesn't take words from shorter ones.
+- Only a phrase's last word loses an ending, and only if the term also appears without one, in the
+  documents or the glossary. The S of a short acronym, such as HTTPS, isn't an ending.
+- Punctuation, code, a new block or a new file ends a phrase. A hyphen at a line's end is a hyphen.
+- Without a glossary rule, common words and single letters have no variants ("IT" and "it"), and
+  nor do chance pairs ("a long" and "along"). A rule on "US" doesn't cover "us". The word lists are
+  in src/english.stet.
+
+**Capitals**
+- A colon, a dash, an opening quote or bracket, a list item and a table cell each start a sentence.
+- A capital is also excused in a title-case heading, in a block that's all capitals, and (unless the
+  glossary has the word) inside a name such as "Control Panel", which is compared as a whole.
+- An excused capital votes for each spelling that it fits, and is counted under the strongest. If
+  those tie, it gets a row of its own, such as "Web or web".
+
+**Abbreviations**
+- The documents are read as one, so spelling it out in an earlier file is enough.
+- A long form has to supply the abbreviation's letters, unless it's the glossary's. Long forms that
+  differ only as a term's variants do are one way of spelling it out.
+- One that's never spelled out is reported at its first use, if the glossary defines it or it's two
+  to five capitals. Roman numerals, and words that also appear in lower case, are let off.
+
+**Files**
+- In a folder, it reads .md, .markdown, .mdx, .txt and .text files, but not hidden files or symbolic
+  links. A folder with none is an error.
+- A file that's named twice is read once, and the glossary is never read as a document.
+- Indented lines and `~~~` fences are code only in Markdown files. Standard input is plain text.

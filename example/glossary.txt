@@ -1,0 +1,4 @@
+# House style
+prefer: GitHub
+ban: whitelist -> allowlist
+abbreviation: SSO = single sign-on

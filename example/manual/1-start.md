@@ -1,0 +1,3 @@
+# Getting Started
+
+Sign-in is free. Ask us by e-mail to turn on SSO, and then open the sign-in page.
