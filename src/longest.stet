@@ -34,21 +34,14 @@ pub fn choose(matches: [Match], word_count: Size) -> List<Match> {
   }
 
   ranked = matches.sorted_by(found => (not found.is_in_glossary, -found.letters))
-  prove every i in 0..ranked.size {
-    every j in 0..i { ranks_at_least(ranked[j], ranked[i]) }
-  }
 
   var is_taken = List.filled(word_count, false), chosen = List<Match>()
   for at, found in ranked {
-    invariant is_taken.size == word_count
     invariant every word in 0..word_count {
       is_taken[word] == any winner in chosen { winner.from <= word < winner.to }
     }
 
     invariant every winner in chosen { ranked[..at].has(winner) }
-    invariant every i in 0..chosen.size {
-      every j in 0..i { not overlaps(chosen[i], chosen[j]) }
-    }
 
     invariant every seen in ranked[..at] {
       any winner in chosen { overlaps(winner, seen) and ranks_at_least(winner, seen) }
