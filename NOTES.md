@@ -1,15 +1,5 @@
 # Notes
 
-## Open questions about the spec
-- **Is a simple ending a mistake by itself?** Taken as no. "sign-ins" joins the group of "sign-in",
-  and counts as that spelling. Otherwise every "file" beside a "files" would be reported.
-- **What if a glossary phrase overlaps a longer phrase that only the authors' usage suggests?** The
-  glossary "always outranks", so its phrase wins. Otherwise "whitelist-based" could hide a banned
-  "whitelist". To protect the longer phrase, put it in the glossary too.
-- **Is an abbreviation that's never spelled out "used before it is spelled out"?** Taken as yes, or
-  deleting the explanation would silence the finding.
-- **Does a majority need more than half of the uses?** Taken as no: it needs more than any rival.
-
 ## Rules that must always hold
 1. The glossary outranks the majority, however many authors disagree with it.
 2. A tie names no winner, and a winner has more uses than any other spelling.
@@ -22,6 +12,10 @@
 ## Other rules that a user would notice
 **Groups**
 - Only groups with something to list are printed, in order of first use. Abbreviations come last.
+- A majority needs more uses than any rival, and not more than half.
+- An ending alone is no mistake: "sign-ins" counts as the spelling "sign-in".
+- A glossary phrase beats a longer one that isn't in the glossary, so "whitelist-based" can't hide a
+  banned "whitelist". To protect the longer phrase, put it in the glossary too.
 - In a tie, every use is listed, except one that would be right whichever spelling won.
 - Length is measured in letters. Of two equally long phrases that overlap, the earlier wins.
 - Words with spaces between them are a term only if the glossary has them, or someone wrote them as
