@@ -149,6 +149,35 @@ test "a folder with no documents stops the check" with scenarios {
   })
 }
 
+const whitelist_rule = "ban: whitelist -> allowlist\n"
+
+test "a banned word is found in a callout's body, but not in code" with scenarios {
+  with_files(
+    [
+      ("rules", whitelist_rule),
+      ("a.md", "!!! warning\n\n    Edit the whitelist first.\n\n    Then save the whitelist.\n"),
+      (
+        "b.md",
+        "??? note\n\n    Edit the whitelist.\n\n    ```\n    whitelist add\n    ```\n\n"
+          + "Run this.\n\n    whitelist add\n",
+      ),
+    ],
+    () => {
+      expect run_command("-g rules a.md") == found("""
+        Use "allowlist" (glossary)
+             2  whitelist
+                  a.md:3:14: whitelist
+                  a.md:5:19: whitelist
+        """)
+      expect run_command("-g rules b.md") == found("""
+        Use "allowlist" (glossary)
+             1  whitelist
+                  b.md:3:14: whitelist
+        """)
+    },
+  )
+}
+
 table Piece   | text: Str {
   sign        | "sign"
   word_in     | "in"
