@@ -30,6 +30,17 @@ test "indented code is skipped, but only in Markdown and outside a paragraph or 
   expect read("a\n\n    b", :plain) == "/a/b"
 }
 
+test "a list ends with the quotation that it's in" {
+  expect read("> - a\n\n    b") == "/a"
+  expect read("> - a\nb\n\n    c") == "/a b"
+  expect read("- a\n  > - b\n\n    c") == "/a/b/c"
+}
+
+test "an indented line closes a fence only if an indented line opened it" {
+  expect read("a\n    ```\n    b\n    ```\nc") == "/a/c"
+  expect read("```\n    ```\na\n```\nb") == "/b"
+}
+
 test "front matter and link definitions are skipped" {
   expect read("---\ntitle: a\n---\nb\n\n[c]: https://d\n[^1]: e") == "/b/1/e"
   expect read("---\na\n---\nb") == "/a/b"
