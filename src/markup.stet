@@ -41,12 +41,14 @@ fn Page.mark(edit self, from: Int, to: Int, role: Role) {
   for at in from..to { @roles[at] = role }
 }
 
-// What the lines so far mean for the next one. `fence` is the run of marks that opened a code
-// block.
+// The run of marks that opened a code block.
+type Fence { marks: Text, is_indented: Bool }
+
+// What the lines so far mean for the next one.
 type Context {
-  fence: Text? = none,
+  fence: Fence? = none,
   quote_depth: Int = 0,
-  is_in_list: Bool = false,
+  list_quote_depth: Int? = none,  // This is the outermost list's, or none outside a list.
   is_in_paragraph: Bool = false,
 }
 
@@ -75,15 +77,16 @@ fn Page.mark_line(edit self, line: Str, from: Int, format: Format, edit context:
   marker = list_marker_size(line[indent..])
   body = line[indent + marker..].trim()
   is_indented = line.starts_with("    ") or line.starts_with("\t")
-  is_indented_code =
-    format == :markdown and is_indented and not context.is_in_paragraph and not context.is_in_list
-  if is_indented_code or context.read_fence(body, format) or has_no_prose(body) {
+  quote_depth = line[..indent].count(">")
+  if not context.is_in_paragraph { context.end_quoted_list(quote_depth) }
+
+  is_indented_code = format == :markdown and is_indented and context.allows_indented_code()
+  if is_indented_code or context.read_fence(body, is_indented, format) or has_no_prose(body) {
     @mark(from, from + line.size, :boundary)
     context.is_in_paragraph = false
     return
   }
 
-  quote_depth = line[..indent].count(">")
   is_heading = body.starts_with("#") and body.trim_start_chars("#").starts_with(" ")
   starts_block =
     marker > 0 or is_heading or not context.is_in_paragraph or quote_depth > context.quote_depth
@@ -93,25 +96,36 @@ fn Page.mark_line(edit self, line: Str, from: Int, format: Format, edit context:
     if line.ends_with("\n") { @roles[from + line.size - 1] = :boundary }
   }
 
-  if starts_block {
-    context.is_in_list = marker > 0 or (context.is_in_list and indent > 0)
+  if marker > 0 {
+    context.list_quote_depth = min(context.list_quote_depth else quote_depth, quote_depth)
+  } else if starts_block and indent == 0 {
+    context.list_quote_depth = none
   }
 
   context.quote_depth = quote_depth
   context.is_in_paragraph = not is_heading
 }
 
+fn Context.end_quoted_list(edit self, quote_depth: Int) {
+  if @list_quote_depth is some(depth) and quote_depth < depth { @list_quote_depth = none }
+}
+
+// The lines of an indented fence are left for read_fence, which has to see the one that closes it.
+fn Context.allows_indented_code(self) -> Bool {
+  not @is_in_paragraph and @list_quote_depth is none and @fence?.is_indented != true
+}
+
 // Returns true if the line opens a fenced code block, is in one or closes it.
-fn Context.read_fence(edit self, body: Str, format: Format) -> Bool {
+fn Context.read_fence(edit self, body: Str, is_indented: Bool, format: Format) -> Bool {
   marks = body[..body.bytes.skip(0, fence_marks)]
   if @fence is some(opening) {
-    if marks == body and marks.starts_with(opening) { @fence = none }
+    if marks == body and marks.starts_with(opening.marks) { @fence = none }
     return true
   }
 
   opens = (marks.starts_with("~~~") and format == :markdown)
     or (marks.starts_with("```") and not body[marks.size..].has('`'))
-  if opens { @fence = marks }
+  if opens { @fence = Fence { marks, is_indented } }
   opens
 }
 
