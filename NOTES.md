@@ -1,5 +1,9 @@
 # Notes
 
+## Open questions about the spec
+- **Is a line that's indented further inside a `!!!` or `???` callout code?** Taken as no, as in a
+  list: "the body is prose", and only a fence makes code there.
+
 ## Rules that must always hold
 1. The glossary outranks the majority, however many authors disagree with it.
 2. A tie names no winner, and a winner has more uses than any other spelling.
@@ -34,6 +38,10 @@
   glossary has the word) inside a name such as "Control Panel", which is compared as a whole.
 - An excused capital votes for each spelling that it fits, and is counted under the strongest. If
   those tie, it gets a row of its own, such as "Web or web".
+
+**Callouts**
+- Any indent deeper than the `!!!` or `???` line's is under it, and a tab counts as four spaces.
+- A fence that's left open in such a callout ends with the callout.
 
 **Abbreviations**
 - The documents are read as one, so spelling it out in an earlier file is enough.

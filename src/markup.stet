@@ -1,5 +1,7 @@
 // Hides whatever isn't prose, such as code and Markdown's own marks. Each hidden character is
 // replaced by one placeholder, so lines and columns stay as they were.
+import ./callouts
+
 part inline_markup
 
 // The placeholders are Unicode noncharacters, which are set aside for this kind of use.
@@ -47,6 +49,7 @@ type Fence { marks: Text, is_indented: Bool }
 // What the lines so far mean for the next one.
 type Context {
   fence: Fence? = none,
+  open_callouts: callouts.Nest = callouts.Nest.new(),
   quote_depth: Int = 0,
   list_quote_depth: Int? = none,  // This is the outermost list's, or none outside a list.
   is_in_paragraph: Bool = false,
@@ -80,6 +83,10 @@ fn Page.mark_line(edit self, line: Str, from: Int, format: Format, edit context:
   quote_depth = line[..indent].count(">")
   if not context.is_in_paragraph { context.end_quoted_list(quote_depth) }
 
+  // A fence that's left open in a callout mustn't hide the rest of the page.
+  ends_callout = not line[indent..].is_blank() and context.open_callouts.end_at(line[..indent])
+  if ends_callout { context.fence = none }
+
   is_indented_code = format == :markdown and is_indented and context.allows_indented_code()
   if is_indented_code or context.read_fence(body, is_indented, format) or has_no_prose(body) {
     @mark(from, from + line.size, :boundary)
@@ -88,22 +95,33 @@ fn Page.mark_line(edit self, line: Str, from: Int, format: Format, edit context:
   }
 
   is_heading = body.starts_with("#") and body.trim_start_chars("#").starts_with(" ")
-  starts_block =
-    marker > 0 or is_heading or not context.is_in_paragraph or quote_depth > context.quote_depth
+  opens_callout = format == :markdown and callouts.is_opener(body)
+  starts_block = marker > 0
+    or is_heading
+    or opens_callout
+    or ends_callout
+    or not context.is_in_paragraph
+    or quote_depth > context.quote_depth
+
+  // The line may have no margin, so the break before it is a boundary too.
+  if starts_block and from > 0 { @roles[from - 1] = :boundary }
   @mark(from, from + indent + marker, if starts_block { :boundary } else { :invisible })
   if is_heading {
     @roles[from + indent + marker] = :boundary
     if line.ends_with("\n") { @roles[from + line.size - 1] = :boundary }
   }
 
-  if marker > 0 {
-    context.list_quote_depth = min(context.list_quote_depth else quote_depth, quote_depth)
-  } else if starts_block and indent == 0 {
-    context.list_quote_depth = none
-  }
-
+  if starts_block and not line.bytes[0].is_space() { context.list_quote_depth = none }
+  if marker > 0 { context.start_list(quote_depth) }
+  if opens_callout { context.open_callouts.open(line[..indent], marker) }
   context.quote_depth = quote_depth
   context.is_in_paragraph = not is_heading
+}
+
+// A list in an indented callout isn't recorded, or it would outlast the callout.
+fn Context.start_list(edit self, quote_depth: Int) {
+  if not @open_callouts.is_empty() { return }
+  @list_quote_depth = min(@list_quote_depth else quote_depth, quote_depth)
 }
 
 fn Context.end_quoted_list(edit self, quote_depth: Int) {
@@ -112,7 +130,10 @@ fn Context.end_quoted_list(edit self, quote_depth: Int) {
 
 // The lines of an indented fence are left for read_fence, which has to see the one that closes it.
 fn Context.allows_indented_code(self) -> Bool {
-  not @is_in_paragraph and @list_quote_depth is none and @fence?.is_indented != true
+  not @is_in_paragraph
+    and @list_quote_depth is none
+    and @open_callouts.is_empty()
+    and @fence?.is_indented != true
 }
 
 // Returns true if the line opens a fenced code block, is in one or closes it.

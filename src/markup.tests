@@ -36,9 +36,28 @@ test "a list ends with the quotation that it's in" {
   expect read("- a\n  > - b\n\n    c") == "/a/b/c"
 }
 
+test "a quotation that isn't indented ends a list" {
+  expect read("- a\n\n> {each("b", "- b")}\n\n    c") == "/a/b"
+}
+
 test "an indented line closes a fence only if an indented line opened it" {
   expect read("a\n    ```\n    b\n    ```\nc") == "/a/c"
   expect read("```\n    ```\na\n```\nb") == "/b"
+}
+
+test "an indented callout ends at text that isn't indented under it" {
+  expect read("!!! note\n    a\n\n\n        b\nc\n\n    d").ends_with("a/b/c")
+  expect read("!!! note\n    !!! note\n        a\n    b\n\n    c").ends_with("a/b/c")
+  expect read("!!! note\n    - a\n{each("---", "```\n```", "[b]: c")}\n\n    d").ends_with("/a")
+  expect read("!!! note\n    a\n> b\n\n    c").ends_with("a/b")
+}
+
+test "a fence that's left open ends with its callout" {
+  expect read("!!! note\n\n    a\n    ```\n    b\n\nc").ends_with("/a/c")
+}
+
+test "a callout needs a kind" {
+  expect read("{each("!!!", "???", "???+", "!!! ?")}\n\n    a\n\nb") == "/b"
 }
 
 test "front matter and link definitions are skipped" {
