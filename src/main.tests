@@ -178,6 +178,42 @@ test "a banned word is found in a callout's body, but not in code" with scenario
   )
 }
 
+test "a sentence starts in a callout's body, and under a bold line" with scenarios {
+  page = "!!! note\n    Widgets work.\n\n:::tip\nWidgets last.\n:::\n\n> [!TIP] Widgets bend.\n\n"
+    + "**Before you start**\nWidgets need oil.\n\nThe widgets have a blue tip.\n"
+  with_files([("a.md", page)], () => { expect run_command("a.md") == CommandResult {} })
+}
+
+test "a callout's title and the capitals inside its sentences are checked" with scenarios {
+  page = "!!! note \"Whitelist rules\"\n    Widgets rust, so oil the Widgets.\n\n"
+    + "Keep the widgets with other widgets.\n"
+  with_files([("rules", whitelist_rule), ("a.md", page)], () => {
+    expect run_command("-g rules a.md") == found("""
+      Use "allowlist" (glossary)
+           1  whitelist
+                a.md:1:11: Whitelist
+
+      Use "widgets" (majority)
+           3  widgets
+           1  Widgets
+                a.md:2:30: Widgets
+      """)
+  })
+}
+
+test "a phrase runs on from a bold line" with scenarios {
+  with_files(
+    [("rules", "prefer: single sign-on\n"), ("a.md", "**Use single**\nsign on here.\n")],
+    () => {
+      expect run_command("-g rules a.md") == found("""
+        Use "single sign-on" (glossary)
+             1  single sign on
+                  a.md:1:7: single sign on
+        """)
+    },
+  )
+}
+
 table Piece   | text: Str {
   sign        | "sign"
   word_in     | "in"
