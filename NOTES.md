@@ -3,6 +3,8 @@
 ## Open questions about the spec
 - **Is a line that's indented further inside a `!!!` or `???` callout code?** Taken as no, as in a
   list: "the body is prose", and only a fence makes code there.
+- **Does plain text, such as standard input, have callouts?** Taken as no: they're only in Markdown
+  files. A bold first line counts in both, since emphasis is read in both.
 
 ## Rules that must always hold
 1. The glossary outranks the majority, however many authors disagree with it.
@@ -12,6 +14,8 @@
 5. A capital that merely starts a sentence never makes a variant.
 6. Every minority use is listed, at the place where it's written.
 7. An abbreviation is reported if it's used before it's spelled out, or is spelled out in two ways.
+8. A sentence in a callout gets the same findings as it would in a paragraph of its own, at the
+   place where it's written.
 
 ## Other rules that a user would notice
 **Groups**
@@ -40,6 +44,8 @@
   those tie, it gets a row of its own, such as "Web or web".
 
 **Callouts**
+- A kind is any word that begins with a letter, and all that follows it on a `!!!`, `???` or `:::`
+  line is the title. Callouts may be inside lists, quotations and each other.
 - Any indent deeper than the `!!!` or `???` line's is under it, and a tab counts as four spaces.
 - A fence that's left open in such a callout ends with the callout.
 

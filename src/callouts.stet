@@ -1,10 +1,44 @@
 // Recognizes where Markdown's callouts open, and where an indented one ends.
 import unicode
 
+// `size` measures the marks and the kind. The rest of the line is a title, or else begins the body.
+pub data Opener { style: Style, size: Int }
+
+pub table Style | has_title: Bool {
+  indented      | true   // !!! note
+  fenced        | true   // :::note
+  quoted        | false  // > [!NOTE]
+}
+
 // `text` is a line without its margin.
-pub fn is_opener(text: Str) -> Bool {
-  marks = ["!!!", "???+", "???"].first_where(known => text.starts_with(known)) else return false
-  starts_with_letter(text[marks.size..].trim_start())
+pub fn opener(text: Str, is_quoted: Bool) -> Opener? {
+  match try text.get(0) {
+    '!' | '?' => {
+      marks = try ["!!!", "???+", "???"].first_where(known => text.starts_with(known))
+      Opener { style: :indented, size: try kind_end(text, marks.size) }
+    }
+    ':' if text.starts_with(":::") => Opener {
+      style: :fenced,
+      size: try kind_end(text, text.bytes.skip(0, ":")),
+    }
+    '[' if is_quoted and text.starts_with("[!") => {
+      end = try kind_end(text, 2)
+      is_link = text[end..].starts_with("](")
+      if is_link or text.get(end) != ']' { return none }
+      Opener { style: :quoted, size: end + 1 }
+    }
+    else => none
+  }
+}
+
+const blanks = ascii_set(" \t")
+const after_kind = ascii_set(" \t\"[]\{")
+
+// Returns none if no kind follows the marks.
+fn kind_end(text: Str, marks_size: Int) -> Int? {
+  from = text.bytes.skip(marks_size, blanks)
+  if not starts_with_letter(text[from..]) { return none }
+  if text[from..].find_in(after_kind) is some(size) { from + size } else { text.size }
 }
 
 fn starts_with_letter(text: Str) -> Bool {
@@ -19,9 +53,14 @@ pub fn Nest.new() -> Nest { Nest { margins: [] } }
 
 pub fn Nest.is_empty(self) -> Bool { @margins.is_empty() }
 
-// `marker_size` measures any list marker between the opening line's margin and its marks.
-pub fn Nest.open(edit self, margin: Str, marker_size: Int) {
-  @margins.push(without_tabs(margin) + " ".repeat(marker_size + 1))
+// `lead` is what the opening line has before its marks. The body has spaces under a list marker.
+pub fn Nest.open(edit self, lead: Str) {
+  var margin = ""
+  for c in without_tabs(lead).chars {
+    margin.push(if c == '>' { '>' } else { ' ' })
+  }
+
+  @margins.push("{margin} ")
 }
 
 // Ends the callouts that text with this margin isn't indented under. Returns true if there are any.

@@ -80,25 +80,35 @@ fn Page.mark_line(edit self, line: Str, from: Int, format: Format, edit context:
   marker = list_marker_size(line[indent..])
   body = line[indent + marker..].trim()
   is_indented = line.starts_with("    ") or line.starts_with("\t")
-  quote_depth = line[..indent].count(">")
+
+  // A list item may begin with a quotation.
+  text_at = line.bytes.skip(indent + marker, margin)
+  quote_depth = line[..text_at].count(">")
   if not context.is_in_paragraph { context.end_quoted_list(quote_depth) }
 
   // A fence that's left open in a callout mustn't hide the rest of the page.
   ends_callout = not line[indent..].is_blank() and context.open_callouts.end_at(line[..indent])
   if ends_callout { context.fence = none }
 
+  callout = if format == :markdown {
+    callouts.opener(line[text_at..].trim_end(), quote_depth > 0)
+  } else {
+    none
+  }
+
   is_indented_code = format == :markdown and is_indented and context.allows_indented_code()
-  if is_indented_code or context.read_fence(body, is_indented, format) or has_no_prose(body) {
+  if is_indented_code
+      or context.read_fence(body, is_indented, format)
+      or (callout is none and has_no_prose(body)) {
     @mark(from, from + line.size, :boundary)
     context.is_in_paragraph = false
     return
   }
 
   is_heading = body.starts_with("#") and body.trim_start_chars("#").starts_with(" ")
-  opens_callout = format == :markdown and callouts.is_opener(body)
   starts_block = marker > 0
     or is_heading
-    or opens_callout
+    or callout is not none
     or ends_callout
     or not context.is_in_paragraph
     or quote_depth > context.quote_depth
@@ -106,14 +116,14 @@ fn Page.mark_line(edit self, line: Str, from: Int, format: Format, edit context:
   // The line may have no margin, so the break before it is a boundary too.
   if starts_block and from > 0 { @roles[from - 1] = :boundary }
   @mark(from, from + indent + marker, if starts_block { :boundary } else { :invisible })
-  if is_heading {
-    @roles[from + indent + marker] = :boundary
-    if line.ends_with("\n") { @roles[from + line.size - 1] = :boundary }
-  }
+  if is_heading { @roles[from + indent + marker] = :boundary }
+  if callout is some(opener) { @mark(from, from + text_at + opener.size, :boundary) }
+  is_title = is_heading or callout?.style.has_title == true
+  if is_title and line.ends_with("\n") { @roles[from + line.size - 1] = :boundary }
 
   if starts_block and not line.bytes[0].is_space() { context.list_quote_depth = none }
-  if marker > 0 { context.start_list(quote_depth) }
-  if opens_callout { context.open_callouts.open(line[..indent], marker) }
+  if marker > 0 { context.start_list(line[..indent].count(">")) }
+  if callout?.style == :indented { context.open_callouts.open(line[..text_at]) }
   context.quote_depth = quote_depth
   context.is_in_paragraph = not is_heading
 }

@@ -46,18 +46,42 @@ test "an indented line closes a fence only if an indented line opened it" {
 }
 
 test "an indented callout ends at text that isn't indented under it" {
-  expect read("!!! note\n    a\n\n\n        b\nc\n\n    d").ends_with("a/b/c")
-  expect read("!!! note\n    !!! note\n        a\n    b\n\n    c").ends_with("a/b/c")
-  expect read("!!! note\n    - a\n{each("---", "```\n```", "[b]: c")}\n\n    d").ends_with("/a")
-  expect read("!!! note\n    a\n> b\n\n    c").ends_with("a/b")
+  expect read("!!! note\n    a\n\n\n        b\nc\n\n    d") == "/a/b/c"
+  expect read("!!! note\n    !!! note\n        a\n    b\n\n    c") == "/a/b/c"
+  expect read("!!! note\n    - a\n{each("---", "```\n```", "[b]: c")}\n\n    d") == "/a"
+  expect read("!!! note\n    a\n> b\n\n    c") == "/a/b"
 }
 
 test "a fence that's left open ends with its callout" {
-  expect read("!!! note\n\n    a\n    ```\n    b\n\nc").ends_with("/a/c")
+  expect read("!!! note\n\n    a\n    ```\n    b\n\nc") == "/a/c"
 }
 
 test "a callout needs a kind" {
   expect read("{each("!!!", "???", "???+", "!!! ?")}\n\n    a\n\nb") == "/b"
+}
+
+test "a callout's title is read as a heading is" {
+  opener = each(
+    "!!! note \"Oil the Widgets\"",
+    "???+ see-also Oil the Widgets",
+    "::: précaution Oil the Widgets",
+    "::::tip[Oil the Widgets]",
+    "- !!!note Oil the Widgets",
+  )
+
+  page = "a\n{opener}\n    in time"
+  expect read(page) == "/a/Oil the Widgets/in time"
+  expect prose.read_words(page)[3].casing == :title
+}
+
+test "a quoted callout's body begins right after its kind" {
+  expect read("{each("> [!TIP]", ">[!tip]-", "- > [!Tip]", "> [!TIP]:")} sign\n  > in")
+    == "/sign in"
+}
+
+test "a callout's marks open nothing elsewhere" {
+  expect read("a !!! b ::: c\n\n[!d] e\n\n> [!f](g) h") == "/a/b/c/d e/f h"
+  expect read("!!! a\n\n:::b\n\n> [!c]", :plain) == "/a/b/c"
 }
 
 test "front matter and link definitions are skipped" {
