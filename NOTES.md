@@ -38,6 +38,8 @@
 
 **Capitals**
 - A colon, a dash, an opening quote or bracket, a list item and a table cell each start a sentence.
+- Bold is `**`, `__`, `<b>` or `<strong>`. A first line isn't all bold if its bold goes on into the
+  next line.
 - A capital is also excused in a title-case heading, in a block that's all capitals, and (unless the
   glossary has the word) inside a name such as "Control Panel", which is compared as a whole.
 - An excused capital votes for each spelling that it fits, and is counted under the strongest. If

@@ -13,6 +13,56 @@ fn Page.mark_inline(edit self) {
   }
 }
 
+// This comes after the other inline markup, so that a ** in code isn't taken for bold.
+fn Page.mark_bold_lines(edit self, text: Str) {
+  var from = 0
+  for line in text.split_inclusive('\n') {
+    break_at = from + line.trim_suffix("\n").trim_suffix("\r").size
+    to = from + line.size
+    if @roles[to - 1] == :prose and @is_all_bold(from, break_at) {
+      @mark(break_at, to, :bold_line_end)
+    }
+
+    from = to
+  }
+}
+
+table Bold    | opener: Str | closer: Str {
+  stars       | "**"        | "**"
+  underscores | "__"        | "__"
+  b           | "<b>"       | "</b>"
+  strong      | "<strong>"  | "</strong>"
+}
+
+// Bold that isn't closed by `to` doesn't count, since that's a sentence that was wrapped.
+fn Page.is_all_bold(self, from: Int, to: Int) -> Bool {
+  var at = from, has_bold = false
+  while at < to {
+    if Bold.all.first_where(kind => @has_marks(at, kind.opener)) is some(bold) {
+      at = @end_of_marks(at + bold.opener.size, to, bold.closer) else return false
+      has_bold = true
+    } else if @roles[at] is :prose | :opaque and not @bytes[at].is_space() {
+      return false
+    } else {
+      at += 1
+    }
+  }
+
+  has_bold
+}
+
+fn Page.has_marks(self, at: Int, marks: Str) -> Bool {
+  @roles[at] == :invisible and @bytes[at..].starts_with(marks)
+}
+
+fn Page.end_of_marks(self, from: Int, to: Int, marks: Str) -> Int? {
+  for at in from..to {
+    if @has_marks(at, marks) { return at + marks.size }
+  }
+
+  none
+}
+
 // If markup starts here, returns where it ends and how to read it.
 fn Page.markup_at(self, at: Int) -> (Int, Role)? {
   if @address_end(at) is some(to) { return (to, :opaque) }

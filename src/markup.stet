@@ -5,14 +5,15 @@ import ./callouts
 part inline_markup
 
 // The placeholders are Unicode noncharacters, which are set aside for this kind of use.
-pub const invisible: Char = '\u{fdd0}'  // A phrase reads straight through it.
-pub const opaque: Char = '\u{fdd1}'     // It ends a phrase, but not a sentence.
-pub const boundary: Char = '\u{fdd2}'   // It ends a block, such as a heading or a list item.
+pub const invisible: Char = '\u{fdd0}'      // A phrase reads straight through it.
+pub const opaque: Char = '\u{fdd1}'         // It ends a phrase, but not a sentence.
+pub const boundary: Char = '\u{fdd2}'       // It ends a block, such as a heading or a list item.
+pub const bold_line_end: Char = '\u{fdd3}'  // It's invisible, and ends a line that's all bold.
 
 // In plain text, indented lines are prose, and a line of tildes is an underline and not a fence.
 pub type Format = markdown | plain
 
-type Role = prose | space | invisible | opaque | boundary
+type Role = prose | space | invisible | opaque | boundary | bold_line_end
 
 // There's a role for each byte of the text.
 type Page { bytes: [u8], roles: List<Role> }
@@ -21,6 +22,7 @@ pub fn mask(text: Str, format: Format) -> Text {
   var page = Page { bytes: text.bytes, roles: List.filled(text.size, Role.prose) }
   page.mark_blocks(text, format)
   page.mark_inline()
+  page.mark_bold_lines(text)
 
   var masked = "", at = 0
   for c in text.chars {
@@ -30,6 +32,7 @@ pub fn mask(text: Str, format: Format) -> Text {
       :invisible => invisible
       :opaque => opaque
       :boundary => boundary
+      :bold_line_end => bold_line_end
     })
 
     if c == '\n' and page.roles[at] != :prose { masked.push('\n') }

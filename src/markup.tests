@@ -112,6 +112,11 @@ test "a phrase reads through emphasis and links, but not their targets" {
     == "/a sign in b g i j_k .NET"
 }
 
+test "a bold first line starts one sentence, if the bold ends with the line" {
+  expect read("- <b>a</b>\r\n  b c\r\n  d") == "/a/b c d"
+  expect read("**a\nb** c") == "/a b c"
+}
+
 test "cells, pictures and HTML blocks start sentences" {
   expect read("| a b | c |\n|-|-|\n| d ![e](f.png) <p class=\"g\">h<!-- i\n\nj --> k")
     == "/a b/c/d/e/h/k"

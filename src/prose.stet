@@ -43,7 +43,12 @@ pub fn phrase_text(words: [Word]) -> Text {
 
 // `gap` is all that was read since the last word, and is none at the start of a block. A block is a
 // paragraph or the like, which no phrase or sentence can leave.
-type Reader { words: List<Word> = [], gap: Text? = none, block_start: Size = 0 }
+type Reader {
+  words: List<Word> = [],
+  gap: Text? = none,
+  block_start: Size = 0,
+  follows_bold_first_line: Bool = false,
+}
 
 pub fn read_words(text: Str, document: Int = 0, format: Format = :markdown) -> List<Word> {
   var reader = Reader {}
@@ -69,13 +74,16 @@ fn Reader.read_line(edit self, chars: [Char], document: Int, line: Int) {
   }
 
   @add_to_gap('\n')
+  if chars.last() == markup.bold_line_end and @words.get(@block_start)?.place.line == line {
+    @follows_bold_first_line = true
+  }
 }
 
 fn Reader.add_to_gap(edit self, c: Char) {
   if c == markup.boundary { return @end_block() }
   edit gap = @gap else return
   match c {
-    _ if c == markup.invisible => {}
+    _ if c == markup.invisible or c == markup.bold_line_end => {}
     '\n' => gap.push('\n')
     '\u{2010}' | '\u{2011}' => gap.push('-')
     else => gap.push_char(if c.is_space() { ' ' } else { c })
@@ -86,8 +94,9 @@ fn Reader.add_word(edit self, take text: Text, place: Place) {
   var word = Word { text, place, joint: :stop, starts_sentence: true }
   if @gap is some(gap) and @words.last() is some(previous) {
     word.joint = joint_of(gap)
-    word.starts_sentence =
-      opens_sentence(gap) or (previous.starts_sentence and is_label(previous.text, gap))
+    word.starts_sentence = @follows_bold_first_line
+      or opens_sentence(gap)
+      or (previous.starts_sentence and is_label(previous.text, gap))
   }
 
   @close_gap()
@@ -98,6 +107,7 @@ fn Reader.add_word(edit self, take text: Text, place: Place) {
 
   @words.push(word)
   @gap = ""
+  @follows_bold_first_line = false
 }
 
 // Plain text may have a heading with no blank line under it. The word keeps its joint, in case this
