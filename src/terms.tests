@@ -109,7 +109,75 @@ test "a name's capitals are compared as a phrase, and not word by word" {
     == ["Control Panel 2, control panel 1"]
 }
 
+test "a name that has a common word is still compared as a phrase" {
+  expect groups("open My Account, an account") == []
+  expect groups("open My Accounts, My Accounts, my account") == ["My Account 2, my account 1"]
+  expect groups("the How-To Guide, the How To Guide") == ["How To Guide 1, How-To Guide 1"]
+}
+
+test "common words compete with their own hyphens, whatever the ending or the capitals" {
+  expect groups("the how-tos, a how to") == ["how to 1, how-to 1"]
+  expect groups("Not-null, and not nulls") == ["not null 1, not-null 1"]
+  expect groups("an out-of-the-box, out of-the box") == ["out of-the box 1, out-of-the-box 1"]
+  expect groups("a how-to guide, a howtoguide") == ["how-to guide 1, howtoguide 1"]
+}
+
 test "a name hides no other mistake in its words" {
   expect groups("on GitHub, GitHub and Github Actions") == ["GitHub 2, Github 1"]
   expect groups("the Webhook Editor", "prefer: webhook") == ["Webhook 1"]
+}
+
+// `competes` says whether the spaced phrase is a use of the one word, with nothing else to go by.
+table Phrase      | spaced: Str  | competes: Bool {
+  both_common     | "are a"      | false
+  first_common    | "not able"   | false
+  last_common     | "process or" | false
+  middle_common   | "man of war" | false
+  beside_particle | "up to date" | false
+  only_can        | "can teen"   | false
+  only_not        | "what not"   | false
+  none_common     | "data base"  | true
+  single_letter   | "e mail"     | true
+  with_in         | "log in"     | true
+  with_on         | "on line"    | true
+  with_up         | "set up"     | true
+  with_out        | "time out"   | true
+  with_off        | "off load"   | true
+  with_over       | "fail over"  | true
+  can_not         | "can not"    | true
+}
+
+table Spacing | joint: Str | reported: Str {
+  closed      | ""         | ""
+  spaced      | " "        | " "
+  wrapped     | "\n"       | " "
+  hyphenated  | "-"        | "-"
+}
+
+test "spaced words are counted just when they're a way to write the term" (
+  uses: List<(Spacing, Bool)>,
+  is_banned: Bool,
+) {
+  phrase = each(Phrase.all)
+  spaces_count = phrase.competes or is_banned or uses.any(use => use.0 == :hyphenated)
+  var text = "", expected = Map<Text, Int>()
+  for (spacing, starts_sentence) in uses {
+    use = phrase.spaced.replace(" ", spacing.joint)
+    text.add(if starts_sentence { "{use[..1].upper_ascii()}{use[1..]}. " } else { "Yes, {use}. " })
+    if spacing.reported != " " or spaces_count {
+      expected.increment(phrase.spaced.replace(" ", spacing.reported))
+    }
+  }
+
+  if expected.size == 1 and not is_banned { expected = Map() }
+
+  rules = if is_banned { "ban: {phrase.spaced.replace(" ", "")}" } else { "" }
+  var counted = Map<Text, Int>()
+  for group in find_groups(prose.read_words(text), glossary.parse(rules)) {
+    for row in group.rows {
+      counted.get_or_insert(row.spellings[0].lower_ascii(), 0) += row.count
+    }
+  }
+
+  expect counted == expected
 }
