@@ -16,6 +16,7 @@
 7. An abbreviation is reported if it's used before it's spelled out, or is spelled out in two ways.
 8. A sentence in a callout gets the same findings as it would in a paragraph of its own, at the
    place where it's written.
+9. A glossary rule finds its phrase with any spacing, common words or not.
 
 ## Other rules that a user would notice
 **Groups**
@@ -35,6 +36,11 @@
 - Without a glossary rule, common words and single letters have no variants ("IT" and "it"), and
   nor do chance pairs ("a long" and "along"). A rule on "US" doesn't cover "us". The word lists are
   in src/english.stet.
+- A common word only keeps a phrase from competing with one word if no hyphen joins it to the rest,
+  so "how-to guide" competes with "howtoguide". The hyphens that bring a spaced phrase back have to
+  be a whole compound's or a name's, between the same words: "no-table" does nothing for "not able".
+- A name that has a common word is still compared with its other spaced uses, as "My Account" is
+  with "my account".
 
 **Capitals**
 - A colon, a dash, an opening quote or bracket, a list item and a table cell each start a sentence.

@@ -22,6 +22,9 @@ const closed_words = word_set("""
 // A phrase that starts with one of these is just grammar: "a long", "be low", "for mat".
 const grammar_words = word_set("a an be for is or the to")
 
+// These common words often are part of a compound: "set up", "log in".
+const particles = word_set("in off on out over up")
+
 // The words that a title leaves in lower case, and that an abbreviation may leave out.
 pub fn is_minor(word: Str) -> Bool { minor_words.has(word.lower_ascii()) }
 
@@ -29,6 +32,9 @@ pub fn is_common(word: Str) -> Bool {
   lower = word.lower_ascii()
   minor_words.has(lower) or other_common_words.has(lower)
 }
+
+// Returns true for a word that's just English when it has spaces around it.
+pub fn stands_alone(word: Str) -> Bool { is_common(word) and not particles.has(word.lower_ascii()) }
 
 // These are written in capitals for stress or as labels, and don't stand for anything.
 pub fn is_often_in_capitals(word: Str) -> Bool {

@@ -23,7 +23,19 @@ type Term {
 type Agreement = unseen | agreed(Form) | contested
 
 // A term's position in `terms` is its number in `index`.
-type Lexicon { index: Index, terms: List<Term> }
+type Lexicon {
+  index: Index,
+  terms: List<Term>,
+  compounds: Set<(Size, Breaks)> = Set(),  // How hyphens have divided terms that have common words.
+  spaced_names: Map<Size, Size> = Map(),   // From the term for MyAccount to the one for My Account.
+}
+
+// The length of each word but the last, which tells "no table" from "not able".
+type Breaks = List<Int>
+
+fn breaks_of(phrase: [Word]) -> Breaks {
+  phrase[..phrase.size - 1].map(word => word.text.char_count())
+}
 
 // Returns the groups that have something to report, in the order of their first uses.
 pub fn find_groups(words: [Word], style: Glossary) -> List<Group> {
@@ -95,7 +107,7 @@ fn Lexicon.confirm_guesses(edit self, words: [Word]) {
   for from in 0..words.size {
     @each_phrase(words, from, (last, cursor) => {
       term = @index.number_after(cursor, words[last].text) else return
-      if @terms[term].is_guess and not @terms[term].is_lookalike(words[from..last + 1]) {
+      if @terms[term].is_guess and @term_used(term, words[from..last + 1]) is not none {
         seen.add(term)
       }
     })
@@ -116,17 +128,34 @@ fn Lexicon.add_written_terms(edit self, words: [Word]) {
   }
 
   for (from, to) in runs(words, at => words[at].joint == :hyphen) {
-    if words[from..to].any(word => prose.has_letter(word.text)) {
-      _ = @add(keys.key_of(words[from..to]))
-    }
+    if words[from..to].any(word => prose.has_letter(word.text)) { _ = @add_phrase(words[from..to]) }
   }
 
   for (from, to) in runs(words, at => {
     words[at].joint is :space | :hyphen and is_name_part(words[at - 1]) and is_name_part(words[at])
   }) {
-    term = @add(keys.key_of(words[from..to]))
+    term = @add_phrase(words[from..to])
     @terms[term].is_name = true
+    if @spaced_names.get(term) is some(spaced) { @terms[spaced].is_name = true }
   }
+}
+
+// Adds a hyphenated compound or a name. Either shows that its words are more than plain English.
+fn Lexicon.add_phrase(edit self, phrase: [Word]) -> Size {
+  term = @add(keys.key_of(phrase))
+  if not phrase.any(word => english.stands_alone(word.text)) { return term }
+
+  for key in keys.variants(phrase) {
+    variant = @index.number_after(Cursor {}, key) else continue
+    if is_plain_english(phrase) {
+      spaced = @add(" {key}")  // No phrase's own key has a space.
+      @spaced_names[variant] = spaced
+    } else {
+      @compounds.add((variant, breaks_of(phrase)))
+    }
+  }
+
+  term
 }
 
 fn is_name_part(word: Word) -> Bool {
@@ -183,8 +212,8 @@ fn Lexicon.find_matches(self, words: [Word]) -> List<Match> {
   var matches = List<Match>()
   for from in 0..words.size {
     @each_phrase(words, from, (last, cursor) => {
-      (term, ending) = @term_ending_with(cursor, words[last]) else return
-      if @terms[term].is_lookalike(words[from..last + 1]) { return }
+      (spelled, ending) = @term_ending_with(cursor, words[last]) else return
+      term = @term_used(spelled, words[from..last + 1]) else return
       letters = cursor.letters + words[last].text.char_count()
       is_in_glossary = @is_in_glossary(term)
       matches.push(Match { from, to: last + 1, term, ending, letters, is_in_glossary })
@@ -192,6 +221,29 @@ fn Lexicon.find_matches(self, words: [Word]) -> List<Match> {
   }
 
   matches
+}
+
+// `phrase` has the key of `term`. Returns the term that it's really a use of, if any.
+fn Lexicon.term_used(self, term: Size, phrase: [Word]) -> Size? {
+  if @terms[term].is_lookalike(phrase) { return none }
+  is_use = @is_in_glossary(term)
+    or not is_plain_english(phrase)
+    or @compounds.has((term, breaks_of(phrase)))
+  if is_use { term } else { try @spaced_names.get(term) }
+}
+
+// Returns true if only spaces join some common word to the rest of the phrase, as in "process or".
+fn is_plain_english(phrase: [Word]) -> Bool {
+  if phrase.size == 1 { return false }
+  for at, word in phrase {
+    is_spaced =
+      (at == 0 or word.joint == :space) and phrase.get(at + 1)?.joint is none | some(:space)
+    if is_spaced and english.stands_alone(word.text) {
+      return not prose.phrase_text(phrase).equals_no_case_ascii("can not")
+    }
+  }
+
+  false
 }
 
 // Returns true for ordinary English that only happens to have this term's key.
