@@ -76,69 +76,95 @@ fn front_matter_size(text: Str) -> Int {
   lines[..last + 2].sum(line => line.size)
 }
 
-const margin = ascii_set(" \t>")
+const margin_marks = ascii_set(" \t>")
 
-fn Page.mark_line(edit self, line: Str, from: Int, format: Format, edit context: Context) {
-  indent = line.bytes.skip(0, margin)
-  marker = list_marker_size(line[indent..])
-  body = line[indent + marker..].trim()
-  is_indented = line.starts_with("    ") or line.starts_with("\t")
+// What can be told about a line without the ones before it.
+type Line {
+  text: Str,
+  margin: Str,       // spaces, tabs and a quotation's marks
+  marker_size: Int,  // 0 unless it's a list item
+  lead: Str,         // the margin, the marker and any more margin, as in "- > "
+  body: Str,         // what follows the marker, trimmed
+  callout: callouts.Opener?,
+}
 
-  // A list item may begin with a quotation.
-  text_at = line.bytes.skip(indent + marker, margin)
-  quote_depth = line[..text_at].count(">")
-  if not context.is_in_paragraph { context.end_quoted_list(quote_depth) }
-
-  // A fence that's left open in a callout mustn't hide the rest of the page.
-  ends_callout = not line[indent..].is_blank() and context.open_callouts.end_at(line[..indent])
-  if ends_callout { context.fence = none }
-
-  callout = if format == :markdown {
-    callouts.opener(line[text_at..].trim_end(), quote_depth > 0)
-  } else {
-    none
+fn Line.of(text: Str, format: Format) -> Line {
+  indent = text.bytes.skip(0, margin_marks)
+  marker_size = list_marker_size(text[indent..])
+  lead = text[..text.bytes.skip(indent + marker_size, margin_marks)]
+  callout = match format {
+    :markdown => callouts.opener(text[lead.size..].trim_end(), is_quoted: lead.has('>'))
+    :plain => none
   }
 
-  is_indented_code = format == :markdown and is_indented and context.allows_indented_code()
-  if is_indented_code
-      or context.read_fence(body, is_indented, format)
-      or (callout is none and has_no_prose(body)) {
-    @mark(from, from + line.size, :boundary)
+  body = text[indent + marker_size..].trim()
+  Line { text, margin: text[..indent], marker_size, lead, body, callout }
+}
+
+fn Line.is_blank(self) -> Bool { @marker_size == 0 and @body.is_empty() }
+
+fn Line.is_indented(self) -> Bool { @text.starts_with("    ") or @text.starts_with("\t") }
+
+fn Line.is_heading(self) -> Bool {
+  @body.starts_with("#") and @body.trim_start_chars("#").starts_with(" ")
+}
+
+fn Line.quote_depth(self) -> Int { @lead.count(">") }
+
+fn Page.mark_line(edit self, text: Str, from: Int, format: Format, edit context: Context) {
+  line = Line.of(text, format)
+  to = from + text.size
+  if not context.is_in_paragraph { context.end_quoted_list(line) }
+
+  // A fence that's left open in a callout mustn't hide the rest of the page.
+  ends_callout = not line.is_blank() and context.open_callouts.end_at(line.margin)
+  if ends_callout { context.fence = none }
+
+  is_indented_code = format == :markdown and line.is_indented() and context.allows_indented_code()
+  if is_indented_code or context.read_fence(line, format) or line.has_no_prose() {
+    @mark(from, to, :boundary)
     context.is_in_paragraph = false
     return
   }
 
-  is_heading = body.starts_with("#") and body.trim_start_chars("#").starts_with(" ")
-  starts_block = marker > 0
-    or is_heading
-    or callout is not none
-    or ends_callout
-    or not context.is_in_paragraph
-    or quote_depth > context.quote_depth
-
   // The line may have no margin, so the break before it is a boundary too.
+  starts_block = ends_callout or not context.continues_paragraph(line)
   if starts_block and from > 0 { @roles[from - 1] = :boundary }
-  @mark(from, from + indent + marker, if starts_block { :boundary } else { :invisible })
-  if is_heading { @roles[from + indent + marker] = :boundary }
-  if callout is some(opener) { @mark(from, from + text_at + opener.size, :boundary) }
-  is_title = is_heading or callout?.style.has_title == true
-  if is_title and line.ends_with("\n") { @roles[from + line.size - 1] = :boundary }
+  marker_end = from + line.margin.size + line.marker_size
+  @mark(from, marker_end, if starts_block { :boundary } else { :invisible })
 
-  if starts_block and not line.bytes[0].is_space() { context.list_quote_depth = none }
-  if marker > 0 { context.start_list(line[..indent].count(">")) }
-  if callout?.style == :indented { context.open_callouts.open(line[..text_at]) }
-  context.quote_depth = quote_depth
-  context.is_in_paragraph = not is_heading
+  if line.is_heading() { @roles[marker_end] = :boundary }
+  if line.callout is some(opener) { @mark(from, from + line.lead.size + opener.size, :boundary) }
+  is_title = line.is_heading() or line.callout?.style.has_title == true
+  if is_title and text.ends_with("\n") { @roles[to - 1] = :boundary }
+
+  if starts_block { context.start_block(line) }
+  context.quote_depth = line.quote_depth()
+  context.is_in_paragraph = not line.is_heading()
 }
 
-// A list in an indented callout isn't recorded, or it would outlast the callout.
-fn Context.start_list(edit self, quote_depth: Int) {
-  if not @open_callouts.is_empty() { return }
-  @list_quote_depth = min(@list_quote_depth else quote_depth, quote_depth)
+fn Context.continues_paragraph(self, line: Line) -> Bool {
+  @is_in_paragraph
+    and line.marker_size == 0
+    and not line.is_heading()
+    and line.callout is none
+    and line.quote_depth() <= @quote_depth
 }
 
-fn Context.end_quoted_list(edit self, quote_depth: Int) {
-  if @list_quote_depth is some(depth) and quote_depth < depth { @list_quote_depth = none }
+fn Context.start_block(edit self, line: Line) {
+  if not line.text.bytes[0].is_space() { @list_quote_depth = none }
+
+  // A list in an indented callout isn't recorded, or it would outlast the callout.
+  if line.marker_size > 0 and @open_callouts.is_empty() {
+    depth = line.margin.count(">")
+    @list_quote_depth = min(@list_quote_depth else depth, depth)
+  }
+
+  if line.callout?.style == :indented { @open_callouts.open(line.lead) }
+}
+
+fn Context.end_quoted_list(edit self, line: Line) {
+  if @list_quote_depth is some(depth) and line.quote_depth() < depth { @list_quote_depth = none }
 }
 
 // The lines of an indented fence are left for read_fence, which has to see the one that closes it.
@@ -150,7 +176,8 @@ fn Context.allows_indented_code(self) -> Bool {
 }
 
 // Returns true if the line opens a fenced code block, is in one or closes it.
-fn Context.read_fence(edit self, body: Str, is_indented: Bool, format: Format) -> Bool {
+fn Context.read_fence(edit self, line: Line, format: Format) -> Bool {
+  body = line.body
   marks = body[..body.bytes.skip(0, fence_marks)]
   if @fence is some(opening) {
     if marks == body and marks.starts_with(opening.marks) { @fence = none }
@@ -159,7 +186,7 @@ fn Context.read_fence(edit self, body: Str, is_indented: Bool, format: Format) -
 
   opens = (marks.starts_with("~~~") and format == :markdown)
     or (marks.starts_with("```") and not body[marks.size..].has('`'))
-  if opens { @fence = Fence { marks, is_indented } }
+  if opens { @fence = Fence { marks, is_indented: line.is_indented() } }
   opens
 }
 
@@ -168,9 +195,10 @@ const rule_marks = ascii_set("-=*_~|:+ \t")
 const digits = ascii_set("0123456789")
 
 // A blank line, a rule, a heading's underline or a link's definition.
-fn has_no_prose(body: Str) -> Bool {
-  if body.trim_chars(rule_marks).is_empty() { return true }
-  (label, some(rest)) = body.cut(']') else return false
+fn Line.has_no_prose(self) -> Bool {
+  if @callout is not none { return false }
+  if @body.trim_chars(rule_marks).is_empty() { return true }
+  (label, some(rest)) = @body.cut(']') else return false
   label.starts_with("[") and not label.starts_with("[^") and rest.starts_with(":")
 }
 
