@@ -65,10 +65,10 @@ pub fn Nest.open(edit self, lead: Str) {
 
 // Ends the callouts that text with this margin isn't indented under. Returns true if there are any.
 pub fn Nest.end_at(edit self, margin: Str) -> Bool {
+  if @is_empty() { return false }
   before = @margins.size
-  while @margins.last() is some(least) and not without_tabs(margin).starts_with(least) {
-    _ = @margins.pop()
-  }
+  expanded = without_tabs(margin)
+  while @margins.last() is some(least) and not expanded.starts_with(least) { _ = @margins.pop() }
 
   @margins.size < before
 }
