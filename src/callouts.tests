@@ -106,6 +106,8 @@ table Token | text: Str {
   short     | "SSO"
   bold      | "**Oil them**"
   code      | "`whitelist`"
+  less      | "x<y"
+  greater   | "y>x"
 }
 
 table Gap    | text: Str {

@@ -128,6 +128,13 @@ test "an element that's never closed hides nothing" {
 
 test "a sign isn't a tag" { expect read("a < b and c<d\n\ne > f") == "/a,b and c,d/e,f" }
 
+test "a quotation's mark doesn't close a tag" {
+  expect read("> [!TIP] a<b c\n> d") == "/a,b c d"
+  expect read("- > [!TIP] a<b c\n  >\n  > d") == "/a,b c/d"
+  expect read("> a <em\n> class=b>c") == "/a c"
+  expect read("<p><img\n  alt=a\n>\nb") == "/b"
+}
+
 test "addresses are skipped, and leave their sentence's end" {
   expect read("a https://b.c/sign-in. D e@f.g h /etc/i j docs/k.md l --m n and/or o")
     == "/a/D,h,j,l,n and/or o"
