@@ -70,7 +70,7 @@ fn Page.markup_at(self, at: Int) -> (Int, Role)? {
   match rest[0] {
     '`' => @code_span(at)
     '<' => {
-      (size, role) = try html(rest)
+      (size, role) = try @html(at)
       (at + size, role)
     }
     '&' => {
@@ -124,13 +124,14 @@ fn link_target_size(rest: [u8]) -> Int {
 
 const angle_brackets = ascii_set("<>")
 
-// Measures the comment, tag or code element that `rest` starts with.
-fn html(rest: [u8]) -> (Int, Role)? {
+// Measures the comment, tag or code element that starts here.
+fn Page.html(self, at: Int) -> (Int, Role)? {
+  rest = @bytes[at..]
   if rest.starts_with("<!--") { return (try size_through(rest, "<!--", "-->"), :boundary) }
   is_closing = rest.starts_with("</")
   name_from = if is_closing { 2 } else { 1 }
   if not (try rest.get(name_from)).is_letter() { return none }
-  size = (try rest[1..].find_in(angle_brackets)) + 2
+  size = (try @next_angle_bracket(at)) + 1 - at
 
   // A blank line shows that the "<" was only a sign.
   tag = rest[..size]
@@ -145,6 +146,22 @@ fn html(rest: [u8]) -> (Int, Role)? {
     "a" | "abbr" | "b" | "em" | "i" | "span" | "strong" | "u" => (size, :invisible)
     else => (size, :boundary)
   }
+}
+
+// A quotation's marks aren't brackets, and a tag can't leave a quoted paragraph. Elsewhere a tag's
+// own ">" may begin a line.
+fn Page.next_angle_bracket(self, after: Int) -> Int? {
+  for at in after + 1..@bytes.size {
+    if not angle_brackets.has(@bytes[at]) or @roles[at] == :invisible { continue }
+    return if @roles[at] == :boundary and @is_quoted(after) { none } else { at }
+  }
+
+  none
+}
+
+fn Page.is_quoted(self, at: Int) -> Bool {
+  line_start = if @bytes[..at].find_last('\n') is some(line_break) { line_break + 1 } else { 0 }
+  Line.of(@bytes[line_start..at].utf8_lossy(), :plain).quote_depth() > 0
 }
 
 // An opener with no closer of its own hides nothing, or prose that mentions <style> would go
