@@ -56,6 +56,7 @@
   line is the title. Callouts may be inside lists, quotations and each other.
 - Any indent deeper than the `!!!` or `???` line's is under it, and a tab counts as four spaces.
 - A fence that's left open in such a callout ends with the callout.
+- In a `:::` callout, an indented line after a blank one is code, as it is outside.
 
 **Abbreviations**
 - The documents are read as one, so spelling it out in an earlier file is enough.
