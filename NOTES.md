@@ -32,6 +32,8 @@
 - Outside the glossary, a phrase that's always written one way doesn't take words from shorter ones.
 - Only a phrase's last word loses an ending, and only if the term also appears without one, in the
   documents or the glossary. The S of a short acronym, such as HTTPS, isn't an ending.
+- A common word only loses an ending to become another: "does" is a use of "do", but "has" isn't
+  one of "HA".
 - Punctuation, code, a new block or a new file ends a phrase. A hyphen at a line's end is a hyphen.
 - Without a glossary rule, common words and single letters have no variants ("IT" and "it"), and
   nor do chance pairs ("a long" and "along"). A rule on "US" doesn't cover "us". The word lists are

@@ -1,5 +1,6 @@
 // The simple English endings. A word only loses one if what's left is a term that someone wrote,
 // so these rules needn't know that "bus" isn't the plural of "bu".
+import ./english
 import ./prose
 
 // The rows are in the order to try them. `restored` is what the ending had replaced.
@@ -22,6 +23,9 @@ pub fn Ending.base_of(self, word: Str) -> Text? {
   if not word.last_bytes(@suffix.size).equals_no_case_ascii(@suffix) { return none }
   stem = word[..word.size - @suffix.size]
   if stem.char_count() < 2 or not @can_follow(stem.lower_ascii()) { return none }
+
+  // "does" is a form of "do", but "has" isn't the plural of HA.
+  if english.is_common(word) and not english.is_common(stem) { return none }
   if self is :doubled_ed | :doubled_ing { return copy stem[..stem.size - 1] }
   is_shouted = not prose.has_lower_case(word)
   "{stem}{if is_shouted { @restored.upper_ascii() } else { copy @restored }}"

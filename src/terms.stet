@@ -119,7 +119,9 @@ fn Lexicon.confirm_guesses(edit self, words: [Word]) {
 fn Lexicon.add_written_terms(edit self, words: [Word]) {
   for at, word in words {
     // "IT" isn't a variant of "it", nor the A of "Appendix A" of "a".
-    if not prose.has_letter(word.text) or word.text.size == 1 or english.is_common(word.text) {
+    if not prose.has_letter(word.text)
+        or word.text.char_count() == 1
+        or english.is_common(word.text) {
       continue
     }
 

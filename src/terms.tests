@@ -99,6 +99,16 @@ test "ordinary English isn't taken for a variant" {
   expect groups("tell us, in the US", "ban: US -> United States") == ["US 1"]
 }
 
+test "a common word isn't an abbreviation with an ending" {
+  rules = each("", "abbreviation: HA = high availability", "ban: hi, WA")
+  expect groups("it has HA, as his was", rules) == []
+  expect groups("it does", "ban: do") == ["do 1"]
+}
+
+test "a single letter has no variants, in any alphabet" {
+  expect groups("take X and x, Δ and δ, É and é") == []
+}
+
 test "the glossary can still rule on ordinary English" {
   expect groups("log in to it, Very well", "prefer: into\nban: very") == ["in to 1", "Very 1"]
 }
