@@ -31,7 +31,8 @@
   one word, a whole hyphenated compound or a capitalized name.
 - Outside the glossary, a phrase that's always written one way doesn't take words from shorter ones.
 - Only a phrase's last word loses an ending, and only if the term also appears without one, in the
-  documents or the glossary. The S of a short acronym, such as HTTPS, isn't an ending.
+  documents or the glossary. The S of a short acronym, such as HTTPS, isn't an ending. A word
+  like that is an acronym unless it ends a phrase that's all capitals, as in "WHITE LISTS".
 - A common word only loses an ending to become another: "does" is a use of "do", but "has" isn't
   one of "HA".
 - Punctuation, code, a new block or a new file ends a phrase. A hyphen at a line's end is a hyphen.

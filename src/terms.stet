@@ -214,8 +214,9 @@ fn Lexicon.find_matches(self, words: [Word]) -> List<Match> {
   var matches = List<Match>()
   for from in 0..words.size {
     @each_phrase(words, from, (last, cursor) => {
-      (spelled, ending) = @term_ending_with(cursor, words[last]) else return
-      term = @term_used(spelled, words[from..last + 1]) else return
+      phrase = words[from..last + 1]
+      (spelled, ending) = @term_spelled(cursor, phrase) else return
+      term = @term_used(spelled, phrase) else return
       letters = cursor.letters + words[last].text.char_count()
       is_in_glossary = @is_in_glossary(term)
       matches.push(Match { from, to: last + 1, term, ending, letters, is_in_glossary })
@@ -260,11 +261,13 @@ fn Term.is_lookalike(self, phrase: [Word]) -> Bool {
 
 fn Lexicon.is_in_glossary(self, term: Size) -> Bool { @terms[term].rule is not none }
 
-// Returns the term that `word` completes, and the ending that it has to lose for that.
-fn Lexicon.term_ending_with(self, cursor: Cursor, word: Word) -> (Size, Ending?)? {
+// Returns the term that `phrase` spells, and the ending that it has to lose for that. The cursor
+// has passed all but its last word.
+fn Lexicon.term_spelled(self, cursor: Cursor, phrase: [Word]) -> (Size, Ending?)? {
+  word = phrase[phrase.size - 1]
   whole = @index.number_after(cursor, word.text)
-  if whole is some(term) and (@is_in_glossary(term) or endings.is_acronym_in_s(word.text)) {
-    return (term, none)
+  if ends_in_acronym(phrase) or (whole is some(term) and @is_in_glossary(term)) {
+    return (try whole, none)
   }
 
   // One author's "BUGS" mustn't hide everyone's "bugs" from a rule about "bug".
@@ -277,6 +280,12 @@ fn Lexicon.term_ending_with(self, cursor: Cursor, word: Word) -> (Size, Ending?)
   }
 
   (try whole, none)
+}
+
+// "plain HTTPS" ends in an acronym, but "WHITE LISTS" is just shouted.
+fn ends_in_acronym(phrase: [Word]) -> Bool {
+  endings.is_acronym_in_s(phrase[phrase.size - 1].text)
+    and (phrase.size == 1 or phrase.any(word => prose.has_lower_case(word.text)))
 }
 
 fn Term.note(edit self, take form: Form) {

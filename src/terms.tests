@@ -55,6 +55,12 @@ test "an acronym keeps its S" {
   expect groups("use HTTP, HTTPS, HTTPS or https") == ["HTTPS 2, https 1"]
 }
 
+test "an acronym keeps its S at the end of a phrase, but a shouted phrase doesn't" {
+  expect groups("use plain{each(" ", "-")}HTTPS", "ban: plain HTTP") == []
+  expect groups("the WHITE LISTS, WHITE-LISTS or whitelists", "ban: whitelist")
+    == ["WHITE LIST 1, WHITE-LIST 1, whitelist 1"]
+}
+
 test "the glossary outranks even a unanimous majority" {
   expect groups("a signin, signin, sign-in", "prefer: sign-in") == ["sign-in 1, signin 2"]
   expect groups("a signin, signins", "prefer: sign-in") == ["signin 2"]
