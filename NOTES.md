@@ -46,7 +46,10 @@
   with "my account".
 
 **Capitals**
-- A colon, a dash, an opening quote or bracket, a list item and a table cell each start a sentence.
+- A colon, a dash, an opening quote or round bracket, a list item and a table cell each start a
+  sentence. So does a dash or an opening quote that's written by name, as `&mdash;` is.
+- A footnote's label, such as `[^note]`, isn't prose. It ends a phrase, and leaves a sentence's start
+  where it was.
 - Bold is `**`, `__`, `<b>` or `<strong>`. A first line isn't all bold if its bold goes on into the
   next line.
 - A capital is also excused in a title-case heading, in a block that's all capitals, and (unless the

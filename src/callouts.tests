@@ -148,6 +148,16 @@ table Lead    | text: Str                             | starts_sentence: Bool {
   bold_ends   | "**Before** you **start**\n"          | false
   code_after  | "**Before you** `start`\n"            | false
   second_line | "Oil them\n**before you start**\n"    | false
+  footnote    | "Oil them.[^oil] "                    | true
+  exclaimed   | "Oil them![^oil] "                    | true
+  noted_word  | "Oil them,[^oil] and "                | false
+  quoted_url  | "“See https://a.example.” "           | true
+  italic_url  | "_See https://a.example._ "           | true
+  inner_url   | "See “https://a.example” for "        | false
+  dash_name   | "Oil them &mdash; "                   | true
+  quote_name  | "It says &ldquo;"                     | true
+  other_name  | "Oil &amp; "                          | false
+  full_width  | "Oil them！ "                         | true
 }
 
 test "a capital makes a variant just when it doesn't start a sentence" (setting: Setting) {

@@ -41,7 +41,7 @@ fn Page.is_all_bold(self, from: Int, to: Int) -> Bool {
     if Bold.all.first_where(kind => @has_marks(at, kind.opener)) is some(bold) {
       at = @end_of_marks(at + bold.opener.size, to, bold.closer) else return false
       has_bold = true
-    } else if @roles[at] is :prose | :opaque and not @bytes[at].is_space() {
+    } else if @roles[at] is :prose | :opaque | :dash and not @bytes[at].is_space() {
       return false
     } else {
       at += 1
@@ -76,10 +76,11 @@ fn Page.markup_at(self, at: Int) -> (Int, Role)? {
     '&' => {
       size = rest.skip(1, entity_name) + 1
       if size == 2 or rest.get(size - 1) != ';' { return none }
-      if rest.starts_with("&nbsp;") { (at + size, :space) } else { (at + size, :opaque) }
+      (at + size, entity_role(rest[1..size - 1]))
     }
     ']' => (at + 1 + link_target_size(rest[1..]), :invisible)
-    '!' if rest.starts_with("![") => (at + 2, :boundary)
+    '[' if footnote_size(rest) is some(size) => (at + size, :opaque)
+    '!' if rest.starts_with("![") and footnote_size(rest[1..]) is none => (at + 2, :boundary)
     '|' => (at + 1, :boundary)
     '_'
       if at > 0
@@ -96,6 +97,23 @@ const tag_name = ascii_set_where(c => c.is_letter() or c.is_digit())
 const backticks = ascii_set("`")
 
 fn is_word_byte(byte: u8) -> Bool { byte.is_letter() or byte.is_digit() or byte >= 0x80 }
+
+fn entity_role(name: [u8]) -> Role {
+  match name.utf8() else "" {
+    "nbsp" => :space
+    "mdash" | "ndash" | "hellip" | "bull" | "quot" | "ldquo" | "lsquo" | "laquo" => :dash
+    else => :opaque
+  }
+}
+
+const label_edges = ascii_set(" \t\r\n[]")
+
+// Measures a footnote's label, such as "[^1]" or "[^note]", if one starts here.
+fn footnote_size(rest: [u8]) -> Int? {
+  label = try rest.strip_prefix("[^")
+  size = try label.find_in(label_edges)
+  if label[size] == ']' { size + 3 } else { none }
+}
 
 // A span ends at an equally long run of backticks in the same block. Without one, it's just marks.
 fn Page.code_span(self, from: Int) -> (Int, Role) {
@@ -176,14 +194,24 @@ fn size_through(rest: [u8], opener: Str, closer: Str) -> Int? {
 }
 
 const token_edges = ascii_set(" \t\r\n<>()[]\"*`|")
-const trailing_punctuation = ascii_set(".,;:!?'")
+const trailing_punctuation = ascii_set(".,;:!?'_~")
 
 // URLs, e-mail addresses, paths and options are spelled for a machine, whatever the house style is.
 fn Page.address_end(self, at: Int) -> Int? {
   if at > 0 and not token_edges.has(@bytes[at - 1]) { return none }
   var size = @bytes[at..].find_in(token_edges) else @bytes.size - at
-  while size > 0 and trailing_punctuation.has(@bytes[at + size - 1]) { size -= 1 }
+  while last_mark_size(@bytes[at..at + size]) is some(mark) { size -= mark }
   if is_address(@bytes[at..at + size]) { at + size } else { none }
+}
+
+// An address mustn't swallow its sentence's full stop, even if a quote or emphasis closes after it.
+fn last_mark_size(token: [u8]) -> Int? {
+  last = try token.last()
+  if last < 0x80 {
+    return if trailing_punctuation.has(last) { 1 } else { none }
+  }
+
+  ["”", "’", "»", "…"].first_where(mark => token.ends_with(mark))?.size
 }
 
 fn is_address(token: [u8]) -> Bool {

@@ -13,7 +13,7 @@ pub const bold_line_end: Char = '\u{fdd3}'  // It's invisible, and ends a line t
 // In plain text, indented lines are prose, and a line of tildes is an underline and not a fence.
 pub type Format = markdown | plain
 
-type Role = prose | space | invisible | opaque | boundary | bold_line_end
+type Role = prose | space | dash | invisible | opaque | boundary | bold_line_end
 
 // There's a role for each byte of the text.
 type Page { bytes: [u8], roles: List<Role> }
@@ -29,6 +29,7 @@ pub fn mask(text: Str, format: Format) -> Text {
     masked.push_char(match page.roles[at] {
       :prose => c
       :space => ' '
+      :dash => '—'
       :invisible => invisible
       :opaque => opaque
       :boundary => boundary

@@ -85,7 +85,7 @@ test "a callout's marks open nothing elsewhere" {
 }
 
 test "front matter and link definitions are skipped" {
-  expect read("---\ntitle: a\n---\nb\n\n[c]: https://d\n[^1]: e") == "/b/1/e"
+  expect read("---\ntitle: a\n---\nb\n\n[c]: https://d\n[^1]: e") == "/b/e"
   expect read("---\na\n---\nb") == "/a/b"
 }
 

@@ -175,7 +175,8 @@ fn opens_sentence(gap: Str) -> Bool {
   is_hard_break = gap.contains("  \n") or gap.contains("\\\n")
   is_dash
     or is_hard_break
-    or gap.chars.any(c => c is '.' | '!' | '?' | ':' | '…' | '—' | '–' | '•' | '¿' | '¡' | '。')
+    or gap.chars.any(c => c is '.' | '!' | '?' | ':' | '…' | '—' | '–' | '•' | '¿' | '¡')
+    or gap.chars.any(c => c is '。' | '！' | '？' | '：')
     or ["\"", "'", "“", "‘", "«", "("].any(opener => gap.ends_with(opener))
 }
 
