@@ -35,7 +35,8 @@
   like that is an acronym unless it ends a phrase that's all capitals, as in "WHITE LISTS".
 - A common word only loses an ending to become another: "does" is a use of "do", but "has" isn't
   one of "HA".
-- Punctuation, code, a new block or a new file ends a phrase. A hyphen at a line's end is a hyphen.
+- Punctuation, code, a new block or a new file ends a phrase. A hyphen at a line's end is a hyphen,
+  and a backslash there is just a line break. `<br>` starts a new block.
 - Without a glossary rule, common words and single letters have no variants ("IT" and "it"), and
   nor do chance pairs ("a long" and "along"). A rule on "US" doesn't cover "us". The word lists are
   in src/english.stet.

@@ -84,6 +84,11 @@ fn Reader.add_to_gap(edit self, c: Char) {
   edit gap = @gap else return
   match c {
     _ if c == markup.invisible or c == markup.bold_line_end => {}
+    '\n' if gap.ends_with("\\") => {
+      // Markdown has two ways to write a hard break, and a gap has just this one.
+      _ = gap.pop()
+      gap.add("  \n")
+    }
     '\n' => gap.push('\n')
     '\u{2010}' | '\u{2011}' => gap.push('-')
     else => gap.push_char(if c.is_space() { ' ' } else { c })
@@ -172,7 +177,7 @@ fn joint_of(gap: Str) -> Joint {
 // This leans toward yes. A wrong yes only hides one capital, but a wrong no invents a variant.
 fn opens_sentence(gap: Str) -> Bool {
   is_dash = gap.contains("--") or gap.contains(" -") or gap.contains("\n-")
-  is_hard_break = gap.contains("  \n") or gap.contains("\\\n")
+  is_hard_break = gap.contains("  \n")
   is_dash
     or is_hard_break
     or gap.chars.any(c => c is '.' | '!' | '?' | ':' | '…' | '—' | '–' | '•' | '¿' | '¡')

@@ -22,6 +22,12 @@ test "a line break joins words as a space does, and keeps a hyphen" {
   expect second_joint("and/or") == :slash
 }
 
+test "a hard break is a line break, however it's written" {
+  hard_break = each("  \n", "\\\n", "\\\r\n")
+  expect second_joint("sign{hard_break}in") == :space
+  expect second_joint("sign-{hard_break}in") == :hyphen
+}
+
 test "punctuation or a blank line ends a phrase" {
   expect second_joint(each("sign. In", "sign\n \nin", "sign - in", "sign--in", "pre- and")) == :stop
 }
