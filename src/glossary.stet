@@ -130,7 +130,11 @@ fn is_phrase(text: Str, words: [Word]) -> Bool {
 // Spellings of one key are all allowed if they share a line, as "setup, set up" would. On separate
 // lines they're more likely to be a mistake.
 fn Glossary.prefer(edit self, phrase: Phrase, same_line: [Phrase]) {
-  allowed = same_line.filter(other => other.key == phrase.key).map(other => other.spelling)
+  var allowed = List<Text>()
+  for other in same_line {
+    if other.key == phrase.key { allowed.push_unique(other.spelling) }
+  }
+
   match @rules.get(phrase.key) {
     none => @add(phrase, :prefer(allowed))
     some(:prefer(spellings)) if spellings.has(phrase.spelling) => {}

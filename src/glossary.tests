@@ -19,6 +19,10 @@ test "spellings on one line are all allowed" {
     == [("setup", :prefer(["setup", "set up"]))]
 }
 
+test "a spelling that's preferred twice is allowed once" {
+  expect rules("prefer: e-mail, email, e-mail") == [("email", :prefer(["e-mail", "email"]))]
+}
+
 test "banning a variant leaves the preferred spelling allowed" {
   expect rules(each("ban: signin\nprefer: sign-in", "ban: signin -> sign-in"))
     == [("signin", :prefer(["sign-in"]))]

@@ -90,6 +90,18 @@ test "a glossary that's missing or wrong stops the check" with scenarios {
   })
 }
 
+test "a line that isn't a rule is refused with its reason" with scenarios {
+  (line, reason) = each(
+    ("sign-in", `expected "prefer: A", "ban: A", "ban: A -> B" or "abbreviation: A = B"`),
+    ("ban: --force", `"--force" isn't words joined by spaces, hyphens or slashes`),
+    ("abbreviation: R W = read write", `"R W" isn't a single word`),
+  )
+
+  with_files([("rules", "# House style\n{line}\n"), ("a", "")], () => {
+    expect run_command("-g rules a") == refused("rules:2: {reason}")
+  })
+}
+
 test "abbreviations are followed through the documents in the order given" with scenarios {
   with_files(
     [
