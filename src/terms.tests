@@ -1,3 +1,4 @@
+import ./manuals
 import ./summaries
 
 fn groups(text: Str, rules: Str = "") -> List<Text> {
@@ -196,4 +197,49 @@ test "spaced words are counted just when they're a way to write the term" (
   }
 
   expect counted == expected
+}
+
+const vocabulary = [
+  "sign-in",
+  "sign-ins",
+  "how-to",
+  "set up",
+  "éclair",
+  "macOS",
+  "iPhone",
+  "GitHub-hosted",
+  "Control Panel",
+  "panel",
+  "My Account",
+  "account's",
+  "it",
+]
+
+type Entry = Int where 0 <= it < vocabulary.size
+
+table Break | text: Str  | starts_sentence: Bool {
+  comma     | ", "       | false
+  stop      | ". "       | true
+  question  | "?\n"      | true
+  dash      | " - "      | true
+  bracket   | " ("       | true
+  paragraph | "\n\n"     | true
+  heading   | "\n## "    | true
+  list_item | "\n* "     | true
+  numbered  | "\n\n2.1 " | true
+  lettered  | "\n\nb) "  | true
+  cell      | " | "      | true
+}
+
+test "authors who agree get no groups, whichever words start their sentences" (
+  uses: List<(Break, Entry, Bool)>,
+) {
+  var text = "We write {vocabulary.join(", ")}"
+  for (gap, entry, is_wrapped) in uses {
+    phrase =
+      vocabulary[entry].replace("-", if is_wrapped and gap != :heading { "-\n" } else { "-" })
+    text.add("{gap.text}{if gap.starts_sentence { manuals.capitalized(phrase) } else { phrase }}")
+  }
+
+  expect groups(text, each("", "prefer: sign-in, éclair, macOS, iPhone, Control Panel")) == []
 }
