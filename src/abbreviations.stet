@@ -68,16 +68,14 @@ fn History.order_problem(self, words: [Word]) -> Problem? {
   if early.is_empty() { none } else { :used_early(early, words[min(first.at, first.from)].place) }
 }
 
-// Any word with two capitals could be an abbreviation, such as SSO, IoT or the API of "APIs".
+// Any word with two capitals could be an abbreviation, such as SSO, IoT or the API of "APIs". So
+// could one with fewer, such as K8s, if the glossary defines it.
 fn abbreviation_in(word: Str, style: Glossary) -> Str? {
   if style.long_forms.has(word) { return word }
+  bare = word.strip_suffix("'s") else word.trim_suffix("s")
+  if bare != word and style.long_forms.has(bare) and not english.is_common(word) { return bare }
   if word.char_list().count(c => unicode.is_upper(c)) < 2 { return none }
-  if word.strip_suffix("'s") is some(owner) { return owner }
-  if word.strip_suffix("s") is some(one) and not prose.has_lower_case(one.last_bytes(1)) {
-    one
-  } else {
-    word
-  }
+  if word.ends_with("'s") or not prose.has_lower_case(bare.last_bytes(1)) { bare } else { word }
 }
 
 // With no definition or glossary to go by, only a few plain capitals are taken for an abbreviation,

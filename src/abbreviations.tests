@@ -56,6 +56,11 @@ test "the glossary can give an abbreviation that the letters wouldn't" {
   expect problems("on K8s", rules) == ["K8s: never, 1 from 1"]
 }
 
+test "the glossary's abbreviation takes an ending, however few capitals it has" {
+  expect problems("on K8s's nodes", "abbreviation: K8s = Kubernetes") == ["K8s: never, 1 from 1"]
+  expect problems("As it is", "abbreviation: A = ampere") == []
+}
+
 test "an abbreviation that the glossary prefers needn't be spelled out" {
   expect problems("an API", "prefer: API") == []
 }

@@ -210,7 +210,7 @@ test "the whole report agrees with the model" (uses: List<Use>, first: Rule?, se
       text,
       bare: use.text(topic.family, 0),
       excuse: use.slot.frame.excuse,
-      place: manual.add(text, use.slot),
+      place: manual.add([text], use.slot)[0],
     })
   }
 

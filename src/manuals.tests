@@ -35,22 +35,35 @@ pub type Manual { documents: List<Document> }
 
 pub fn Manual.new() -> Manual { Manual { documents: [] } }
 
-// Adds a paragraph, and returns the place where the phrase begins.
-pub fn Manual.add(edit self, phrase: Str, slot: Slot) -> Text {
+// Adds a paragraph with a phrase that's made of `parts`, and returns the place where each begins.
+pub fn Manual.add(edit self, parts: [Text], slot: Slot) -> List<Text> {
   if slot.starts_document or @documents.is_empty() {
     @documents.push(Document { name: "{@documents.size}.md", text: "" })
   }
 
   line_break = if slot.has_returns { "\r\n" } else { "\n" }
-  var written = copy phrase
-  if slot.is_wrapped and slot.frame.margin is some(margin) {
-    written = phrase.replace(" ", "{line_break}{margin}").replace("-", "-{line_break}{margin}")
+  edit document = @documents[@documents.size - 1]
+  document.text.add(slot.frame.before)
+
+  var places = List<Text>()
+  for text in parts {
+    places.push(end_of(document))
+    if slot.is_wrapped and slot.frame.margin is some(margin) {
+      document.text.add(
+        text.replace(" ", "{line_break}{margin}").replace("-", "-{line_break}{margin}")
+      )
+    } else {
+      document.text.add(text)
+    }
   }
 
-  edit document = @documents[@documents.size - 1]
-  line = document.text.count("\n") + 1
-  document.text.add("{slot.frame.before}{written}{slot.frame.after}{line_break}{line_break}")
-  "{document.name}:{line}:{slot.frame.before.char_count() + 1}"
+  document.text.add("{slot.frame.after}{line_break}{line_break}")
+  places
+}
+
+fn end_of(document: Document) -> Text {
+  last_line = document.text.cut_last('\n').1 else document.text
+  "{document.name}:{document.text.count("\n") + 1}:{last_line.char_count() + 1}"
 }
 
 pub fn Manual.report(self, rules: Str) -> Text { main.check(@documents, glossary.parse(rules)) }
