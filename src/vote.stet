@@ -25,6 +25,11 @@ pub fn decide(allowed: List<Text>?, candidates: [Candidate]) -> Verdict {
     every at in 0..candidates.size { not is_ahead(candidates, at) }
   }
 
+  // A tie names just those that nobody beats, and it takes two.
+  claim if result is :tie(tied) {
+    tied == leaders(candidates) and (tied.size >= 2 or candidates.is_empty())
+  }
+
   if allowed is some(spellings) { return :glossary(spellings) }
   if sole_leader(candidates) is some(at) { return :majority(candidates[at].spelling) }
   :tie(leading_spellings(candidates))
@@ -32,8 +37,18 @@ pub fn decide(allowed: List<Text>?, candidates: [Candidate]) -> Verdict {
 
 // Returns the spellings that have the most votes.
 pub fn leading_spellings(candidates: [Candidate]) -> List<Text> {
+  claim result == leaders(candidates)
+
   most = candidates.map(candidate => candidate.votes).max()
   candidates.filter(candidate => candidate.votes == most).map(leader => leader.spelling)
+}
+
+pub spec fn leaders(candidates: [Candidate]) -> List<Text> {
+  candidates.filter(candidate => is_unbeaten(candidate, candidates)).map(leader => leader.spelling)
+}
+
+spec fn is_unbeaten(candidate: Candidate, candidates: [Candidate]) -> Bool {
+  every rival in candidates { rival.votes <= candidate.votes }
 }
 
 spec fn is_ahead(candidates: [Candidate], at: Int) -> Bool {
