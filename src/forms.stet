@@ -9,12 +9,26 @@ data Letter { written: Char, lowered: Char }
 
 pub type Form { letters: List<Letter> }
 
+pub spec fn chars_of(text: Str) -> List<Char> { text.chars.remaining() }
+
+// What it means for a form to fit a spelling.
+pub spec fn Form.allows(self, chars: [Char]) -> Bool {
+  chars.size == @letters.size and every at in 0..chars.size {
+    chars[at] == @letters[at].written or chars[at] == @letters[at].lowered
+  }
+}
+
+pub spec fn Form.could_be(self, spelling: Str) -> Bool { @allows(chars_of(spelling)) }
+
 fn certain(c: Char) -> Letter { Letter { written: c, lowered: c } }
 
 fn Letter.fits(self, c: Char) -> Bool { c == @written or c == @lowered }
 
 // The form that fits `spelling` and nothing else.
 pub fn Form.exact(spelling: Str) -> Form {
+  claim result.could_be(spelling)
+  claim every other: Text { result.could_be(other) == (other == spelling) }
+
   Form { letters: spelling.char_list().map(c => certain(c)) }
 }
 
@@ -47,15 +61,28 @@ pub fn Form.excuse_first_capital(edit self) {
 }
 
 pub fn Form.fits(self, spelling: Str) -> Bool {
+  claim result == @could_be(spelling)
+
   chars = spelling.char_list()
   chars.size == @letters.size and every at in 0..chars.size { @letters[at].fits(chars[at]) }
 }
 
 // Returns the form that fits just the spellings that both fit, or none if there aren't any.
 pub fn Form.common(self, other: Form) -> Form? {
+  claim every spelling: Text {
+    (result is some(both) and both.could_be(spelling))
+      == (@could_be(spelling) and other.could_be(spelling))
+  }
+
   if @letters.size != other.letters.size { return none }
   var letters = List<Letter>()
   for at, letter in @letters {
+    invariant letters.size == at and every i in 0..at {
+      every c: Char {
+        letters[i].fits(c) == (@letters[i].fits(c) and other.letters[i].fits(c))
+      }
+    }
+
     theirs = other.letters[at]
     letters.push(match (theirs.fits(letter.written), theirs.fits(letter.lowered)) {
       (true, true) => letter
@@ -70,21 +97,79 @@ pub fn Form.common(self, other: Form) -> Form? {
 
 fn Form.unknowns(self) -> Int { @letters.count(letter => letter.written != letter.lowered) }
 
-fn Form.text_by(self, pick: fn(Letter) -> Char) -> Text {
-  var text = ""
-  for letter in @letters { text.push_char(pick(letter)) }
+fn Form.text_by(self, pick: fn(Letter) -> Char) -> Text { text_of(@letters.map(pick)) }
+
+fn text_of(chars: [Char]) -> Text {
+  claim chars_of(result) == chars
+
+  text = Text.from_chars(chars)
+  spec decoded = text.char_list()
+  prove decoded.size == chars.size
+  prove every at in 0..chars.size { Int(u32(decoded[at])) == utf8_chars(text)[at] }
   text
 }
 
-fn Form.written(self) -> Text { @text_by(letter => letter.written) }
+fn Form.written(self) -> Text {
+  claim @could_be(result)
 
-fn Form.lowered(self) -> Text { @text_by(letter => letter.lowered) }
+  @text_by(letter => letter.written)
+}
+
+fn Form.lowered(self) -> Text {
+  claim @could_be(result)
+
+  @text_by(letter => letter.lowered)
+}
 
 // Returns the spellings that compete among `forms`, beginning with the `given` ones. A form only
 // adds a spelling if it fits none so far, and those with the fewest unknown capitals go first.
 pub fn spellings(forms: [Form], given: [Text]) -> List<Text> {
+  // Each form fits one, and none is made up or added twice.
+  claim every form in forms {
+    any spelling in result { form.could_be(spelling) }
+  }
+
+  claim every spelling in result {
+    given.has(spelling) or any form in forms { form.could_be(spelling) }
+  }
+
+  claim every j in given.size..result.size {
+    every i in 0..j { result[i] != result[j] }
+  }
+
+  // If one spelling would explain them all, nothing competes with it.
+  claim every spelling: Text {
+    if given.is_empty() and every form in forms { form.could_be(spelling) } { result.size <= 1 }
+  }
+
   var found = given.map(spelling => Form.exact(spelling))
-  for form in forms.sorted_by(each_form => (each_form.unknowns(), each_form.written())) {
+  surest_first = forms.sorted_by(form => (form.unknowns(), form.written()))
+  for at, form in surest_first {
+    invariant found.size >= given.size
+    invariant every seen in surest_first[..at] {
+      any known in found { is_within(known, seen) }
+    }
+
+    invariant every i in 0..given.size {
+      every spelling: Text {
+        if found[i].could_be(spelling) { spelling == given[i] }
+      }
+    }
+
+    invariant every i in given.size..found.size {
+      any seen in forms { is_within(found[i], seen) }
+    }
+
+    invariant every j in given.size..found.size {
+      every i in 0..j { are_apart(found[i], found[j]) }
+    }
+
+    invariant every spelling: Text {
+      if given.is_empty() and every seen in forms { seen.could_be(spelling) } {
+        found.size <= 1 and every known in found { known.could_be(spelling) }
+      }
+    }
+
     add_or_narrow(edit found, form)
   }
 
@@ -100,10 +185,37 @@ pub fn spellings(forms: [Form], given: [Text]) -> List<Text> {
   })
 }
 
+spec fn is_within(narrow: Form, wide: Form) -> Bool {
+  every spelling: Text {
+    if narrow.could_be(spelling) { wide.could_be(spelling) }
+  }
+}
+
+spec fn are_apart(a: Form, b: Form) -> Bool {
+  every spelling: Text { not (a.could_be(spelling) and b.could_be(spelling)) }
+}
+
+spec fn is_overlap(both: Form, a: Form, b: Form) -> Bool {
+  every spelling: Text {
+    both.could_be(spelling) == (a.could_be(spelling) and b.could_be(spelling))
+  }
+}
+
 fn add_or_narrow(edit found: List<Form>, form: Form) {
-  for edit known in found {
-    if known.common(form) is some(narrowed) {
-      known = narrowed
+  claim if found.size == (old found).size {
+    any at in 0..found.size {
+      is_overlap(found[at], (old found)[at], form)
+        and found == (old found).with_item_at(at, found[at])
+    }
+  } else {
+    found == old found + [form] and every known in old found { are_apart(known, form) }
+  }
+
+  for at in 0..found.size {
+    invariant every i in 0..at { are_apart(found[i], form) }
+
+    if found[at].common(form) is some(narrowed) {
+      found[at] = narrowed
       return
     }
   }
