@@ -10,9 +10,27 @@ pub data Occurrence { form: Form, place: Place, text: Text }
 // `listed` has the uses that may need to change.
 pub data Row { spellings: List<Text>, count: Int, listed: List<Occurrence> }
 
-pub data Group { verdict: Verdict, rows: List<Row> }
+// `rivals` has the spellings that competed, for the claims to refer to.
+pub data Group { verdict: Verdict, rows: List<Row>, rivals: ProofOnly<List<Candidate>> }
 
 pub fn Group.has_findings(self) -> Bool { @rows.any(row => not row.listed.is_empty()) }
+
+pub spec fn votes_for(spelling: Str, uses: [Occurrence]) -> Int {
+  uses.count(use => use.form.could_be(spelling))
+}
+
+// A rival's votes are the uses that fit it. Each use has a rival to vote for, and each rival is the
+// glossary's or has a use.
+pub spec fn is_fair_count(rivals: [Candidate], uses: [Occurrence], preferred: [Text]) -> Bool {
+  (every rival in rivals { rival.votes == votes_for(rival.spelling, uses) })
+    and (every use in uses {
+      any rival in rivals { use.form.could_be(rival.spelling) }
+    })
+    and (every rival in rivals { preferred.has(rival.spelling) or rival.votes > 0 })
+    and every j in preferred.size..rivals.size {
+      every i in 0..j { rivals[i].spelling != rivals[j].spelling }
+    }
+}
 
 // `allowed` has the spellings that the glossary allows, and is none if it doesn't know the term.
 pub fn tally(occurrences: [Occurrence], allowed: List<Text>?) -> Group {
@@ -23,6 +41,18 @@ pub fn tally(occurrences: [Occurrence], allowed: List<Text>?) -> Group {
 
   // Whenever the glossary knows the term, its spellings are the verdict.
   claim if allowed is some(spellings) { result.verdict == :glossary(spellings) }
+
+  // Otherwise the votes decide. More uses fit a winner than fit any rival, and a tie names just the
+  // rivals that the most uses fit.
+  claim is_fair_count(result.rivals, occurrences, allowed else [])
+  claim match result.verdict {
+    :glossary(_) => allowed is not none
+    :majority(winner) => (any rival in result.rivals { rival.spelling == winner })
+      and every rival in result.rivals {
+        rival.spelling == winner or rival.votes < votes_for(winner, occurrences)
+      }
+    :tie(tied) => tied == vote.leaders(result.rivals) and (tied.size >= 2 or occurrences.is_empty())
+  }
 
   preferred = allowed else []
   candidates = count_votes(occurrences, preferred)
@@ -37,23 +67,46 @@ pub fn tally(occurrences: [Occurrence], allowed: List<Text>?) -> Group {
   rows.sort_by(
     row => (not row.spellings.any(s => preferred.has(s)), -row.count, row.spellings.join("/"))
   )
-  Group { verdict, rows }
+  Group { verdict, rows, rivals: proof_only(candidates) }
 }
 
 // A use votes for each spelling that it fits. So one that starts a sentence helps "sign-in" to beat
 // "signin", but doesn't help either of "sign-in" and "Sign-in" to beat the other.
 fn count_votes(occurrences: [Occurrence], preferred: [Text]) -> List<Candidate> {
-  var counts = Map<Form, Int>()
-  for occurrence in occurrences { counts.increment(occurrence.form) }
+  claim is_fair_count(result, occurrences, preferred)
 
-  forms.spellings(counts.keys(), preferred).map(spelling => {
-    var votes = 0
-    for form, count in counts {
-      if form.fits(spelling) { votes += count }
+  var counts = Map<Form, Int>()
+  for at, occurrence in occurrences {
+    invariant every _, count in counts { 0 < count <= at }
+    invariant every form, _ in counts {
+      any use in occurrences { use.form == form }
     }
 
-    Candidate { spelling, votes }
-  })
+    invariant every use in occurrences[..at] { counts.has(use.form) }
+    invariant every spelling: Text {
+      uses_fitting(spelling, counts) == votes_for(spelling, occurrences[..at])
+    }
+
+    counts.increment(occurrence.form)
+  }
+
+  forms.spellings(counts.keys(), preferred)
+    .map(spelling => { Candidate { spelling, votes: add_up(spelling, counts) } })
+}
+
+spec fn uses_fitting(spelling: Str, counts: Map<Form, Int>) -> Int {
+  counts.entry_list().sum(entry => if entry.key.could_be(spelling) { entry.value } else { 0 })
+}
+
+fn add_up(spelling: Str, counts: Map<Form, Int>) -> Int {
+  claim result == uses_fitting(spelling, counts)
+
+  var votes = 0
+  for form, count in counts {
+    if form.fits(spelling) { votes += count }
+  }
+
+  votes
 }
 
 // Of the spellings that a form fits, returns the glossary's, or else those with the most votes.
