@@ -3,6 +3,8 @@ import ./forms { Form }
 import ./prose { Place }
 import ./vote { Candidate, Verdict }
 
+part proofs/tally
+
 // `text` is the occurrence as the document has it.
 pub data Occurrence { form: Form, place: Place, text: Text }
 
@@ -32,12 +34,68 @@ pub spec fn is_fair_count(rivals: [Candidate], uses: [Occurrence], preferred: [T
     }
 }
 
+// A use is counted under the first of the glossary's spellings that it fits, or else under the
+// strongest rivals that it fits.
+pub spec fn row_for(form: Form, rivals: [Candidate], preferred: [Text]) -> List<Text> {
+  opaque
+
+  if preferred.find_where(spelling => form.could_be(spelling)) is some(at) {
+    return [preferred[at]]
+  }
+
+  vote.leaders(rivals.filter(rival => form.could_be(rival.spelling)))
+}
+
+// In a tie, a use only obeys if it would whichever spelling were chosen.
+pub spec fn obeys(form: Form, verdict: Verdict) -> Bool {
+  opaque
+
+  match verdict {
+    :glossary(allowed) => any spelling in allowed { form.could_be(spelling) }
+    :majority(winner) => form.could_be(winner)
+    :tie(tied) => every spelling in tied { form.could_be(spelling) }
+  }
+}
+
+// Each use has one row, which counts it, and lists it in order if it goes against the verdict.
+pub spec fn are_rows_of(
+  rows: [Row],
+  uses: [Occurrence],
+  verdict: Verdict,
+  rivals: [Candidate],
+  preferred: [Text],
+) -> Bool {
+  (every j in 0..rows.size {
+    every i in 0..j { rows[i].spellings != rows[j].spellings }
+  })
+    and (every use in uses {
+      any row in rows { row.spellings == row_for(use.form, rivals, preferred) }
+    })
+    and every row in rows {
+      row.count > 0 and is_row_of(row, uses, verdict, rivals, preferred)
+    }
+}
+
+pub spec fn is_row_of(
+  row: Row,
+  uses: [Occurrence],
+  verdict: Verdict,
+  rivals: [Candidate],
+  preferred: [Text],
+) -> Bool {
+  row.count == uses.count(use => row_for(use.form, rivals, preferred) == row.spellings)
+    and row.listed == uses.filter(
+      use => row_for(use.form, rivals, preferred) == row.spellings and not obeys(use.form, verdict)
+    )
+}
+
 // `allowed` has the spellings that the glossary allows, and is none if it doesn't know the term.
 pub fn tally(occurrences: [Occurrence], allowed: List<Text>?) -> Group {
   // Each use is counted once, and as many are listed as go against the verdict.
   claim result.rows.sum(row => row.count) == occurrences.size
   claim result.rows.sum(row => row.listed.size)
-    == occurrences.count(use => not is_right(use.form, result.verdict))
+    == occurrences.count(use => not obeys(use.form, result.verdict))
+  claim are_rows_of(result.rows, occurrences, result.verdict, result.rivals, allowed else [])
 
   // Whenever the glossary knows the term, its spellings are the verdict.
   claim if allowed is some(spellings) { result.verdict == :glossary(spellings) }
@@ -58,12 +116,7 @@ pub fn tally(occurrences: [Occurrence], allowed: List<Text>?) -> Group {
   candidates = count_votes(occurrences, preferred)
   verdict = vote.decide(allowed, candidates)
 
-  var rows = List<Row>()
-  for occurrence in occurrences {
-    spellings = best_fits(occurrence.form, candidates, preferred)
-    count_in(edit rows, spellings, occurrence, not is_right(occurrence.form, verdict))
-  }
-
+  var rows = count_rows(occurrences, verdict, candidates, preferred)
   rows.sort_by(
     row => (not row.spellings.any(s => preferred.has(s)), -row.count, row.spellings.join("/"))
   )
@@ -109,14 +162,41 @@ fn add_up(spelling: Str, counts: Map<Form, Int>) -> Int {
   votes
 }
 
+fn count_rows(
+  occurrences: [Occurrence],
+  verdict: Verdict,
+  candidates: [Candidate],
+  preferred: [Text],
+) -> List<Row> {
+  claim are_rows_of(result, occurrences, verdict, candidates, preferred)
+  claim result.sum(row => row.count) == occurrences.size
+  claim result.sum(row => row.listed.size) == occurrences.count(use => not obeys(use.form, verdict))
+
+  var rows = List<Row>()
+  for at, occurrence in occurrences {
+    invariant are_rows_of(rows, occurrences[..at], verdict, candidates, preferred)
+
+    spellings = best_fits(occurrence.form, candidates, preferred)
+    spec before = rows
+    count_in(edit rows, spellings, occurrence, not is_right(occurrence.form, verdict))
+    proof one_more_use(before, rows, occurrences[..at], occurrence, verdict, candidates, preferred)
+    prove occurrences[..at + 1] == occurrences[..at] + [occurrence]
+  }
+
+  rows
+}
+
 // Of the spellings that a form fits, returns the glossary's, or else those with the most votes.
 fn best_fits(form: Form, candidates: [Candidate], preferred: [Text]) -> List<Text> {
+  claim result == row_for(form, candidates, preferred)
+
   if preferred.first_where(spelling => form.fits(spelling)) is some(spelling) { return [spelling] }
   vote.leading_spellings(candidates.filter(candidate => form.fits(candidate.spelling)))
 }
 
-// In a tie, a use is only right if it would be right whichever spelling were chosen.
 fn is_right(form: Form, verdict: Verdict) -> Bool {
+  claim result == obeys(form, verdict)
+
   match verdict {
     :glossary(allowed) => allowed.any(spelling => form.fits(spelling))
     :majority(winner) => form.fits(winner)
@@ -125,6 +205,7 @@ fn is_right(form: Form, verdict: Verdict) -> Bool {
 }
 
 fn count_in(edit rows: List<Row>, spellings: List<Text>, occurrence: Occurrence, is_listed: Bool) {
+  claim has_counted(old rows, rows, spellings, occurrence, is_listed)
   claim rows.sum(row => row.count) == (old rows).sum(row => row.count) + 1
   claim rows.sum(row => row.listed.size)
     == (old rows).sum(row => row.listed.size) + if is_listed { 1 } else { 0 }
