@@ -89,6 +89,14 @@ pub spec fn is_row_of(
     )
 }
 
+pub spec fn Group.lists(self, use: Occurrence) -> Bool {
+  any row in @rows { row.listed.has(use) }
+}
+
+pub spec fn is_largest(row: Row, rows: [Row]) -> Bool {
+  every other in rows { other.spellings == row.spellings or other.count < row.count }
+}
+
 // `allowed` has the spellings that the glossary allows, and is none if it doesn't know the term.
 pub fn tally(occurrences: [Occurrence], allowed: List<Text>?) -> Group {
   // Each use is counted once, and as many are listed as go against the verdict.
@@ -112,6 +120,21 @@ pub fn tally(occurrences: [Occurrence], allowed: List<Text>?) -> Group {
     :tie(tied) => tied == vote.leaders(result.rivals) and (tied.size >= 2 or occurrences.is_empty())
   }
 
+  // No wrong use goes unlisted, and nobody is told to change a right one.
+  claim every use in occurrences { result.lists(use) == not obeys(use.form, result.verdict) }
+
+  // The printed counts never contradict the advice.
+  claim if result.verdict is :majority(winner) {
+    any row in result.rows { row.spellings == [winner] and is_largest(row, result.rows) }
+  }
+
+  // Authors who could all have meant one spelling get no findings, unless the glossary objects.
+  claim every spelling: Text {
+    if votes_for(spelling, occurrences) == occurrences.size and (allowed?.has(spelling) else true) {
+      not result.has_findings()
+    }
+  }
+
   preferred = allowed else []
   candidates = count_votes(occurrences, preferred)
   verdict = vote.decide(allowed, candidates)
@@ -120,6 +143,16 @@ pub fn tally(occurrences: [Occurrence], allowed: List<Text>?) -> Group {
   rows.sort_by(
     row => (not row.spellings.any(s => preferred.has(s)), -row.count, row.spellings.join("/"))
   )
+  proof listed_just_if_wrong(rows, occurrences, verdict, candidates, preferred)
+  proof counts_back_the_verdict(rows, occurrences, verdict, candidates)
+  prove every spelling: Text {
+    if votes_for(spelling, occurrences) == occurrences.size and (allowed?.has(spelling) else true) {
+      every use in occurrences { obeys(use.form, verdict) }
+    }
+  } by {
+    prove every use in occurrences { use.form.could_be(spelling) }
+  }
+
   Group { verdict, rows, rivals: proof_only(candidates) }
 }
 
@@ -127,6 +160,11 @@ pub fn tally(occurrences: [Occurrence], allowed: List<Text>?) -> Group {
 // "signin", but doesn't help either of "sign-in" and "Sign-in" to beat the other.
 fn count_votes(occurrences: [Occurrence], preferred: [Text]) -> List<Candidate> {
   claim is_fair_count(result, occurrences, preferred)
+  claim every spelling: Text {
+    if preferred.is_empty() and every use in occurrences { use.form.could_be(spelling) } {
+      result.size <= 1
+    }
+  }
 
   var counts = Map<Form, Int>()
   for at, occurrence in occurrences {

@@ -63,3 +63,130 @@ proof fn one_more_use(
 
   prove is_row_of(after[at], uses + [use], verdict, rivals, preferred)
 }
+
+proof fn listed_just_if_wrong(
+  rows: [Row],
+  uses: [Occurrence],
+  verdict: Verdict,
+  rivals: [Candidate],
+  preferred: [Text],
+) {
+  require are_rows_of(rows, uses, verdict, rivals, preferred)
+  claim every use in uses {
+    (any row in rows { row.listed.has(use) }) == not obeys(use.form, verdict)
+  }
+
+  claim every row in rows {
+    every use in row.listed { uses.has(use) }
+  }
+
+  prove every row in rows {
+    (every use in row.listed { uses.has(use) and not obeys(use.form, verdict) })
+      and every use in uses {
+        if row_for(use.form, rivals, preferred) == row.spellings and not obeys(use.form, verdict) {
+          row.listed.has(use)
+        }
+      }
+  } by {
+    filter_is(
+      uses,
+      use => row_for(use.form, rivals, preferred) == row.spellings and not obeys(use.form, verdict),
+    )
+  }
+}
+
+spec fn is_sole_winner(winner: Text, uses: [Occurrence], rivals: [Candidate]) -> Bool {
+  is_fair_count(rivals, uses, [])
+    and (any rival in rivals { rival.spelling == winner })
+    and every rival in rivals {
+      rival.spelling == winner or rival.votes < votes_for(winner, uses)
+    }
+}
+
+// A use that fits the winner is counted under it alone.
+proof fn winner_takes_its_uses(form: Form, uses: [Occurrence], winner: Text, rivals: [Candidate]) {
+  require is_sole_winner(winner, uses, rivals)
+  claim (row_for(form, rivals, []) == [winner]) == form.could_be(winner)
+  claim every spelling in row_for(form, rivals, []) {
+    form.could_be(spelling) and any rival in rivals { rival.spelling == spelling }
+  }
+
+  claim if any rival in rivals { form.could_be(rival.spelling) } {
+    row_for(form, rivals, []).size > 0
+  }
+
+  fitting = rivals.filter(rival => form.could_be(rival.spelling))
+  filter_is(rivals, rival => form.could_be(rival.spelling))
+  prove row_for(form, rivals, []) == vote.leaders(fitting)
+  vote.someone_leads(fitting)
+  if form.could_be(winner) {
+    prove rivals.count(rival => rival.spelling == winner) <= 1
+    prove fitting.count(rival => rival.spelling == winner)
+      <= rivals.count(rival => rival.spelling == winner)
+    prove any rival in fitting { rival.spelling == winner }
+    vote.leads_alone(fitting, winner, votes_for(winner, uses))
+  }
+}
+
+proof fn winner_has_largest_row(
+  rows: [Row],
+  uses: [Occurrence],
+  winner: Text,
+  rivals: [Candidate],
+) {
+  require is_sole_winner(winner, uses, rivals),
+    are_rows_of(rows, uses, :majority(winner), rivals, [])
+  claim any row in rows { row.spellings == [winner] and is_largest(row, rows) }
+
+  prove every use in uses {
+    (row_for(use.form, rivals, []) == [winner]) == use.form.could_be(winner)
+  } by {
+    winner_takes_its_uses(use.form, uses, winner, rivals)
+  }
+
+  prove any use in uses { use.form.could_be(winner) }
+  prove every row in rows {
+    if row.spellings == [winner] { row.count == votes_for(winner, uses) }
+  } by {
+    count_same(
+      uses,
+      use => row_for(use.form, rivals, []) == row.spellings,
+      use => use.form.could_be(winner),
+    )
+  }
+
+  prove every row in rows {
+    if row.spellings != [winner] { row.count < votes_for(winner, uses) }
+  } by {
+    prove any use in uses { row_for(use.form, rivals, []) == row.spellings }
+    if uses.first_where(use => row_for(use.form, rivals, []) == row.spellings) is some(first) {
+      winner_takes_its_uses(first.form, uses, winner, rivals)
+      spelling = row.spellings[0]
+      prove spelling != winner
+      prove every use in uses {
+        if row_for(use.form, rivals, []) == row.spellings { use.form.could_be(spelling) }
+      } by {
+        winner_takes_its_uses(use.form, uses, winner, rivals)
+      }
+
+      prove row.count <= votes_for(spelling, uses)
+    }
+  }
+}
+
+proof fn counts_back_the_verdict(
+  rows: [Row],
+  uses: [Occurrence],
+  verdict: Verdict,
+  rivals: [Candidate],
+) {
+  require if verdict is :majority(winner) {
+    is_sole_winner(winner, uses, rivals) and are_rows_of(rows, uses, verdict, rivals, [])
+  }
+
+  claim if verdict is :majority(winner) {
+    any row in rows { row.spellings == [winner] and is_largest(row, rows) }
+  }
+
+  if verdict is :majority(winner) { winner_has_largest_row(rows, uses, winner, rivals) }
+}
