@@ -8,6 +8,9 @@ import ./prose { Word }
 data Letter { written: Char, lowered: Char }
 
 pub type Form { letters: List<Letter> }
+  claim every letter in @letters {
+    letter.lowered == letter.written or letter.lowered == unicode.lower_char(letter.written)
+  }
 
 pub spec fn chars_of(text: Str) -> List<Char> { text.chars.remaining() }
 
@@ -32,31 +35,120 @@ pub fn Form.exact(spelling: Str) -> Form {
   Form { letters: spelling.char_list().map(c => certain(c)) }
 }
 
+// The first `count` words as they're written, with their joints, and without the last one's ending.
+pub spec fn as_written(words: [Word], ending: Ending?, count: Int) -> List<Char> {
+  word = words.get(count - 1) else return []
+  joint = if count > 1 { chars_of(word.joint.text) } else { [] }
+  text = if count == words.size and ending?.base_of(word.text) is some(base) {
+    chars_of(base)
+  } else {
+    chars_of(word.text)
+  }
+
+  as_written(words, ending, count - 1) + joint + text
+}
+
+pub spec fn with_small_first(chars: [Char]) -> List<Char> {
+  if chars.size == 0 { chars } else { chars.with_item_at(0, unicode.lower_char(chars[0])) }
+}
+
+// The phrase is written as `spelling`, or would be but for the capital that starts its sentence.
+pub spec fn is_spelled(words: [Word], ending: Ending?, spelling: Str) -> Bool {
+  written = as_written(words, ending, words.size)
+  chars_of(spelling) == written
+    or (words.size > 0
+      and words[0].starts_sentence
+      and chars_of(spelling) == with_small_first(written))
+}
+
+// No title or shouting excuses a capital, and no sentence starts in the middle.
+pub spec fn is_in_one_sentence(words: [Word]) -> Bool {
+  every at, word in words {
+    word.casing == :sentence and (at == 0 or not word.starts_sentence)
+  }
+}
+
 // An ending is no part of a form, so "sign-ins" has the same one as "sign-in".
 pub fn Form.of(words: [Word], ending: Ending? = none) -> Form {
+  // A capital that starts a sentence is always excused, and in plain prose nothing else is.
+  claim every spelling: Text {
+    if is_spelled(words, ending, spelling) { result.could_be(spelling) }
+  }
+
+  claim every spelling: Text {
+    if is_in_one_sentence(words) and result.could_be(spelling) {
+      is_spelled(words, ending, spelling)
+    }
+  }
+
   var letters = List<Letter>()
   for at, word in words {
-    if at > 0 {
-      for c in word.joint.text.chars { letters.push(certain(c)) }
+    invariant letters.map(letter => letter.written) == as_written(words, ending, at)
+    invariant if letters.size > 0 and words[0].starts_sentence {
+      letters[0].lowered == unicode.lower_char(letters[0].written)
     }
 
-    first = letters.size
-    base = if at == words.size - 1 { ending?.base_of(word.text) } else { none }
-    for c in (base else word.text).chars {
-      is_explained = word.casing == :capitals
-        or (letters.size == first and (word.starts_sentence or word.casing == :title))
-      letters.push(Letter {
-        written: c,
-        lowered: if is_explained { unicode.lower_char(c) } else { c },
-      })
+    invariant if is_in_one_sentence(words) {
+      every i in 0..letters.size {
+        letters[i].lowered == letters[i].written or (i == 0 and words[0].starts_sentence)
+      }
     }
+
+    invariant if at > 0 { letters.size > 0 or at == 1 }
+
+    if at > 0 { add_letters(edit letters, word.joint.text, :nothing) }
+    base = if at == words.size - 1 { ending?.base_of(word.text) } else { none }
+    add_letters(edit letters, base else word.text, excused_in(word))
   }
 
   Form { letters }
 }
 
+// Which of a word's capitals its position explains.
+type Excused = nothing | first | all
+
+fn excused_in(word: Word) -> Excused {
+  if word.casing == :capitals { return :all }
+  if word.starts_sentence or word.casing == :title { :first } else { :nothing }
+}
+
+spec fn is_letter_at(letter: Letter, chars: [Char], at: Int, excused: Excused) -> Bool {
+  is_excused = excused == :all or (excused == :first and at == 0)
+  0 <= at < chars.size
+    and letter.written == chars[at]
+    and letter.lowered == if is_excused { unicode.lower_char(chars[at]) } else { chars[at] }
+}
+
+fn add_letters(edit letters: List<Letter>, text: Str, excused: Excused) {
+  spec chars = chars_of(text)
+  claim letters.size == (old letters).size + chars.size
+    and letters[..(old letters).size] == old letters
+  claim every at in (old letters).size..letters.size {
+    is_letter_at(letters[at], chars, at - (old letters).size, excused)
+  }
+
+  first = letters.size
+  for c in text.chars {
+    invariant first <= letters.size <= first + chars.size and letters[..first] == old letters
+    invariant chars_of(_rest) == chars[letters.size - first..]
+    invariant every at in first..letters.size {
+      is_letter_at(letters[at], chars, at - first, excused)
+    }
+
+    is_explained = excused == :all or (excused == :first and letters.size == first)
+    letters.push(Letter {
+      written: c,
+      lowered: if is_explained { unicode.lower_char(c) } else { c },
+    })
+  }
+}
+
 // Also fits the spelling whose first letter is in lower case.
 pub fn Form.excuse_first_capital(edit self) {
+  claim every spelling: Text {
+    if (old self).could_be(spelling) { @could_be(spelling) }
+  }
+
   @letters[0].lowered = unicode.lower_char(@letters[0].written)
 }
 
