@@ -12,7 +12,7 @@ pub data Match {
   is_in_glossary: Bool,
 } where from < to
 
-spec fn overlaps(a: Match, b: Match) -> Bool { a.from < b.to and b.from < a.to }
+pub spec fn overlaps(a: Match, b: Match) -> Bool { a.from < b.to and b.from < a.to }
 
 spec fn ranks_at_least(a: Match, b: Match) -> Bool {
   if a.is_in_glossary == b.is_in_glossary { a.letters >= b.letters } else { a.is_in_glossary }

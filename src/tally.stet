@@ -12,8 +12,13 @@ pub data Occurrence { form: Form, place: Place, text: Text }
 // `listed` has the uses that may need to change.
 pub data Row { spellings: List<Text>, count: Int, listed: List<Occurrence> }
 
-// `rivals` has the spellings that competed, for the claims to refer to.
-pub data Group { verdict: Verdict, rows: List<Row>, rivals: ProofOnly<List<Candidate>> }
+// Only `tally` makes one. Claims can also refer to its uses, and to the spellings that competed.
+pub type Group {
+  pub readonly verdict: Verdict,
+  pub readonly rows: List<Row>,
+  pub readonly uses: ProofOnly<List<Occurrence>>,
+  pub readonly rivals: ProofOnly<List<Candidate>>,
+}
 
 pub fn Group.has_findings(self) -> Bool { @rows.any(row => not row.listed.is_empty()) }
 
@@ -89,6 +94,8 @@ pub spec fn is_row_of(
     )
 }
 
+pub spec fn Group.total(self) -> Int { @rows.sum(row => row.count) }
+
 pub spec fn Group.lists(self, use: Occurrence) -> Bool {
   any row in @rows { row.listed.has(use) }
 }
@@ -100,7 +107,7 @@ pub spec fn is_largest(row: Row, rows: [Row]) -> Bool {
 // `allowed` has the spellings that the glossary allows, and is none if it doesn't know the term.
 pub fn tally(occurrences: [Occurrence], allowed: List<Text>?) -> Group {
   // Each use is counted once, and as many are listed as go against the verdict.
-  claim result.rows.sum(row => row.count) == occurrences.size
+  claim result.uses == occurrences and result.total() == occurrences.size
   claim result.rows.sum(row => row.listed.size)
     == occurrences.count(use => not obeys(use.form, result.verdict))
   claim are_rows_of(result.rows, occurrences, result.verdict, result.rivals, allowed else [])
@@ -153,7 +160,7 @@ pub fn tally(occurrences: [Occurrence], allowed: List<Text>?) -> Group {
     prove every use in occurrences { use.form.could_be(spelling) }
   }
 
-  Group { verdict, rows, rivals: proof_only(candidates) }
+  Group { verdict, rows, uses: proof_only(occurrences), rivals: proof_only(candidates) }
 }
 
 // A use votes for each spelling that it fits. So one that starts a sentence helps "sign-in" to beat

@@ -11,6 +11,8 @@ import ./longest { Match }
 import ./prose { Word }
 import ./tally { Group, Occurrence }
 
+part proofs/terms
+
 type Term {
   rule: Rule? = none,
   is_guess: Bool = false,  // It's a term less an ending, and hasn't been seen without one.
@@ -61,18 +63,122 @@ pub fn find_groups(words: [Word], style: Glossary) -> List<Group> {
   // "Github-hosted" would hide its "Github".
   matches.retain(found => found.is_in_glossary or lexicon.terms[found.term].forms is :contested)
 
-  var uses = Map<Size, List<Occurrence>>()
-  for found in longest.choose(matches, words.size).sorted_by(chosen => chosen.from) {
-    uses.get_or_insert(lexicon.group_of(found.term), []).push(Occurrence {
+  lexicon.tally_groups(matches, words, is_in_name).filter(group => group.has_findings())
+}
+
+// Returns every group, even those with nothing to report.
+fn Lexicon.tally_groups(self, matches: [Match], words: [Word], is_in_name: [Bool]) -> List<Group> {
+  // Together the groups count each chosen phrase once.
+  claim result.sum(group => group.total()) == longest.choose(matches, words.size).size
+  spec sorted = @sort_into_groups(matches, words.size).entry_list()
+  claim result.size == sorted.size and every at, entry in sorted {
+    is_tally_of(result[at], entry.value, words, @terms[entry.key].allowed())
+  }
+
+  var groups = List<Group>()
+  by_term = @sort_into_groups(matches, words.size)
+  for term, chosen in by_term {
+    groups.push(tally_matches(chosen, words, is_in_name, @terms[term].allowed()))
+  }
+
+  groups
+}
+
+// Chooses among the matches, and gives each that's chosen to one group, in reading order.
+fn Lexicon.sort_into_groups(self, matches: [Match], word_count: Size) -> Map<Size, List<Match>> {
+  spec chosen = longest.choose(matches, word_count)
+  claim result.entry_list().sum(entry => entry.value.size) == chosen.size
+  claim every found in chosen {
+    result.get(@group_of(found.term)) is some(group) and group.has(found)
+  }
+
+  claim every term, group in result {
+    every found in group { chosen.has(found) and @group_of(found.term) == term }
+  }
+
+  // No word is counted twice, in one group or in two.
+  claim every _, group in result { is_in_reading_order(group) }
+
+  claim every term, group in result {
+    every other_term, other in result {
+      term == other_term or every a in group {
+        every b in other { not longest.overlaps(a, b) }
+      }
+    }
+  }
+
+  in_order = longest.choose(matches, word_count).sorted_by(found => found.from)
+  prove every j in 0..in_order.size {
+    every i in 0..j { not longest.overlaps(in_order[i], in_order[j]) }
+  }
+
+  prove is_in_reading_order(in_order)
+  groups = in_order.group_by(found => @group_of(found.term))
+  proof split_up(in_order, found => @group_of(found.term), groups)
+  groups
+}
+
+spec fn is_in_reading_order(matches: [Match]) -> Bool {
+  every j in 0..matches.size {
+    every i in 0..j { matches[i].to <= matches[j].from }
+  }
+}
+
+// The use is where the match begins, and fits the spelling that it's written in.
+spec fn is_use_of(use: Occurrence, found: Match, words: [Word]) -> Bool {
+  found.to <= words.size and use.place == words[found.from].place and every spelling: Text {
+    if is_spelled(found, words, spelling) { use.form.could_be(spelling) }
+  }
+}
+
+spec fn is_spelled(found: Match, words: [Word], spelling: Str) -> Bool {
+  found.to <= words.size and forms.is_spelled(words[found.from..found.to], found.ending, spelling)
+}
+
+spec fn is_tally_of(group: Group, matches: [Match], words: [Word], allowed: List<Text>?) -> Bool {
+  group.total() == matches.size
+    and group.uses.size == matches.size
+    and (every at, found in matches { is_use_of(group.uses[at], found, words) })
+    and if allowed is some(spellings) { group.verdict is :glossary(named) and named == spellings }
+}
+
+fn tally_matches(
+  matches: [Match],
+  words: [Word],
+  is_in_name: [Bool],
+  allowed: List<Text>?,
+) -> Group {
+  claim is_tally_of(result, matches, words, allowed)
+
+  // A capital that merely starts a sentence never makes a variant. It's no reason to report a
+  // group, or to list a use of the right spelling in one that's reported.
+  claim every spelling: Text {
+    if (every found in matches { is_spelled(found, words, spelling) })
+        and (allowed?.has(spelling) else true) {
+      not result.has_findings()
+    }
+  }
+
+  claim every at, found in matches {
+    every spelling: Text {
+      if is_spelled(found, words, spelling) and result.verdict.accepts(spelling) {
+        not result.lists(result.uses[at])
+      }
+    }
+  }
+
+  var uses = List<Occurrence>()
+  for at, found in matches {
+    invariant uses.size == at and every i in 0..at { is_use_of(uses[i], matches[i], words) }
+
+    uses.push(Occurrence {
       form: form_of(found, words, is_in_name),
       place: words[found.from].place,
       text: prose.phrase_text(words[found.from..found.to]),
     })
   }
 
-  uses
-    .map((term, occurrences) => tally.tally(occurrences, lexicon.terms[term].allowed()))
-    .filter(group => group.has_findings())
+  tally.tally(uses, allowed)
 }
 
 // A banned phrase is counted in the group of its replacement.

@@ -7,6 +7,14 @@ pub type Verdict =
   | majority(Text)
   | tie(List<Text>)
 
+pub spec fn Verdict.accepts(self, spelling: Str) -> Bool {
+  match self {
+    :glossary(allowed) => any named in allowed { named == spelling }
+    :majority(winner) => winner == spelling
+    :tie(_) => false
+  }
+}
+
 // `allowed` is none if the glossary says nothing about the term.
 pub fn decide(allowed: List<Text>?, candidates: [Candidate]) -> Verdict {
   // The glossary decides whenever it speaks, whatever the votes are.
