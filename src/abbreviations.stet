@@ -20,38 +20,195 @@ pub data Finding { abbreviation: Text, problem: Problem }
 data Definition { at: Size, from: Int, to: Int }
 type History { uses: List<Size> = [], definitions: List<Definition> = [] }
 
+spec fn is_use(words: [Word], at: Int, short: Str, style: Glossary) -> Bool {
+  opaque
+
+  words.get(at) is some(word)
+    and abbreviation_in(word.text, style) is some(found)
+    and found == short
+}
+
+spec fn is_definition(words: [Word], at: Int, short: Str, style: Glossary) -> Bool {
+  opaque
+
+  is_use(words, at, short, style) and definition_at(words, Size(at), short, style) is not none
+}
+
+// It's spelled out, but not yet.
+spec fn is_early_use(words: [Word], at: Int, short: Str, style: Glossary) -> Bool {
+  is_use(words, at, short, style)
+    and (every earlier in 0..at + 1 { not is_definition(words, earlier, short, style) })
+    and any later in 0..words.size { is_definition(words, later, short, style) }
+}
+
+spec fn lists_early(finding: Finding, short: Str, word: Word) -> Bool {
+  finding.abbreviation == short and finding.problem is :used_early(uses, _) and uses.has(word)
+}
+
+spec fn is_true(problem: Problem, short: Str, words: [Word], style: Glossary) -> Bool {
+  match problem {
+    :used_early(uses, _) => uses.size > 0 and every word in uses {
+      any at in 0..words.size { words[at] == word and is_early_use(words, at, short, style) }
+    }
+    :never_spelled_out(first, count) => (every at in 0..words.size {
+      not is_definition(words, at, short, style)
+    })
+      and (any at in 0..words.size { words[at] == first and is_use(words, at, short, style) })
+      and count == range_list(0, words.size).count(at => is_use(words, at, short, style))
+    :spelled_out_differently(group) => group.has_findings()
+      and group.total()
+        == range_list(0, words.size).count(at => is_definition(words, at, short, style))
+      and follows_glossary(group, style.long_forms.get(short))
+  }
+}
+
+spec fn follows_glossary(group: Group, official: Phrase?) -> Bool {
+  if official is some(long) {
+    group.verdict is :glossary(named) and named == [long.spelling]
+  }
+}
+
 // Returns the findings in the order of their abbreviations' first uses.
 pub fn find_problems(words: [Word], style: Glossary) -> List<Finding> {
-  var histories = Map<Text, History>(), ordinary_words = Set<Str>()
-  for at, word in words {
-    abbreviation = abbreviation_in(word.text, style) else {
-      ordinary_words.add(word.text)
-      continue
-    }
-
-    edit history = histories.get_or_insert(abbreviation, History {})
-    history.uses.push(at)
-    official_key = style.long_forms.get(abbreviation)?.key
-    if definitions.long_form(words, at, abbreviation, official_key) is some((from, to)) {
-      history.definitions.push(Definition { at, from, to })
+  // Every early use is listed, and nothing untrue is reported.
+  claim every at in 0..words.size {
+    every short: Text {
+      if is_early_use(words, at, short, style) {
+        any finding in result { lists_early(finding, short, words[at]) }
+      }
     }
   }
 
+  claim every finding in result { is_true(finding.problem, finding.abbreviation, words, style) }
+
+  var ordinary_words = Set<Str>()
+  histories = trace_histories(words, style, edit ordinary_words)
+
   var findings = List<Finding>()
   for abbreviation, history in histories {
+    invariant every finding in findings {
+      is_true(finding.problem, finding.abbreviation, words, style)
+    }
+
+    invariant every short, _ in histories {
+      _rest.has(short) or every at in 0..words.size {
+        if is_early_use(words, at, short, style) {
+          any finding in findings { lists_early(finding, short, words[at]) }
+        }
+      }
+    }
+
     if history.definitions.is_empty()
         and not needs_spelling_out(abbreviation, style, ordinary_words) {
       continue
     }
 
-    if history.order_problem(words) is some(problem) {
-      findings.push(Finding { abbreviation, problem })
+    findings.append(history.findings(abbreviation, words, style))
+  }
+
+  findings
+}
+
+// The history has just the uses and the definitions among the first `count` words, in order.
+spec fn History.is_of(self, short: Str, words: [Word], count: Int, style: Glossary) -> Bool {
+  @uses.size == range_list(0, count).count(at => is_use(words, at, short, style))
+    and @definitions.size
+      == range_list(0, count).count(at => is_definition(words, at, short, style))
+    and (every at in @uses { at < count and is_use(words, at, short, style) })
+    and (every at in 0..count {
+      if is_use(words, at, short, style) {
+        any use in @uses { use == at }
+      }
+    })
+    and (every at in 0..count {
+      if is_definition(words, at, short, style) {
+        @definitions.size > 0 and @definitions[0].at <= at
+      }
+    })
+    and if @definitions.size > 0 {
+      @definitions[0].at < count and is_definition(words, @definitions[0].at, short, style)
+    }
+}
+
+// Adds each word that isn't an abbreviation to `ordinary_words`.
+fn trace_histories(
+  words: [Word],
+  style: Glossary,
+  edit ordinary_words: Set<Str>,
+) -> Map<Text, History> {
+  from words
+
+  claim every short, history in result { history.is_of(short, words, words.size, style) }
+  claim every short: Text {
+    result.has(short) or every at in 0..words.size { not is_use(words, at, short, style) }
+  }
+
+  var histories = Map<Text, History>()
+  for at, word in words {
+    invariant every short, history in histories { history.is_of(short, words, at, style) }
+    invariant every short: Text {
+      histories.has(short) or every earlier in 0..at { not is_use(words, earlier, short, style) }
     }
 
-    group = compare_long_forms(history.definitions, words, style.long_forms.get(abbreviation))
-    if group.has_findings() {
-      findings.push(Finding { abbreviation, problem: :spelled_out_differently(group) })
+    abbreviation = abbreviation_in(word.text, style) else {
+      ordinary_words.add(word.text)
+      continue
     }
+
+    prove every short, history in histories {
+      if short != abbreviation { history.is_of(short, words, at + 1, style) }
+    } by {
+      prove not is_use(words, at, short, style) and not is_definition(words, at, short, style)
+    }
+
+    prove if not histories.has(abbreviation) {
+      History {}.is_of(abbreviation, words, at, style)
+    } by {
+      prove every earlier in 0..at {
+        not is_use(words, earlier, abbreviation, style)
+          and not is_definition(words, earlier, abbreviation, style)
+      }
+    }
+
+    histories.get_or_insert(abbreviation, History {}).add_use(abbreviation, words, at, style)
+  }
+
+  histories
+}
+
+fn History.add_use(edit self, abbreviation: Str, words: [Word], at: Size, style: Glossary) {
+  proved require is_use(words, at, abbreviation, style) and @is_of(abbreviation, words, at, style)
+  claim @is_of(abbreviation, words, at + 1, style)
+
+  @uses.push(at)
+  if definition_at(words, at, abbreviation, style) is some(definition) {
+    @definitions.push(definition)
+  }
+}
+
+fn definition_at(words: [Word], at: Size, abbreviation: Str, style: Glossary) -> Definition? {
+  claim if result is some(definition) { definition.at == at }
+
+  official_key = style.long_forms.get(abbreviation)?.key
+  (from, to) = try definitions.long_form(words, at, abbreviation, official_key)
+  Definition { at, from, to }
+}
+
+fn History.findings(self, abbreviation: Str, words: [Word], style: Glossary) -> List<Finding> {
+  proved require @is_of(abbreviation, words, words.size, style)
+  claim every finding in result { is_true(finding.problem, finding.abbreviation, words, style) }
+  claim every at in 0..words.size {
+    if is_early_use(words, at, abbreviation, style) {
+      any finding in result { lists_early(finding, abbreviation, words[at]) }
+    }
+  }
+
+  var findings = List<Finding>()
+  if @order_problem(words) is some(problem) { findings.push(Finding { abbreviation, problem }) }
+
+  group = compare_long_forms(@definitions, words, style.long_forms.get(abbreviation))
+  if group.has_findings() {
+    findings.push(Finding { abbreviation, problem: :spelled_out_differently(group) })
   }
 
   findings
@@ -93,6 +250,8 @@ fn needs_spelling_out(abbreviation: Str, style: Glossary, ordinary_words: Set<St
 // Long forms that differ only as a term's variants do are one way of spelling it out. Those
 // differences are reported with the terms.
 fn compare_long_forms(found: [Definition], words: [Word], official: Phrase?) -> Group {
+  claim result.total() == found.size and follows_glossary(result, official)
+
   var ways = Map<Text, Text>()  // From each key to the first long form that had it.
   if official is some(long) { ways[long.key] = long.spelling }
   occurrences = found.map(definition => {
