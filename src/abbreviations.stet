@@ -86,10 +86,6 @@ pub fn find_problems(words: [Word], style: Glossary) -> List<Finding> {
 
   var findings = List<Finding>()
   for abbreviation, history in histories {
-    invariant every finding in findings {
-      is_true(finding.problem, finding.abbreviation, words, style)
-    }
-
     invariant every short, _ in histories {
       _rest.has(short) or every at in 0..words.size {
         if is_early_use(words, at, short, style) {

@@ -129,11 +129,7 @@ fn add_letters(edit letters: List<Letter>, text: Str, excused: Excused) {
 
   first = letters.size
   for c in text.chars {
-    invariant first <= letters.size <= first + chars.size and letters[..first] == old letters
     invariant chars_of(_rest) == chars[letters.size - first..]
-    invariant every at in first..letters.size {
-      is_letter_at(letters[at], chars, at - first, excused)
-    }
 
     is_explained = excused == :all or (excused == :first and letters.size == first)
     letters.push(Letter {
@@ -197,7 +193,6 @@ fn text_of(chars: [Char]) -> Text {
   text = Text.from_chars(chars)
   spec decoded = text.char_list()
   prove decoded.size == chars.size
-  prove every at in 0..chars.size { Int(u32(decoded[at])) == utf8_chars(text)[at] }
   text
 }
 
@@ -304,8 +299,6 @@ fn add_or_narrow(edit found: List<Form>, form: Form) {
   }
 
   for at in 0..found.size {
-    invariant every i in 0..at { are_apart(found[i], form) }
-
     if found[at].common(form) is some(narrowed) {
       found[at] = narrowed
       return

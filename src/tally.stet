@@ -219,13 +219,13 @@ fn count_rows(
 
   var rows = List<Row>()
   for at, occurrence in occurrences {
+    // The rows are right for the uses so far.
     invariant are_rows_of(rows, occurrences[..at], verdict, candidates, preferred)
 
     spellings = best_fits(occurrence.form, candidates, preferred)
     spec before = rows
     count_in(edit rows, spellings, occurrence, not is_right(occurrence.form, verdict))
     proof one_more_use(before, rows, occurrences[..at], occurrence, verdict, candidates, preferred)
-    prove occurrences[..at + 1] == occurrences[..at] + [occurrence]
   }
 
   rows

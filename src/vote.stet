@@ -82,10 +82,6 @@ fn sole_leader(candidates: [Candidate]) -> Int? {
 
 pub proof fn someone_leads(candidates: [Candidate]) {
   claim leaders(candidates).is_empty() == candidates.is_empty()
-
-  if candidates.find_max_by(candidate => candidate.votes) is some(at) {
-    prove is_unbeaten(candidates[at], candidates)
-  }
 }
 
 pub proof fn leads_alone(candidates: [Candidate], winner: Text, votes: Int) {
@@ -96,12 +92,5 @@ pub proof fn leads_alone(candidates: [Candidate], winner: Text, votes: Int) {
 
   claim leaders(candidates) == [winner]
 
-  prove any candidate in candidates { candidate.spelling == winner }
-
-  filter_same(
-    candidates,
-    candidate => is_unbeaten(candidate, candidates),
-    candidate => candidate.spelling == winner,
-  )
   filter_is(candidates, candidate => candidate.spelling == winner)
 }

@@ -40,28 +40,15 @@ proof fn one_more_use(
 
   spellings = row_for(use.form, rivals, preferred)
   at = before.find_where(row => row.spellings == spellings) else before.size
-  prove every other in 0..before.size {
-    if other != at {
-      is_row_of(after[other], uses + [use], verdict, rivals, preferred)
-    }
-  } by {
-    prove before[other].spellings != spellings
-    prove is_row_of(before[other], uses, verdict, rivals, preferred)
-  }
 
   if at == before.size {
     prove every seen in uses { row_for(seen.form, rivals, preferred) != spellings }
-    prove uses.count(seen => row_for(seen.form, rivals, preferred) == after[at].spellings) == 0
     filter_none(
       uses,
       seen => row_for(seen.form, rivals, preferred) == after[at].spellings
         and not obeys(seen.form, verdict),
     )
-  } else {
-    prove is_row_of(before[at], uses, verdict, rivals, preferred)
   }
-
-  prove is_row_of(after[at], uses + [use], verdict, rivals, preferred)
 }
 
 proof fn listed_just_if_wrong(
@@ -78,20 +65,6 @@ proof fn listed_just_if_wrong(
 
   claim every row in rows {
     every use in row.listed { uses.has(use) }
-  }
-
-  prove every row in rows {
-    (every use in row.listed { uses.has(use) and not obeys(use.form, verdict) })
-      and every use in uses {
-        if row_for(use.form, rivals, preferred) == row.spellings and not obeys(use.form, verdict) {
-          row.listed.has(use)
-        }
-      }
-  } by {
-    filter_is(
-      uses,
-      use => row_for(use.form, rivals, preferred) == row.spellings and not obeys(use.form, verdict),
-    )
   }
 }
 
@@ -116,16 +89,9 @@ proof fn winner_takes_its_uses(form: Form, uses: [Occurrence], winner: Text, riv
   }
 
   fitting = rivals.filter(rival => form.could_be(rival.spelling))
-  filter_is(rivals, rival => form.could_be(rival.spelling))
   prove row_for(form, rivals, []) == vote.leaders(fitting)
   vote.someone_leads(fitting)
-  if form.could_be(winner) {
-    prove rivals.count(rival => rival.spelling == winner) <= 1
-    prove fitting.count(rival => rival.spelling == winner)
-      <= rivals.count(rival => rival.spelling == winner)
-    prove any rival in fitting { rival.spelling == winner }
-    vote.leads_alone(fitting, winner, votes_for(winner, uses))
-  }
+  if form.could_be(winner) { vote.leads_alone(fitting, winner, votes_for(winner, uses)) }
 }
 
 proof fn winner_has_largest_row(
@@ -147,12 +113,6 @@ proof fn winner_has_largest_row(
   prove any use in uses { use.form.could_be(winner) }
   prove every row in rows {
     if row.spellings == [winner] { row.count == votes_for(winner, uses) }
-  } by {
-    count_same(
-      uses,
-      use => row_for(use.form, rivals, []) == row.spellings,
-      use => use.form.could_be(winner),
-    )
   }
 
   prove every row in rows {
@@ -168,8 +128,6 @@ proof fn winner_has_largest_row(
       } by {
         winner_takes_its_uses(use.form, uses, winner, rivals)
       }
-
-      prove row.count <= votes_for(spelling, uses)
     }
   }
 }

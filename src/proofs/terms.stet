@@ -16,7 +16,6 @@ proof fn split_up(matches: [Match], key: fn(Match) -> Size, groups: Map<Size, Li
   }
 
   sum_by_groups(matches, key, groups, _ => 1)
-  sum_same(groups.entry_list(), entry => entry.value.size, entry => entry.value.sum(_ => 1))
   prove every term, group in groups { is_in_reading_order(group) } by {
     filter_keeps_order(matches, found => key(found) == term)
   }
