@@ -20,6 +20,8 @@ pub data Finding { abbreviation: Text, problem: Problem }
 data Definition { at: Size, from: Int, to: Int }
 type History { uses: List<Size> = [], definitions: List<Definition> = [] }
 
+// The claims take it from `abbreviation_in` and `definition_at` what's a use and what's a
+// definition.
 spec fn is_use(words: [Word], at: Int, short: Str, style: Glossary) -> Bool {
   opaque
 
@@ -105,7 +107,8 @@ pub fn find_problems(words: [Word], style: Glossary) -> List<Finding> {
   findings
 }
 
-// The history has just the uses and the definitions among the first `count` words, in order.
+// The history has just the uses among the first `count` words. It has as many definitions as they
+// do, beginning with their first.
 spec fn History.is_of(self, short: Str, words: [Word], count: Int, style: Glossary) -> Bool {
   @uses.size == range_list(0, count).count(at => is_use(words, at, short, style))
     and @definitions.size

@@ -189,7 +189,7 @@ fn count_votes(occurrences: [Occurrence], preferred: [Text]) -> List<Candidate> 
   }
 
   forms.spellings(counts.keys(), preferred)
-    .map(spelling => { Candidate { spelling, votes: add_up(spelling, counts) } })
+    .map(spelling => Candidate { spelling, votes: add_up(spelling, counts) })
 }
 
 spec fn uses_fitting(spelling: Str, counts: Map<Form, Int>) -> Int {

@@ -10,6 +10,7 @@ import ./keys { Cursor, Index }
 import ./longest { Match }
 import ./prose { Word }
 import ./tally { Group, Occurrence }
+import ./vote { Verdict }
 
 part proofs/terms
 
@@ -70,8 +71,8 @@ pub fn find_groups(words: [Word], style: Glossary) -> List<Group> {
 fn Lexicon.tally_groups(self, matches: [Match], words: [Word], is_in_name: [Bool]) -> List<Group> {
   // Together the groups count each chosen phrase once.
   claim result.sum(group => group.total()) == longest.choose(matches, words.size).size
-  spec sorted = @sort_into_groups(matches, words.size).entry_list()
-  claim result.size == sorted.size and every at, entry in sorted {
+  spec entries = @sort_into_groups(matches, words.size).entry_list()
+  claim result.size == entries.size and every at, entry in entries {
     is_tally_of(result[at], entry.value, words, @terms[entry.key].allowed())
   }
 
@@ -135,6 +136,21 @@ spec fn is_spelled(found: Match, words: [Word], spelling: Str) -> Bool {
   found.to <= words.size and forms.is_spelled(words[found.from..found.to], found.ending, spelling)
 }
 
+// It isn't in a title or shouted, and isn't one word of a name, unless the glossary has that word.
+spec fn is_in_plain_prose(found: Match, words: [Word], is_in_name: [Bool]) -> Bool {
+  found.to <= words.size
+    and forms.is_in_one_sentence(words[found.from..found.to])
+    and (found.is_in_glossary or found.to > found.from + 1 or is_in_name.get(found.from) == false)
+}
+
+spec fn goes_against(found: Match, words: [Word], verdict: Verdict) -> Bool {
+  match verdict {
+    :glossary(allowed) => every spelling in allowed { not is_spelled(found, words, spelling) }
+    :majority(winner) => not is_spelled(found, words, winner)
+    :tie(tied) => any spelling in tied { not is_spelled(found, words, spelling) }
+  }
+}
+
 spec fn is_tally_of(group: Group, matches: [Match], words: [Word], allowed: List<Text>?) -> Bool {
   group.total() == matches.size
     and group.uses.size == matches.size
@@ -167,9 +183,23 @@ fn tally_matches(
     }
   }
 
+  // Nor does it excuse anything else. A use that's spelled some other way is listed.
+  claim every at, found in matches {
+    if is_in_plain_prose(found, words, is_in_name) and goes_against(found, words, result.verdict) {
+      result.lists(result.uses[at])
+    }
+  }
+
   var uses = List<Occurrence>()
   for at, found in matches {
     invariant uses.size == at and every i in 0..at { is_use_of(uses[i], matches[i], words) }
+    invariant every i in 0..at {
+      if is_in_plain_prose(matches[i], words, is_in_name) {
+        every spelling: Text {
+          if uses[i].form.could_be(spelling) { is_spelled(matches[i], words, spelling) }
+        }
+      }
+    }
 
     uses.push(Occurrence {
       form: form_of(found, words, is_in_name),
