@@ -5,6 +5,9 @@
   list: "the body is prose", and only a fence makes code there.
 - **Does plain text, such as standard input, have callouts?** Taken as no: they're only in Markdown
   files. A bold first line counts in both, since emphasis is read in both.
+- **Is a paragraph's first line a heading if it's in title case, and the next begins with a
+  capital?** Taken as yes, unless it ends in a hyphen or a common word. A phrase still runs across
+  the break, but a wrapped name can have its capitals judged differently, which bends rule 3.
 
 ## Rules that must always hold
 1. The glossary outranks the majority, however many authors disagree with it.

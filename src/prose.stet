@@ -121,6 +121,7 @@ fn Reader.follows_title_line(self, word: Word) -> Bool {
   block = @words[@block_start..]
   last = block.last() else return false
   block[0].place.line == last.place.line < word.place.line
+    and word.joint != :hyphen
     and has_capital(word.text.first_chars(1))
     and not english.is_common(last.text)
     and casing_of(block, @gap else "") != :sentence

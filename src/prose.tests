@@ -45,6 +45,10 @@ test "a sentence starts after a hard break, or a heading that has no blank line 
   expect second_joint("Sign\nIn now") == :space
 }
 
+test "a line that ends in a hyphen isn't a heading" {
+  expect sentence_starts("Open the Web-\nHook Editor now") == ["Open"]
+}
+
 test "columns count characters, and not a byte-order mark" {
   places = read_words("\u{feff}é b\r\n\r\n  c", document: 4).map(word => word.place)
   expect places.map(place => (place.document, place.line, place.column))
