@@ -38,6 +38,21 @@ test "sentences start after their punctuation and labels, and not after a line b
   expect sentence_starts("2.1 One Two\n\nb) Three Four") == ["2.1", "One", "b", "Three"]
 }
 
+test "each stop, dash, opening quote and round bracket starts a sentence" {
+  for mark in ".!?:…—–•¿¡。！？：".chars {
+    expect sentence_starts("one{mark} Two") == ["one", "Two"]
+  }
+
+  for mark in "\"'“‘«(".chars { expect sentence_starts("one {mark}Two") == ["one", "Two"] }
+  expect sentence_starts("one{each(" - ", "--", "\n-")}Two") == ["one", "Two"]
+  expect sentence_starts("step one{each(", ", "; ", "” ", ") ", "-", "/")}Two") == ["step"]
+}
+
+test "a title has no full stop, and may leave minor words and a compound's tail in lower case" {
+  expect read_words(each("Open the Panel", "A Web-based Panel"))[1].casing == :title
+  expect read_words(each("Open the Panel.", "Open your Panel", "the Panel"))[1].casing == :sentence
+}
+
 test "a sentence starts after a hard break, or a heading that has no blank line under it" {
   expect sentence_starts("One two  \nThree four\\\nFive") == ["One", "Three", "Five"]
   expect sentence_starts("Getting Started\nOne two") == ["Getting", "One"]

@@ -106,6 +106,14 @@ test "ordinary English isn't taken for a variant" {
   expect groups("tell us, in the US", "ban: US -> United States") == ["US 1"]
 }
 
+test "a rule in capitals covers the small letters of a word that isn't common" {
+  expect groups("an api, an API", "prefer: API") == ["API 1, api 1"]
+}
+
+test "a chance pair competes if it has a hyphen" {
+  expect groups("an every-day job, an everyday job") == ["every-day 1, everyday 1"]
+}
+
 test "a common word isn't an abbreviation with an ending" {
   rules = each("", "abbreviation: HA = high availability", "ban: hi, WA")
   expect groups("it has HA, as his was", rules) == []
@@ -124,6 +132,10 @@ test "a name's capitals are compared as a phrase, and not word by word" {
   expect groups("Control Panel is the Control Panel, a panel that you control.") == []
   expect groups("the Control Panel, the Control Panel, the control panel, a panel")
     == ["Control Panel 2, control panel 1"]
+}
+
+test "a sentence's first word doesn't make a name of the next" {
+  expect groups("Open{each(" ", "-")}Panel now. A panel is a panel.") == ["panel 2, Panel 1"]
 }
 
 test "a name that has a common word is still compared as a phrase" {
