@@ -230,8 +230,17 @@ fn abbreviation_in(word: Str, style: Glossary) -> Str? {
   if style.long_forms.has(word) { return word }
   bare = word.strip_suffix("'s") else word.trim_suffix("s")
   if bare != word and style.long_forms.has(bare) and not english.is_common(word) { return bare }
-  if word.char_list().count(c => unicode.is_upper(c)) < 2 { return none }
+  if capital_count(word) < 2 { return none }
   if word.ends_with("'s") or not prose.has_lower_case(bare.last_bytes(1)) { bare } else { word }
+}
+
+fn capital_count(word: Str) -> Int {
+  var count = 0
+  for c in word.chars {
+    if unicode.is_upper(c) { count += 1 }
+  }
+
+  count
 }
 
 // With no definition or glossary to go by, only a few plain capitals are taken for an abbreviation,

@@ -28,7 +28,11 @@ const particles = word_set("in off on out over up")
 // The words that a title leaves in lower case, and that an abbreviation may leave out.
 pub fn is_minor(word: Str) -> Bool { minor_words.has(word.lower_ascii()) }
 
+const longest_common_word =
+  minor_words.union(other_common_words).map(word => word.size).max() else 0
+
 pub fn is_common(word: Str) -> Bool {
+  if word.size > longest_common_word { return false }
   lower = word.lower_ascii()
   minor_words.has(lower) or other_common_words.has(lower)
 }
