@@ -8,6 +8,8 @@
 - **Is a paragraph's first line a heading if it's in title case, and the next begins with a
   capital?** Taken as yes, unless it ends in a hyphen or a common word. A phrase still runs across
   the break, but a wrapped name can have its capitals judged differently, which bends rule 3.
+- **Is `[` a bracket that starts a sentence?** Taken as no: it's read as a link's mark, so only `(`
+  starts one.
 
 ## Rules that must always hold
 1. The glossary outranks the majority, however many authors disagree with it.
@@ -50,10 +52,10 @@
   with "my account".
 
 **Capitals**
-- A colon, a dash, an opening quote or round bracket, a list item and a table cell each start a
-  sentence. So does a dash or an opening quote that's written by name, as `&mdash;` is.
-- A footnote's label, such as `[^note]`, isn't prose. It ends a phrase, and leaves a sentence's start
-  where it was.
+- A colon, a dash, an opening quote or bracket, a list item and a table cell each start a sentence.
+  So does a dash or an opening quote that's written by name, as `&mdash;` is.
+- A footnote's label, such as `[^note]`, isn't prose. It ends a phrase, and doesn't hide the start
+  of the next sentence.
 - Bold is `**`, `__`, `<b>` or `<strong>`. A first line isn't all bold if its bold goes on into the
   next line.
 - A capital is also excused in a title-case heading, in a block that's all capitals, and (unless the
