@@ -91,6 +91,4 @@ pub proof fn leads_alone(candidates: [Candidate], winner: Text, votes: Int) {
   }
 
   claim leaders(candidates) == [winner]
-
-  filter_is(candidates, candidate => candidate.spelling == winner)
 }
