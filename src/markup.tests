@@ -21,6 +21,14 @@ test "fenced code is skipped, up to a fence that's as long" {
   expect read("a\n````sh\nb\n```\n~~~~\nc\n````\nd\n- ~~~\n  e\n  ~~~\nf") == "/a/d/f"
 }
 
+test "a quotation or a list item in fenced code doesn't close it" {
+  expect read("```md\n{each("> ", "- ")}```\na\n```\nb") == "/b"
+}
+
+test "a fence that's left open ends with its quotation or its list item" {
+  expect read(each("> ```\n> a\n\nb", "- ```\n  a\n\nb", "1. ```\n   a\n2. b")) == "/b"
+}
+
 test "tildes under a plain heading don't hide the rest" {
   expect read("a\n~~~~\nb", :plain) == "/a/b"
 }
