@@ -67,7 +67,6 @@
 - A kind is any word that begins with a letter, and all that follows it on a `!!!`, `???` or `:::`
   line is the title. Callouts may be inside lists, quotations and each other.
 - Any indent deeper than the `!!!` or `???` line's is under it, and a tab counts as four spaces.
-- A fence that's left open in such a callout ends with the callout.
 - In a `:::` callout, an indented line after a blank one is code, as it is outside.
 
 **Abbreviations**
@@ -81,4 +80,6 @@
 - In a folder, it reads .md, .markdown, .mdx, .txt and .text files, but not hidden files or symbolic
   links. A folder with none is an error.
 - A file that's named twice is read once, and the glossary is never read as a document.
+- A fence that's left open ends with the quotation, list item or indented callout that it's in. A list
+  item only ends there at a list marker, or after a blank line, in case its code isn't indented.
 - Indented lines and `~~~` fences are code only in Markdown files. Standard input is plain text.

@@ -1,6 +1,7 @@
 // Hides whatever isn't prose, such as code and Markdown's own marks. Each hidden character is
 // replaced by one placeholder, so lines and columns stay as they were.
 import ./callouts
+import ./containers
 
 part inline_markup
 
@@ -47,16 +48,21 @@ fn Page.mark(edit self, from: Int, to: Int, role: Role) {
   for at in from..to { @roles[at] = role }
 }
 
-// The run of marks that opened a code block.
-type Fence { marks: Text, is_indented: Bool }
+// The run of marks that opened a code block, and how far it's indented in its container.
+type Fence { marks: Text, indent: Int, quote_depth: Int }
 
 // What the lines so far mean for the next one.
 type Context {
   fence: Fence? = none,
   open_callouts: callouts.Nest = callouts.Nest.new(),
+  open_containers: containers.Stack = containers.Stack.new(),
   quote_depth: Int = 0,
-  list_quote_depth: Int? = none,  // This is the outermost list's, or none outside a list.
   is_in_paragraph: Bool = false,
+  follows_blank_line: Bool = false,
+
+  // This is the outermost list's, or none outside a list. Here any indent keeps a list going,
+  // unlike in `open_containers`, so that an item's text isn't taken for indented code.
+  list_quote_depth: Int? = none,
 }
 
 fn Page.mark_blocks(edit self, text: Str, format: Format) {
@@ -84,22 +90,31 @@ type Line {
   text: Str,
   margin: Str,       // spaces, tabs and a quotation's marks
   marker_size: Int,  // 0 unless it's a list item
-  lead: Str,         // the margin, the marker and any more margin, as in "- > "
-  body: Str,         // what follows the marker, trimmed
+  lead: Str,         // the margin, the marker and any more of either, as in "- > 1. "
+  body: Str,         // what follows the lead, trimmed
   callout: callouts.Opener?,
 }
 
 fn Line.of(text: Str, format: Format) -> Line {
   indent = text.bytes.skip(0, margin_marks)
   marker_size = list_marker_size(text[indent..])
-  lead = text[..text.bytes.skip(indent + marker_size, margin_marks)]
+  lead = text[..lead_size(text)]
   callout = match format {
     :markdown => callouts.opener(text[lead.size..].trim_end(), is_quoted: lead.has('>'))
     :plain => none
   }
 
-  body = text[indent + marker_size..].trim()
-  Line { text, margin: text[..indent], marker_size, lead, body, callout }
+  Line { text, margin: text[..indent], marker_size, lead, body: text[lead.size..].trim(), callout }
+}
+
+fn lead_size(line: Str) -> Int {
+  var size = 0
+  loop {
+    size = line.bytes.skip(size, margin_marks)
+    marker_size = list_marker_size(line[size..])
+    if marker_size == 0 { return size }
+    size += marker_size
+  }
 }
 
 fn Line.is_blank(self) -> Bool { @marker_size == 0 and @body.is_empty() }
@@ -117,13 +132,17 @@ fn Page.mark_line(edit self, text: Str, from: Int, format: Format, edit context:
   to = from + text.size
   if not context.is_in_paragraph { context.end_quoted_list(line) }
 
-  // A fence that's left open in a callout mustn't hide the rest of the page.
+  // A fence that's left open in a callout, a quotation or a list mustn't hide the rest of the page.
   ends_callout = not line.is_blank() and context.open_callouts.end_at(line.margin)
-  if ends_callout { context.fence = none }
+  if ends_callout { context.fence = none } else { context.follow_fence(line) }
+  context.follows_blank_line = line.is_blank()
 
-  is_indented_code = format == :markdown and line.is_indented() and context.allows_indented_code()
-  if is_indented_code or context.read_fence(line, format) or line.has_no_prose() {
+  if context.read_code(line, format) or line.has_no_prose() {
     @mark(from, to, :boundary)
+    if context.fence is none {
+      _ = context.open_containers.leave(line.lead, line.is_blank())
+    }
+
     context.is_in_paragraph = false
     return
   }
@@ -131,15 +150,15 @@ fn Page.mark_line(edit self, text: Str, from: Int, format: Format, edit context:
   // The line may have no margin, so the break before it is a boundary too.
   starts_block = ends_callout or not context.continues_paragraph(line)
   if starts_block and from > 0 { @roles[from - 1] = :boundary }
-  marker_end = from + line.margin.size + line.marker_size
-  @mark(from, marker_end, if starts_block { :boundary } else { :invisible })
+  lead_end = from + line.lead.size
+  @mark(from, lead_end, if starts_block { :boundary } else { :invisible })
 
-  if line.is_heading() { @roles[marker_end] = :boundary }
-  if line.callout is some(opener) { @mark(from, from + line.lead.size + opener.size, :boundary) }
+  if line.is_heading() { @roles[lead_end] = :boundary }
+  if line.callout is some(opener) { @mark(from, lead_end + opener.size, :boundary) }
   is_title = line.is_heading() or line.callout?.style.has_title == true
   if is_title and text.ends_with("\n") { @roles[to - 1] = :boundary }
 
-  if starts_block { context.start_block(line) }
+  if starts_block { _ = context.start_block(line) }
   context.quote_depth = line.quote_depth()
   context.is_in_paragraph = not line.is_heading()
 }
@@ -152,7 +171,8 @@ fn Context.continues_paragraph(self, line: Line) -> Bool {
     and line.quote_depth() <= @quote_depth
 }
 
-fn Context.start_block(edit self, line: Line) {
+// Returns how far the block is indented in its container.
+fn Context.start_block(edit self, line: Line) -> Int {
   if not line.text.bytes[0].is_space() { @list_quote_depth = none }
 
   // A list in an indented callout isn't recorded, or it would outlast the callout.
@@ -162,34 +182,59 @@ fn Context.start_block(edit self, line: Line) {
   }
 
   if line.callout?.style == :indented { @open_callouts.open(line.lead) }
+  @open_containers.enter(line.lead)
 }
 
 fn Context.end_quoted_list(edit self, line: Line) {
   if @list_quote_depth is some(depth) and line.quote_depth() < depth { @list_quote_depth = none }
 }
 
-// The lines of an indented fence are left for read_fence, which has to see the one that closes it.
 fn Context.allows_indented_code(self) -> Bool {
-  not @is_in_paragraph
-    and @list_quote_depth is none
-    and @open_callouts.is_empty()
-    and @fence?.is_indented != true
+  not @is_in_paragraph and @list_quote_depth is none and @open_callouts.is_empty()
 }
 
-// Returns true if the line opens a fenced code block, is in one or closes it.
-fn Context.read_fence(edit self, line: Line, format: Format) -> Bool {
-  body = line.body
-  marks = body[..body.bytes.skip(0, fence_marks)]
-  if @fence is some(opening) {
-    if marks == body and marks.starts_with(opening.marks) { @fence = none }
+// Ends an open fence if the line has left the quotation or the list item that it's in.
+fn Context.follow_fence(edit self, line: Line) {
+  edit fence = @fence else return
+  if @open_containers.holds(line.lead, line.is_blank()) { return }
+  if @follows_blank_line or line.marker_size > 0 or line.quote_depth() < fence.quote_depth {
+    @fence = none
+    return
+  }
+
+  // This is code whose author didn't indent it. Its closing marks mustn't open another fence.
+  fence.indent += @open_containers.leave(line.lead, is_blank: false)
+}
+
+// Returns true if the line is code, or opens or closes a fence.
+fn Context.read_code(edit self, line: Line, format: Format) -> Bool {
+  if @fence is some(fence) {
+    if @closes(fence, line) { @fence = none }
     return true
   }
 
+  if format == :markdown and line.is_indented() and @allows_indented_code() { return true }
+
+  marks = line.fence_marks()
   opens = (marks.starts_with("~~~") and format == :markdown)
-    or (marks.starts_with("```") and not body[marks.size..].has('`'))
-  if opens { @fence = Fence { marks, is_indented: line.is_indented() } }
+    or (marks.starts_with("```") and not line.body[marks.size..].has('`'))
+  if opens {
+    @fence = Fence { marks, indent: @start_block(line), quote_depth: line.quote_depth() }
+  }
+
   opens
 }
+
+// A line that's indented by four more is code. So is one that a quotation or a list would begin.
+fn Context.closes(self, fence: Fence, line: Line) -> Bool {
+  margin = if fence.indent < 4 { 0 } else { fence.indent }
+  line.body == line.fence_marks()
+    and line.body.starts_with(fence.marks)
+    and @open_containers.indent_of(line.lead) is some(indent)
+    and indent < margin + 4
+}
+
+fn Line.fence_marks(self) -> Str { @body[..@body.bytes.skip(0, fence_marks)] }
 
 const fence_marks = ascii_set("`~")
 const rule_marks = ascii_set("-=*_~|:+ \t")

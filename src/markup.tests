@@ -29,6 +29,11 @@ test "a fence that's left open ends with its quotation or its list item" {
   expect read(each("> ```\n> a\n\nb", "- ```\n  a\n\nb", "1. ```\n   a\n2. b")) == "/b"
 }
 
+test "a list item's fence still closes if its code or its closing marks aren't indented" {
+  expect read("1.  a\n    ```\nb\n\n- c\n    ```\nd") == "/a/d"
+  expect read("- a\n  ```\n  b\n```\nc") == "/a/c"
+}
+
 test "tildes under a plain heading don't hide the rest" {
   expect read("a\n~~~~\nb", :plain) == "/a/b"
 }

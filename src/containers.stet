@@ -1,0 +1,83 @@
+// Follows the quotations and list items that each line of a page is inside.
+//
+// A line's lead is its spaces, tabs, quotation marks and list markers, as in "> 1. ".
+
+// `width` is how far an item's text is indented in the container around it.
+type Container = quotation | item(width: Int)
+
+// The outermost is first.
+pub type Stack { open: List<Container> }
+
+pub fn Stack.new() -> Stack { Stack { open: [] } }
+
+// Returns how far the line is indented in the innermost container. That's none if it leaves one, or
+// has marks that would open another.
+pub fn Stack.indent_of(self, lead: Str) -> Int? {
+  columns = without_tabs(lead)
+  (depth, at) = @follow(columns, is_blank: false)
+  if depth == @open.size and columns[at..].is_blank() { columns.size - at } else { none }
+}
+
+pub fn Stack.holds(self, lead: Str, is_blank: Bool) -> Bool {
+  @follow(without_tabs(lead), is_blank).0 == @open.size
+}
+
+// Ends the containers that the line isn't in, and returns how far they had indented their text.
+pub fn Stack.leave(edit self, lead: Str, is_blank: Bool) -> Int {
+  ended = @open.split_off(@follow(without_tabs(lead), is_blank).0)
+  ended.sum(container => if container is :item(width) { width } else { 0 })
+}
+
+// Ends those too, opens any that the line begins, and returns its indent in the innermost.
+pub fn Stack.enter(edit self, lead: Str) -> Int {
+  columns = without_tabs(lead)
+  (depth, followed) = @follow(columns, is_blank: false)
+  @open.truncate(depth)
+
+  var at = followed
+  loop {
+    mark = columns.bytes.skip(at, " ")
+    match columns.get(mark) {
+      none | some('[') => return mark - at  // A task's checkbox is part of its text.
+      some('>') => {
+        @open.push(:quotation)
+        at = after_quotation_mark(columns, mark)
+      }
+      else => {
+        text = columns.bytes.skip(mark + columns[mark..].find_or_end(' '), " ")
+        @open.push(:item(text - at))
+        at = text
+      }
+    }
+  }
+}
+
+// Returns how many containers the line goes on in, and the column where their margins end.
+fn Stack.follow(self, columns: Str, is_blank: Bool) -> (Int, Int) {
+  var at = 0
+  for depth, container in @open {
+    mark = columns.bytes.skip(at, " ")
+    match container {
+      :quotation if columns.get(mark) == '>' => at = after_quotation_mark(columns, mark)
+      :item(width) if mark - at >= width => at += width
+      :item(_) if is_blank and mark == columns.size => {}
+      else => return (depth, at)
+    }
+  }
+
+  (@open.size, at)
+}
+
+fn after_quotation_mark(columns: Str, mark: Int) -> Int {
+  if columns.get(mark + 1) == ' ' { mark + 2 } else { mark + 1 }
+}
+
+// There's a tab stop every four columns.
+fn without_tabs(lead: Str) -> Text {
+  var columns = ""
+  for c in lead.chars {
+    if c == '\t' { columns.add(" ".repeat(4 - columns.size % 4)) } else { columns.push_char(c) }
+  }
+
+  columns
+}
