@@ -43,6 +43,11 @@ test "variants of one long form don't" {
   expect problems("Single Sign-On (SSO) is single sign\non (SSO), or single sign-ons (SSOs).") == []
 }
 
+test "the word before a long form doesn't make another way to spell it out" {
+  expect problems("Set a time to live (TTL). Later, the time to live (TTL) ends.") == []
+  expect problems("We sell text-to-speech (TTS). Try text-to-speech (TTS).") == []
+}
+
 test "the glossary's long form outranks the majority's" {
   rules = "abbreviation: CMS = content management system"
   expect problems("a case management system (CMS), case management system (CMS)", rules)
