@@ -17,18 +17,53 @@ test "the long form may come first or second, and across lines" {
   expect spelled(text, "SSO") == "single sign-on"
 }
 
-test "a word may give several letters, and a minor word none" {
-  for (long, short) in [
-    ("hypertext markup language", "HTML"),
-    ("extensible markup language", "XML"),
-    ("secure sockets layer", "SSL"),
-    ("database", "DB"),
-    ("software as a service", "SaaS"),
-    ("create, read, update and delete", "CRUD"),
-    ("research & development", "R&D"),
-  ] {
-    expect spelled("See the {long} ({short}).", short) == long
-  }
+// A word may give several letters, and a minor word one or none.
+const known_long_forms = [
+  ("hypertext markup language", "HTML"),
+  ("extensible markup language", "XML"),
+  ("secure sockets layer", "SSL"),
+  ("database", "DB"),
+  ("software as a service", "SaaS"),
+  ("create, read, update and delete", "CRUD"),
+  ("research & development", "R&D"),
+  ("time to live", "TTL"),
+  ("time to first byte", "TTFB"),
+  ("text-to-speech", "TTS"),
+  ("out of memory", "OOM"),
+  ("out-of-order execution", "OOE"),
+  ("office of operations", "OO"),
+  ("authentication, authorization and accounting", "AAA"),
+  ("identity and access management", "IAM"),
+  ("to be determined", "TBD"),
+  ("as soon as possible", "ASAP"),
+]
+
+// Between them, these have the initial of each long form above.
+type Filler =
+  | a
+  | an
+  | at
+  | add
+  | check
+  | delete
+  | each
+  | hold
+  | into
+  | its
+  | of
+  | on
+  | open
+  | read
+  | see
+  | the
+  | to
+  | track
+
+test "a long form is found whole, and without the words before it" (before: List<Filler>) {
+  (long, short) = each(known_long_forms)
+  lead = before.map(filler => "{filler.name} ").join("")
+  expect spelled("{lead}{long} ({short}).", short) == long
+  expect spelled("{lead}{short} ({each("", "a ", "the ")}{long}).", short) == long
 }
 
 test "one bracket can spell out two abbreviations" {
