@@ -73,6 +73,8 @@
 - The documents are read as one, so spelling it out in an earlier file is enough.
 - A long form has to supply the abbreviation's letters, unless it's the glossary's. Long forms that
   differ only as a term's variants do are one way of spelling it out.
+- If several phrases before a bracket could be the long form, it's the one with the most initials
+  among the letters, and then the shortest. An "and", or an "of" that comes first, doesn't count.
 - One that's never spelled out is reported at its first use, if the glossary defines it or it's two
   to five capitals. Roman numerals, and words that also appear in lower case, are let off.
 

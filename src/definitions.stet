@@ -14,8 +14,9 @@ pub fn long_form(
 ) -> (Int, Int)? {
   if long_form_before(words, at, abbreviation, official_key) is some(range) { return range }
   to = try bracket_end(words, at + 1)
-  from = at + 1 + try long_form_start(words[at + 1..to], abbreviation, official_key)
-  if words[at + 1..from].all(word => english.is_minor(word.text)) { (from, to) } else { none }
+  inside = words[at + 1..to]
+  latest = inside.find_where(word => not english.is_minor(word.text)) else inside.size
+  (at + 1 + try long_form_start(inside, abbreviation, official_key, latest), to)
 }
 
 // A bracket may hold several abbreviations, as "(CI/CD)" does. Their long forms come in that order.
@@ -31,11 +32,11 @@ fn long_form_before(
 
   var to: Int = first
   for later in reverse at + 1..end {
-    to = try spelling_start(words[..to], words[later].text)
+    to = try spelling_start(words[..to], words[later].text, latest: to)
     if to > 0 and english.is_minor(words[to - 1].text) { to -= 1 }
   }
 
-  (try long_form_start(words[..to], abbreviation, official_key), to)
+  (try long_form_start(words[..to], abbreviation, official_key, latest: to), to)
 }
 
 // If a bracket opens before the word `from` and holds just a phrase, returns where that ends.
@@ -49,10 +50,14 @@ fn bracket_end(words: [Word], from: Size) -> Int? {
   none
 }
 
-// The glossary's long form counts whatever its letters are, as "Kubernetes" does for K8s.
-fn long_form_start(words: [Word], abbreviation: Str, official_key: Text?) -> Int? {
-  key = official_key else return spelling_start(words, abbreviation)
-  key_start(words, key) else spelling_start(words, abbreviation)
+// Finds a long form that ends `words`, and starts no later than `latest`. The glossary's counts
+// whatever its letters are, as "Kubernetes" does for K8s.
+fn long_form_start(words: [Word], abbreviation: Str, official_key: Text?, latest: Int) -> Int? {
+  if official_key is some(key) and key_start(words, key) is some(at) {
+    return if at <= latest { at } else { none }
+  }
+
+  spelling_start(words, abbreviation, latest)
 }
 
 // Finds the phrase at the end of `words` that has this key, apart from an ending.
@@ -65,23 +70,42 @@ fn key_start(words: [Word], key: Str) -> Int? {
   none
 }
 
-// Finds the longest phrase at the end of `words` that spells the abbreviation. Each word gives its
-// initial and perhaps later letters, as "hypertext" gives HT, but a minor word may give none.
-fn spelling_start(words: [Word], abbreviation: Str) -> Int? {
+// Where a phrase that spells an abbreviation starts, and how many of the letters are its initials.
+data Start { at: Int, initials: Int }
+
+// The phrase with the most initials is the long form, so it's "secure sockets layer" and not
+// "sockets layer". Among equals it's the shortest, so "time to live" doesn't take a "the".
+fn spelling_start(words: [Word], abbreviation: Str, latest: Int) -> Int? {
+  starts = spelling_starts(words, abbreviation).filter(start => start.at <= latest)
+  starts.min_by(start => (-start.initials, -start.at))?.at
+}
+
+// Finds each phrase at the end of `words` that spells the abbreviation. Each word gives its initial
+// and perhaps later letters, as "hypertext" gives HT, but a minor word may give none.
+fn spelling_starts(words: [Word], abbreviation: Str) -> List<Start> {
   letters = unicode.fold_simple(abbreviation).char_list().filter(c => unicode.is_letter(c))
 
-  // Working backward, these are the numbers of letters that could still be left to supply.
-  var remaining = Set<Int>.of([letters.size]), start: Int? = none
+  // Working backward, this has each number of letters that could still be left to supply, with the
+  // most initials that leave it.
+  var remaining = Map<Int, Int>.of_pairs([(letters.size, 0)]), starts = List<Start>()
   for at in reverse 0..words.size {
     word = words[at]
     if is_echo(word.text, abbreviation) { break }
     chars = unicode.fold_simple(word.text).char_list()
-    var next = Set<Int>()
-    for count in remaining {
-      if count < letters.size and english.is_minor(word.text) { next.add(count) }
+    var next = Map<Int, Int>()
+    for count, so_far in remaining {
+      if count < letters.size and english.is_minor(word.text) {
+        keep_most(edit next, count, so_far)
+      }
+
       for left in max(count - chars.size, 0)..count {
         if not supplies(chars, letters[left..count]) { continue }
-        if left == 0 { start = at } else { next.add(left) }
+        initials = if is_weak(word.text, is_first: left == 0) { so_far } else { so_far + 1 }
+        if left == 0 {
+          starts.push(Start { at, initials })
+        } else {
+          keep_most(edit next, left, initials)
+        }
       }
     }
 
@@ -89,7 +113,17 @@ fn spelling_start(words: [Word], abbreviation: Str) -> Int? {
     if remaining.is_empty() or not word.joint.is_in_long_form { break }
   }
 
-  start
+  starts
+}
+
+fn keep_most(edit most: Map<Int, Int>, key: Int, value: Int) {
+  most[key] = max(most.get(key) else value, value)
+}
+
+// These initials count for nothing, or AAA would be "authorization and accounting", and OMB "of
+// Management and Budget".
+fn is_weak(word: Str, is_first: Bool) -> Bool {
+  word.equals_no_case_ascii("and") or (is_first and word.equals_no_case_ascii("of"))
 }
 
 // "SSL (SSLv3)" and "SSL (ssl)" explain nothing.
