@@ -141,6 +141,11 @@ test "an element that's never closed hides nothing" {
 
 test "a sign isn't a tag" { expect read("a < b and c<d\n\ne > f") == "/a,b and c,d/e,f" }
 
+test "the words between two comparisons aren't a tag" {
+  expect read("if n<max, edit it, unless n>0") == "/if n,max, edit it, unless n,0"
+  expect read("- if a<b then\n- and c>d") == "/if a,b then/and c,d"
+}
+
 test "a quotation's mark doesn't close a tag" {
   expect read("> [!TIP] a<b c\n> d") == "/a,b c d"
   expect read("- > [!TIP] a<b c\n  >\n  > d") == "/a,b c/d"
