@@ -1,0 +1,42 @@
+// Runs markup together with things that only look like it, and checks that just the prose is read.
+import ./prose
+
+// A reader sees each "prose", and no "hidden". The other words don't matter.
+table Piece      | text: Str {
+  word           | "prose"
+  less           | "x<y prose"
+  less_and_comma | "x <y, prose"
+  spaced_less    | "x < y prose"
+  greater        | "y>x"
+  arrow          | "x -> y"
+  assignment     | "x=y"
+  element        | "<b>prose</b>"
+  attributes     | "<a href=\"hidden, hidden\" hidden>prose</a>"
+  attached_tag   | "x<img alt='hidden hidden' hidden>"
+  line_break     | "x<br />"
+  bare_tag       | "<details hidden>"
+  wrapped_tag    | "<img\n  alt=hidden\n  hidden>"
+  component      | "<Tabs.Item \{...hidden} a=\{[hidden, 1]} />"
+  placeholder    | "<hidden_name>"
+  autolink       | "<https://a.example/?hidden,1=2>"
+  code           | "`hidden`"
+  link           | "[prose](hidden)"
+}
+
+table Gap   | text: Str {
+  space     | " "
+  comma     | ", "
+  stop      | ". "
+  wrapped   | "\n"
+  paragraph | "\n\n"
+  list_item | "\n- "
+}
+
+test "all the prose among inline markup is read, and nothing that's hidden" (
+  pieces: List<(Piece, Gap)>,
+) {
+  page = pieces.map(((piece, gap)) => "{piece.text}{gap.text}").join("")
+  words = prose.read_words(page, format: each(:markdown, :plain))
+  expect words.count(word => word.text == "prose") == page.count("prose")
+  expect not words.any(word => word.text.contains("hidden"))
+}
