@@ -151,9 +151,9 @@ fn Page.html(self, at: Int) -> (Int, Role)? {
   if not (try rest.get(name_from)).is_letter() { return none }
   size = (try @next_angle_bracket(at)) + 1 - at
 
-  // A blank line shows that the "<" was only a sign.
   tag = rest[..size]
-  if not tag.ends_with(">") or tag.contains("\n\n") or tag.contains("\n\r\n") { return none }
+  follows_word = at > 0 and is_word_byte(@bytes[at - 1])
+  if not tag.ends_with(">") or not is_tag(tag[name_from..size - 1], follows_word) { return none }
 
   name = tag[name_from..tag.skip(name_from, tag_name)].utf8_lossy().lower_ascii()
   match name {
@@ -164,6 +164,28 @@ fn Page.html(self, at: Int) -> (Int, Role)? {
     "a" | "abbr" | "b" | "em" | "i" | "span" | "strong" | "u" => (size, :invisible)
     else => (size, :boundary)
   }
+}
+
+const value_starts = ascii_set("=\{")
+const name_characters = ascii_set_where(c => c.is_letter() or c.is_digit() or "-_:.@".has(c))
+
+// Returns false if the brackets around `inside` are only signs, as in "if a<b, then c>d". A tag has
+// just names before its first value, and hardly ever more than two if it's attached to a word.
+fn is_tag(inside: [u8], follows_word: Bool) -> Bool {
+  if inside.contains("\n\n") or inside.contains("\n\r\n") { return false }
+  if inside.words().count() == 1 { return true }
+
+  // The marks that are dropped begin a quoted line, or end an empty element.
+  names = inside[..inside.find_in(value_starts) else inside.size].words()
+    .map(word => word.trim_chars(ascii_set(">/")))
+    .filter(name => not name.is_empty())
+  names.all(name => is_html_name(name)) and not (follows_word and names.size > 2)
+}
+
+fn is_html_name(name: [u8]) -> Bool {
+  name.skip(0, name_characters) == name.size
+    and not name.starts_with("-")
+    and not name.ends_with(".")
 }
 
 // A quotation's marks aren't brackets, and a tag can't leave a quoted paragraph. Elsewhere a tag's
