@@ -102,6 +102,10 @@ test "front matter and link definitions are skipped" {
   expect read("---\na\n---\nb") == "/a/b"
 }
 
+test "a sentence after a label in square brackets isn't a link's definition" {
+  expect read("[1]: a b c\n\n[Note]: d e", each(:markdown, :plain)) == "/1/a b c/Note/d e"
+}
+
 test "a heading or a list item is a block of its own" {
   expect read("a\n## b c\nd\n- e\n  f\n2. g\n* [x] h\n\ni\n===\nj") == "/a/b c/d/e f/g/h/i/j"
 }
