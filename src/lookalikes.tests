@@ -20,6 +20,11 @@ table Piece      | text: Str {
   placeholder    | "<hidden_name>"
   autolink       | "<https://a.example/?hidden,1=2>"
   code           | "`hidden`"
+  definition     | "\n\n[hidden]: hidden\n\n"
+  with_title     | "\n\n[hidden]: <hidden hidden> 'hidden hidden'\n\n"
+  as_comment     | "\n\n[//]: # (hidden hidden)\n\n"
+  labeled_line   | "\n\n[prose]: prose prose"
+  labeled_quote  | "\n\n[1]: prose \"prose\" prose"
   link           | "[prose](hidden)"
 }
 
