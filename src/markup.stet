@@ -245,7 +245,20 @@ fn Line.has_no_prose(self) -> Bool {
   if @callout is not none { return false }
   if @body.trim_chars(rule_marks).is_empty() { return true }
   (label, some(rest)) = @body.cut(']') else return false
-  label.starts_with("[") and not label.starts_with("[^") and rest.starts_with(":")
+  target = rest.strip_prefix(":") else return false
+  label.starts_with("[") and not label.starts_with("[^") and is_link_target(target.trim())
+}
+
+// A definition has one address, and then perhaps a title. A sentence has more.
+fn is_link_target(text: Str) -> Bool {
+  (_, after_address) = text.cut(if text.starts_with("<") { '>' } else { ' ' })
+  title = (after_address else "").trim()
+  match title.get(0) {
+    none => true
+    some('"' | '\'') => title[1..].find(title[0]) == title.size - 2
+    some('(') => title.ends_with(")")
+    else => false
+  }
 }
 
 // Measures a marker such as "- ", "12. " or "* [x] ", and returns 0 if there's none.
