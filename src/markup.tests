@@ -124,6 +124,11 @@ test "inline code is skipped, and ends a phrase" {
   expect read("a ` b\n\nc ` d") == "/a b/c d"
 }
 
+test "a mark after a backslash is just that character" {
+  expect read("a \\` b \\` c") == "/a,b,c"
+  expect read("sign\\-in \\<b c>") == "/sign-in,b c"
+}
+
 test "a phrase reads through emphasis and links, but not their targets" {
   expect read("a **sign** _in_ [b](https://c.d/e_f) [g][h] <em>i</em>&nbsp;j_k **.NET**")
     == "/a sign in b g i j_k .NET"
