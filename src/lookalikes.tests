@@ -25,6 +25,11 @@ table Piece      | text: Str {
   as_comment     | "\n\n[//]: # (hidden hidden)\n\n"
   labeled_line   | "\n\n[prose]: prose prose"
   labeled_quote  | "\n\n[1]: prose \"prose\" prose"
+  escaped_tick   | "\\` prose"
+  escaped_tag    | "\\<b prose>"
+  escaped_link   | "[x\\](prose)"
+  escaped_opener | "\\<!-- prose -->"
+  own_backslash  | "\\\\`hidden\\`"
   link           | "[prose](hidden)"
 }
 
