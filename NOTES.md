@@ -85,6 +85,7 @@
 - Text in angle brackets is skipped if it could be a tag or a placeholder, as `<your name>` could.
   It's prose if it has punctuation among its names, or is more like `a<b and c>d`.
 - A line that begins with `[label]:` is skipped only if it has just one address, and perhaps a title.
+- A mark after a backslash is an ordinary character, so `sign\-in` is "sign-in".
 - A fence that's left open ends with the quotation, list item or indented callout that it's in. A list
   item only ends there at a list marker, or after a blank line, in case its code isn't indented.
 - Indented lines and `~~~` fences are code only in Markdown files. Standard input is plain text.

@@ -7,10 +7,20 @@ fn Page.mark_inline(edit self) {
     if @roles[at] == :prose and @markup_at(at) is some((to, role)) {
       @mark(at, to, role)
       at = to
+    } else if @roles[at] == :prose and @is_escape(at) {
+      @roles[at] = :invisible
+      at += 2
     } else {
       at += 1
     }
   }
+}
+
+const punctuation = ascii_set_where(c => c is '!'..='~' and not c.is_letter() and not c.is_digit())
+
+// A backslash makes the mark after it an ordinary character.
+fn Page.is_escape(self, at: Int) -> Bool {
+  @bytes[at] == '\\' and @bytes.get(at + 1) is some(next) and punctuation.has(next)
 }
 
 // This comes after the other inline markup, so that a ** in code isn't taken for bold.
