@@ -144,6 +144,13 @@ test "cells, pictures and HTML blocks start sentences" {
     == "/a b/c/d/e/h/k"
 }
 
+test "a code element is skipped, however its tags are capitalized" {
+  name = each("code", "pre", "script", "style")
+  opener = each(name, name.upper_ascii())
+  closer = each(name, name.upper_ascii())
+  expect read("a. <{opener}>b</{closer}> c") == "/a/c"
+}
+
 test "an element that's never closed hides nothing" {
   expect read("a <style> b <!-- c") == "/a/b/c"
 }
