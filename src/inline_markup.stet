@@ -218,11 +218,15 @@ fn Page.is_quoted(self, at: Int) -> Bool {
 // unread.
 fn size_through(rest: [u8], opener: Str, closer: Str) -> Int? {
   for at in 1..rest.size {
-    if rest[at..].starts_with(closer) { return at + closer.size }
-    if rest[at..].starts_with(opener) { return none }
+    if starts_with_any_case(rest[at..], closer) { return at + closer.size }
+    if starts_with_any_case(rest[at..], opener) { return none }
   }
 
   none
+}
+
+fn starts_with_any_case(text: [u8], start: Str) -> Bool {
+  text.first_items(start.size).equals_no_case_ascii(start)
 }
 
 const token_edges = ascii_set(" \t\r\n<>()[]\"*`|")
