@@ -174,6 +174,16 @@ test "addresses are skipped, and leave their sentence's end" {
     == "/a/D,h,j,l,n and/or o"
 }
 
+test "a path is skipped in quotes, and however it's written" {
+  path = each("'/etc/x'", "“--x”", "y.md#x", "example.com/x", "C:\\x\\y")
+  expect read("a {path} b") == "/a,b"
+}
+
+test "an address doesn't take the word that's next to it" {
+  expect read("a\u{a0}https://x.example—b") == "/a/b"
+  expect read("a/b...c") == "/a/b/c"
+}
+
 test "a file's name is skipped, but not a product's" {
   expect read("a SIGN-IN.md b Node.js") == "/a,b Node.js"
 }
