@@ -50,3 +50,40 @@ test "all the prose among inline markup is read, and nothing that's hidden" (
   expect words.count(word => word.text == "prose") == page.count("prose")
   expect not words.any(word => word.text.contains("hidden"))
 }
+
+const addresses = [
+  "https://a.example/hidden",
+  "www.hidden.example",
+  "example.com/hidden",
+  "hidden@a.example",
+  "/etc/hidden",
+  "./hidden",
+  "~/hidden",
+  "C:\\hidden\\x",
+  "hidden/a.js",
+  "hidden.md",
+  "a.md#hidden",
+  "--hidden",
+]
+
+const surroundings = [
+  (" ", " "),
+  ("\u{a0}", "\u{a0}"),
+  ("&nbsp;", "&nbsp;"),
+  ("—", "—"),
+  ("&mdash;", "&mdash;"),
+  (" (", ") "),
+  (" \"", ".\" "),
+  (" '", "', "),
+  (" “", "” "),
+  (" ‘", "’ "),
+  (" «", "» "),
+  (" *", "* "),
+  (" _", "_ "),
+]
+
+test "an address is skipped, and the words on each side of it aren't" {
+  (before, after) = each(surroundings)
+  words = prose.read_words("prose{before}{each(addresses)}{after}prose")
+  expect words.map(word => word.text).join(" ") == "prose prose"
+}
