@@ -86,6 +86,9 @@
   It's prose if it has punctuation among its names, or is more like `a<b and c>d`.
 - A line that begins with `[label]:` is skipped only if it has just one address, and perhaps a title.
 - A mark after a backslash is an ordinary character, so `sign\-in` is "sign-in".
+- An address has `://` or `@`, or begins as `www.`, `/a`, `./a`, `~/a`, `C:\` or `--a` does. So is
+  `a/b.c`, a page at a .com, .org, .net or .io host, and a name that ends in .md, .txt, .html, .pdf,
+  .png, .json, .xml, .yaml or .yml. Others, such as "sign-in.py" and "docs/sign-in", are prose.
 - A fence that's left open ends with the quotation, list item or indented callout that it's in. A list
   item only ends there at a list marker, or after a blank line, in case its code isn't indented.
 - Indented lines and `~~~` fences are code only in Markdown files. Standard input is plain text.

@@ -230,14 +230,28 @@ fn starts_with_any_case(text: [u8], start: Str) -> Bool {
 }
 
 const token_edges = ascii_set(" \t\r\n<>()[]\"*`|")
+const long_edges = ["\u{a0}", "—", "“", "”", "‘", "«", "»", "&nbsp;", "&mdash;"]
 const trailing_punctuation = ascii_set(".,;:!?'_~")
 
 // URLs, e-mail addresses, paths and options are spelled for a machine, whatever the house style is.
 fn Page.address_end(self, at: Int) -> Int? {
-  if at > 0 and not token_edges.has(@bytes[at - 1]) { return none }
-  var size = @bytes[at..].find_in(token_edges) else @bytes.size - at
-  while last_mark_size(@bytes[at..at + size]) is some(mark) { size -= mark }
-  if is_address(@bytes[at..at + size]) { at + size } else { none }
+  if not ends_with_edge(@bytes[..at]) { return none }
+  var end = at
+  while not starts_with_edge(@bytes[end..]) { end += 1 }
+  while last_mark_size(@bytes[at..end]) is some(mark) { end -= mark }
+  if is_address(@bytes[at..end].trim_start_chars(ascii_set("'_"))) { end } else { none }
+}
+
+fn starts_with_edge(text: [u8]) -> Bool {
+  first = text.first() else return true
+  if first < 0x80 and first != '&' { return token_edges.has(first) }
+  long_edges.any(edge => text.starts_with(edge))
+}
+
+fn ends_with_edge(text: [u8]) -> Bool {
+  last = text.last() else return true
+  if last < 0x80 and last != ';' { return token_edges.has(last) }
+  long_edges.any(edge => text.ends_with(edge))
 }
 
 // An address mustn't swallow its sentence's full stop, even if a quote or emphasis closes after it.
@@ -247,7 +261,7 @@ fn last_mark_size(token: [u8]) -> Int? {
     return if trailing_punctuation.has(last) { 1 } else { none }
   }
 
-  ["”", "’", "»", "…"].first_where(mark => token.ends_with(mark))?.size
+  ["’", "…"].first_where(mark => token.ends_with(mark))?.size
 }
 
 fn is_address(token: [u8]) -> Bool {
@@ -255,14 +269,26 @@ fn is_address(token: [u8]) -> Bool {
     token.starts_with(start) and token.size > start.size and token[start.size] != '-'
   })
 
-  has_address_start or token.contains("://") or token.has('@') or is_file_path(token)
+  has_address_start
+    or token.contains("://")
+    or token.has('@')
+    or token is [_, ':', '\\', ..]
+    or is_file_path(token)
+    or (token.cut('#') is (page, some(_)) and is_file_path(page))
+    or is_web_page(token)
 }
 
 // "src/app.js" and "SIGN-IN.md" name files, but "and/or" and "Node.js" are prose.
 fn is_file_path(token: [u8]) -> Bool {
-  (_, some(extension)) = token.cut_last('.') else return false
-  if token.has('/') { return not extension.has('/') }
+  (name, some(extension)) = token.cut_last('.') else return false
+  if token.has('/') { return not extension.has('/') and not name.ends_with(".") }
   ["md", "txt", "html", "pdf", "png", "json", "xml", "yaml", "yml"].any(
     known => extension == known.bytes
   )
+}
+
+// "example.com/help" is one, but "Node.js/Deno" is prose.
+fn is_web_page(token: [u8]) -> Bool {
+  (host, some(_)) = token.cut('/') else return false
+  [".com", ".org", ".net", ".io"].any(domain => host.ends_with(domain))
 }

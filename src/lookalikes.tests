@@ -61,6 +61,7 @@ const addresses = [
   "~/hidden",
   "C:\\hidden\\x",
   "hidden/a.js",
+  "C#/hidden.cs",
   "hidden.md",
   "a.md#hidden",
   "--hidden",
