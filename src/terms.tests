@@ -94,6 +94,11 @@ test "a title's capitals make no variants, but its hyphens do" {
   expect groups("# Sign In\n\nA sign-in is a sign-in.") == ["sign-in 2, sign in 1"]
 }
 
+test "the capital that starts a lettered or bulleted line makes no variant" {
+  expect groups("Do this:\na) Oil it\nb) Widgets go last\n\nWe like widgets.") == []
+  expect groups("✅ Oil works\n✅ Widgets work\n\nWe like widgets.") == []
+}
+
 test "a heading that isn't in title case is read as a sentence" {
   expect groups("# Adding a Webhook\n\n# Test your Webhook\n\nA webhook is a webhook.")
     == ["webhook 3, Webhook 1"]
