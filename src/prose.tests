@@ -43,7 +43,8 @@ test "each stop, dash, opening quote and round bracket starts a sentence" {
     expect sentence_starts("one{mark} Two") == ["one", "Two"]
   }
 
-  for mark in "\"'“‘«(".chars { expect sentence_starts("one {mark}Two") == ["one", "Two"] }
+  for mark in "\"'“‘«‹„‚(".chars { expect sentence_starts("one {mark}Two") == ["one", "Two"] }
+  expect sentence_starts("one «{each(" ", "\u{a0}")}Two") == ["one", "Two"]
   expect sentence_starts("one{each(" - ", "--", "\n-")}Two") == ["one", "Two"]
   expect sentence_starts("step one{each(", ", "; ", "” ", ") ", "-", "/")}Two") == ["step"]
 }
@@ -68,4 +69,26 @@ test "columns count characters, and not a byte-order mark" {
   places = read_words("\u{feff}é b\r\n\r\n  c", document: 4).map(word => word.place)
   expect places.map(place => (place.document, place.line, place.column))
     == [(4, 1, 1), (4, 1, 3), (4, 3, 3)]
+}
+
+const item_marks = [
+  "-", "*", "+", "1.", "12)", "b.", "b)", "B)", "(b)", "iv)", "(iv)",
+  "•", "◦", "▪", "‣", "·", "–", "→", "✅", "⚠️",
+]
+
+type ItemMark = Int where 0 <= it < item_marks.size
+
+test "each item of a list starts one sentence, whatever marks it" (
+  items: List<(ItemMark, Bool, Bool)>,
+) {
+  var text = "Do these"
+  for (mark, is_indented, is_wrapped) in items {
+    text.add("\n{if is_indented { "  " } else { "" }}{item_marks[mark]} First")
+    text.add("{if is_wrapped { "\n" } else { " " }}(or second) Third thing")
+  }
+
+  starts = read_words(text, format: each(:markdown, :plain))
+    .filter(word => word.starts_sentence and word.text is "First" | "Third" | "thing")
+    .map(word => word.text)
+  expect starts == List<Text>.filled(items.size, "First")
 }
