@@ -53,7 +53,8 @@
 
 **Capitals**
 - A colon, a dash, an opening quote or bracket, a list item and a table cell each start a sentence.
-  So does a dash or an opening quote that's written by name, as `&mdash;` is.
+  So does a dash or an opening quote that's written by name, as `&mdash;` is. An item may also be a
+  line that begins with "b)", "iv)" or a symbol such as ◦ or ✅.
 - A footnote's label, such as `[^note]`, isn't prose. It ends a phrase, and doesn't hide the start
   of the next sentence.
 - Bold is `**`, `__`, `<b>` or `<strong>`. A first line isn't all bold if its bold goes on into the

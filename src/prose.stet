@@ -102,6 +102,7 @@ fn Reader.add_word(edit self, take text: Text, place: Place) {
     word.starts_sentence = @follows_bold_first_line
       or opens_sentence(gap)
       or (previous.starts_sentence and is_label(previous.text, gap))
+      or (gap.starts_with(")") and @follows_item_letter())
   }
 
   @close_gap()
@@ -114,6 +115,15 @@ fn Reader.add_word(edit self, take text: Text, place: Place) {
   @gap = ""
   @follows_bold_first_line = false
 }
+
+// The last word begins its line, and could mark a list's item, as "b" or "iv" could.
+fn Reader.follows_item_letter(self) -> Bool {
+  [.., before, last] = @words[..] else return false
+  before.place.line < last.place.line
+    and (last.text.char_count() == 1 or last.text.trim_chars(roman_numerals).is_empty())
+}
+
+const roman_numerals = ascii_set("ivxIVX")
 
 // Plain text may have a heading with no blank line under it. The word keeps its joint, in case this
 // is just a name that was wrapped.
@@ -181,9 +191,16 @@ fn opens_sentence(gap: Str) -> Bool {
   is_hard_break = gap.contains("  \n")
   is_dash
     or is_hard_break
+    or ends_with_bullet(gap)
     or gap.chars.any(c => c is '.' | '!' | '?' | ':' | '…' | '—' | '–' | '•' | '¿' | '¡')
     or gap.chars.any(c => c is '。' | '！' | '？' | '：')
-    or ["\"", "'", "“", "‘", "«", "("].any(opener => gap.ends_with(opener))
+    or ["\"", "'", "“", "‘", "„", "‚", "«", "« ", "‹", "("].any(opener => gap.ends_with(opener))
+}
+
+// Markdown has no name for a bullet such as ◦ or ✅, so any mark beyond ASCII may be one.
+fn ends_with_bullet(gap: Str) -> Bool {
+  (_, some(margin)) = gap.cut_last('\n') else return false
+  margin.ends_with(" ") and margin.chars.any(c => Int(c) >= 0x80 and c != markup.opaque)
 }
 
 // A label, such as the number in "2.1 Setup" or the letter in "b) Setup", comes before the word
