@@ -24,6 +24,10 @@ test "each use before the first definition is listed, whatever its ending" {
   expect problems("# IoT\nThe Internet of Things (IoT)") == ["IoT: on [1] before 2"]
 }
 
+test "a long form may have a plural possessive" {
+  expect problems("The Workers' Compensation Board (WCB) pays. Ask the WCB.") == []
+}
+
 test "an abbreviation that's never spelled out is reported once" {
   expect problems("a b\nan API, two APIs") == ["API: never, 2 from 2"]
 }
