@@ -35,10 +35,13 @@ const known_long_forms = [
   ("authentication, authorization and accounting", "AAA"),
   ("identity and access management", "IAM"),
   ("to be determined", "TBD"),
+  ("workers' compensation board", "WCB"),
+  ("international workers' day", "IWD"),
+  ("user's guide", "UG"),
   ("as soon as possible", "ASAP"),
 ]
 
-// Between them, these have the initial of each long form above.
+// Between them, these begin with the initials of the long forms above.
 type Filler =
   | a
   | an
@@ -58,12 +61,21 @@ type Filler =
   | the
   | to
   | track
+  | use
+  | with
 
-test "a long form is found whole, and without the words before it" (before: List<Filler>) {
+test "a long form is found whole, and without the words before it" (
+  before: List<Filler>,
+  is_wrapped: Bool,
+  is_typeset: Bool,
+) {
   (long, short) = each(known_long_forms)
+  written = long
+    .replace(" ", if is_wrapped { "\n" } else { " " })
+    .replace("'", if is_typeset { "’" } else { "'" })
   lead = before.map(filler => "{filler.name} ").join("")
-  expect spelled("{lead}{long} ({short}).", short) == long
-  expect spelled("{lead}{short} ({each("", "a ", "the ")}{long}).", short) == long
+  expect spelled("{lead}{written} ({short}).", short) == long
+  expect spelled("{lead}{short} ({each("", "a ", "the ")}{written}).", short) == long
 }
 
 test "one bracket can spell out two abbreviations" {

@@ -63,3 +63,9 @@ test "an abbreviation and its long form are both preferred spellings" {
     problem: :not_a_rule,
   }
 }
+
+test "a long form may have a plural possessive, but a ban can't, since it would find nothing" {
+  style = parse("abbreviation: WCB = Workers’ Compensation Board")
+  expect style.long_forms.get("WCB")?.spelling == "Workers' Compensation Board"
+  expect parse("ban: users' guide") fails Invalid { line: 1, problem: :not_a_phrase(_) }
+}
