@@ -98,7 +98,17 @@ fn parse_entry(rule: Str, line: Int) -> Entry {
 
 fn parse_phrases(list: Str, line: Int) -> List<Phrase> {
   var phrases = List<Phrase>()
-  for text in list.split(',') { phrases.push(parse_phrase(text, line)) }
+  for text in list.split(',') {
+    phrase = parse_phrase(text, line)
+
+    // Only a long form is found across an apostrophe.
+    if phrase.spelling.contains(prose.Joint.apostrophe.text) {
+      fail Invalid { line, problem: :not_a_phrase(phrase.spelling) }
+    }
+
+    phrases.push(phrase)
+  }
+
   phrases
 }
 

@@ -8,12 +8,13 @@ import ./markup { Format }
 pub data Place { document: Int, line: Int, column: Int }
 
 // What separates a word from the one before it. `text` is how a report writes that. The long form
-// of an abbreviation may have commas, as CRUD's does, which no other phrase may.
+// of an abbreviation may have a comma or a plural's apostrophe, which no other phrase may.
 pub table Joint | text: Str | is_in_phrase: Bool | is_in_long_form: Bool {
   space         | " "       | true               | true
   hyphen        | "-"       | true               | true
   slash         | "/"       | true               | true
   comma         | ", "      | false              | true
+  apostrophe    | "' "      | false              | true
   bracket       | " ("      | false              | false
   stop          | " "       | false              | false
 }
@@ -180,6 +181,7 @@ fn joint_of(gap: Str) -> Joint {
     "-" if is_tight => :hyphen
     "/" if is_tight => :slash
     "," => :comma
+    "'" | "’" if is_attached and gap.trim_end() != gap => :apostrophe
     _ if without_quotes(gap) == "(" => :bracket
     else => :stop
   }
