@@ -74,6 +74,11 @@ test "a banned phrase is found however it's written, and counted with its replac
   expect groups("many BUGS, bugs, debug", "ban: bug") == ["bug 1"]
 }
 
+test "a banned phrase that ends in one letter is found with an ending" {
+  expect groups("take plan B's route, or two plan Bs", "ban: plan B") == ["plan B 2"]
+  expect groups("we plan as we go. We Plan As We Go.", "ban: plan A") == []
+}
+
 test "a longer glossary phrase protects a banned word inside it, even across a line break" {
   expect groups("a master\nkey, a master", "ban: master\nprefer: master key") == ["master 1"]
 }
@@ -127,6 +132,7 @@ test "a common word isn't an abbreviation with an ending" {
 
 test "a single letter has no variants, in any alphabet" {
   expect groups("take X and x, Δ and δ, É and é") == []
+  expect groups("take X's and x's, X'S, Xs, X and x") == []
 }
 
 test "the glossary can still rule on ordinary English" {
