@@ -11,6 +11,7 @@ table Family | first: Str | last: Str {
   web_log    | "web"      | "log logs logged logging"
   pre_cache  | "pre"      | "cache caches cached caching"
   eco_mode   | "éco"      | "mode modes mode's"
+  vitamin_d  | "vitamin"  | "d d's"
 }
 
 table Spacing | joint: Str {
