@@ -39,7 +39,7 @@
   documents or the glossary. The S of a short acronym, such as HTTPS, isn't an ending. A word
   like that is an acronym unless it ends a phrase that's all capitals, as in "WHITE LISTS".
 - A common word only loses an ending to become another: "does" is a use of "do", but "has" isn't
-  one of "HA".
+  one of "HA". A single letter only loses 's, or an s if it's a capital, as in "plan Bs".
 - Punctuation, code, a new block or a new file ends a phrase. A hyphen at a line's end is a hyphen,
   and a backslash there is just a line break. `<br>` starts a new block.
 - Without a glossary rule, common words and single letters have no variants ("IT" and "it"), and

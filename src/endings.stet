@@ -22,7 +22,19 @@ pub table Ending | suffix: Str | restored: Str {
 pub fn Ending.base_of(self, word: Str) -> Text? {
   if not word.last_bytes(@suffix.size).equals_no_case_ascii(@suffix) { return none }
   stem = word[..word.size - @suffix.size]
-  if stem.char_count() < 2 or not @can_follow(stem.lower_ascii()) { return none }
+  fits_stem = match stem.char_count() {
+    0 => false
+
+    // "B's" and "Bs" have endings, but "ms" and "As" don't.
+    1 => self == :possessive
+      or (self == :s
+        and word.ends_with("s")
+        and prose.has_capital(stem)
+        and not english.is_common(word))
+    else => @can_follow(stem.lower_ascii())
+  }
+
+  if not fits_stem { return none }
 
   // "does" is a form of "do", but "has" isn't the plural of HA.
   if english.is_common(word) and not english.is_common(stem) { return none }

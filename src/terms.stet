@@ -231,7 +231,7 @@ fn Lexicon.add(edit self, key: Str, is_guess: Bool = false) -> Size {
 
   @terms[number].is_guess = false
   for base in Ending.all.filter_map(ending => ending.base_of(key)) {
-    if not english.is_common(base) { _ = @add(base, is_guess: true) }
+    if can_have_variants(base) { _ = @add(base, is_guess: true) }
   }
 
   number
@@ -254,13 +254,7 @@ fn Lexicon.confirm_guesses(edit self, words: [Word]) {
 
 fn Lexicon.add_written_terms(edit self, words: [Word]) {
   for at, word in words {
-    // "IT" isn't a variant of "it", nor the A of "Appendix A" of "a".
-    if not prose.has_letter(word.text)
-        or word.text.char_count() == 1
-        or english.is_common(word.text) {
-      continue
-    }
-
+    if not prose.has_letter(word.text) or not can_have_variants(word.text) { continue }
     term = @add(keys.key_of(words[at..at + 1]))
     if endings.is_acronym_in_s(word.text) { @terms[term].is_acronym = true }
   }
@@ -276,6 +270,12 @@ fn Lexicon.add_written_terms(edit self, words: [Word]) {
     @terms[term].is_name = true
     if @spaced_names.get(term) is some(spaced) { @terms[spaced].is_name = true }
   }
+}
+
+// "IT" isn't a variant of "it", nor the A of "Appendix A" of "a", nor "X's" of "x's".
+fn can_have_variants(word: Str) -> Bool {
+  bare = word.strip_suffix("'s") else word.trim_suffix("'S")
+  bare.char_count() > 1 and not english.is_common(word)
 }
 
 // Adds a hyphenated compound or a name. Either shows that its words are more than plain English.

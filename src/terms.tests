@@ -76,7 +76,7 @@ test "a banned phrase is found however it's written, and counted with its replac
 
 test "a banned phrase that ends in one letter is found with an ending" {
   expect groups("take plan B's route, or two plan Bs", "ban: plan B") == ["plan B 2"]
-  expect groups("we plan as we go. We Plan As We Go.", "ban: plan A") == []
+  expect groups(each("we plan as we go", "We Plan As We Go"), "ban: plan A") == []
 }
 
 test "a longer glossary phrase protects a banned word inside it, even across a line break" {
