@@ -37,6 +37,10 @@ test "other capitals needn't be spelled out" {
     == []
 }
 
+test "a sentence's first capital doesn't make a new abbreviation" {
+  expect problems("We ship on iOS. IOS is fine.") == []
+}
+
 test "different long forms compete" {
   expect problems(
     "a content management system (CMS), CMS (case management system), case management systems (CMS)"
