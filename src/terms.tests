@@ -1,3 +1,4 @@
+import ./abbreviations
 import ./manuals
 import ./summaries
 
@@ -230,6 +231,11 @@ const vocabulary = [
   "éclair",
   "macOS",
   "iPhone",
+  "iOS",
+  "pH",
+  "gRPC's",
+  "messenger ribonucleic acid (mRNA)",
+  "mRNAs",
   "GitHub-hosted",
   "Control Panel",
   "panel",
@@ -254,7 +260,7 @@ table Break | text: Str  | starts_sentence: Bool {
   cell      | " | "      | true
 }
 
-test "authors who agree get no groups, whichever words start their sentences" (
+test "authors who agree get no findings, whichever words start their sentences" (
   uses: List<(Break, Entry, Bool)>,
 ) {
   var text = "We write {vocabulary.join(", ")}"
@@ -264,5 +270,7 @@ test "authors who agree get no groups, whichever words start their sentences" (
     text.add("{gap.text}{if gap.starts_sentence { manuals.capitalized(phrase) } else { phrase }}")
   }
 
-  expect groups(text, each("", "prefer: sign-in, éclair, macOS, iPhone, Control Panel")) == []
+  rules = each("", "prefer: sign-in, éclair, macOS, iPhone, iOS, Control Panel")
+  expect groups(text, rules) == []
+  expect abbreviations.find_problems(prose.read_words(text), glossary.parse(rules)).is_empty()
 }
