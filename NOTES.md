@@ -77,7 +77,8 @@
 - If several phrases before a bracket could be the long form, it's the one with the most initials
   among the letters, and then the shortest. An "and", or an "of" that comes first, doesn't count.
 - One that's never spelled out is reported at its first use, if the glossary defines it or it's two
-  to five capitals. Roman numerals, and words that also appear in lower case, are let off.
+  to five capitals. Roman numerals are let off, and so are words that also appear in lower case or
+  with a small first letter, as "IOS" does in "iOS". Such a word isn't counted as a use of "iOS".
 
 **Files**
 - In a folder, it reads .md, .markdown, .mdx, .txt and .text files, but not hidden files or symbolic

@@ -97,7 +97,7 @@ pub fn find_problems(words: [Word], style: Glossary) -> List<Finding> {
     }
 
     if history.definitions.is_empty()
-        and not needs_spelling_out(abbreviation, style, ordinary_words) {
+        and not needs_spelling_out(abbreviation, style, ordinary_words, histories) {
       continue
     }
 
@@ -244,15 +244,28 @@ fn capital_count(word: Str) -> Int {
 }
 
 // With no definition or glossary to go by, only a few plain capitals are taken for an abbreviation,
-// and not if they're a Roman numeral or an ordinary word that's being stressed.
-fn needs_spelling_out(abbreviation: Str, style: Glossary, ordinary_words: Set<Str>) -> Bool {
+// and not if they're a Roman numeral, an ordinary word that's being stressed, or a word such as iOS
+// as it would start a sentence.
+fn needs_spelling_out(
+  abbreviation: Str,
+  style: Glossary,
+  ordinary_words: Set<Str>,
+  histories: Map<Text, History>,
+) -> Bool {
   if style.prefers_or_bans(abbreviation) { return false }
   if style.long_forms.has(abbreviation) { return true }
+
+  first = abbreviation.first_chars(1)
+  with_small_first = "{unicode.lower(first)}{abbreviation[first.size..]}"
   abbreviation.char_count() <= 5
     and abbreviation.chars.all(c => unicode.is_upper(c))
     and not abbreviation.chars.all(c => c is 'I' | 'V' | 'X')
     and not english.is_often_in_capitals(abbreviation)
     and not ordinary_words.has(unicode.lower(abbreviation))
+    and not ordinary_words.has(with_small_first)
+    and not histories.has(with_small_first)
+    and not style.prefers_or_bans(with_small_first)
+    and not style.long_forms.has(with_small_first)
 }
 
 // Long forms that differ only as a term's variants do are one way of spelling it out. Those

@@ -39,6 +39,7 @@ test "other capitals needn't be spelled out" {
 
 test "a sentence's first capital doesn't make a new abbreviation" {
   expect problems("We ship on iOS. IOS is fine.") == []
+  expect problems("MRNA is fine.", each("prefer: mRNA", "abbreviation: mRNA = messenger RNA")) == []
 }
 
 test "different long forms compete" {
