@@ -161,6 +161,13 @@ test "a folder with no documents stops the check" with scenarios {
   })
 }
 
+test "it's an error if the only file to check is the glossary" with scenarios {
+  with_files([("docs/rules.txt", "ban: simply"), ("docs/guide.rst", "Simply do it.")], () => {
+    expect run_command("-g docs/rules.txt {each("docs", "docs/rules.txt")}")
+      == refused("there's nothing to check but the glossary")
+  })
+}
+
 const whitelist_rule = "ban: whitelist -> allowlist\n"
 
 test "a banned word is found in a callout's body, but not in code" with scenarios {
