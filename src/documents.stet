@@ -23,6 +23,9 @@ pub type EmptyFolder { pub name: Text }
 // With no operands, the one document is standard input. The glossary is never a document, even if
 // it's in a folder that's named.
 pub fn load(operands: [cli.File], glossary: cli.File?) -> List<Document> {
+  // A check can't pass without reading something.
+  claim if succeeds { not result.is_empty() }
+
   if operands.is_empty() {
     text = io.read_stdin().into_text() else fail io.error("standard input", :not_utf8)
     return [Document { name: "stdin", text }]
