@@ -83,7 +83,8 @@
 **Files**
 - In a folder, it reads .md, .markdown, .mdx, .txt and .text files, but not hidden files or symbolic
   links. A folder with none is an error.
-- A file that's named twice is read once, and the glossary is never read as a document.
+- A file that's named twice is read once, and the glossary is never read as a document. It's an
+  error if that leaves nothing to check.
 - Text in angle brackets is skipped if it could be a tag or a placeholder, as `<your name>` could.
   It's prose if it has punctuation among its names, or is more like `a<b and c>d`.
 - A line that begins with `[label]:` is skipped only if it has just one address, and perhaps a title.

@@ -19,6 +19,7 @@ fn format_of(name: Str) -> Format? {
 type Loader { documents: List<Document> = [], seen: Set<(Int, Int)> = Set() }
 
 pub type EmptyFolder { pub name: Text }
+pub type OnlyGlossary {}
 
 // With no operands, the one document is standard input. The glossary is never a document, even if
 // it's in a folder that's named.
@@ -41,6 +42,7 @@ pub fn load(operands: [cli.File], glossary: cli.File?) -> List<Document> {
     }
   }
 
+  if loader.documents.is_empty() { fail OnlyGlossary {} }
   loader.documents
 }
 

@@ -54,6 +54,7 @@ fn main() -> u8 {
       io.Error(reason) => io.report(2, "terms: {reason}")
       documents.EmptyFolder(folder) =>
         io.report(2, "terms: {folder.name} has no Markdown or text files")
+      documents.OnlyGlossary(_) => io.report(2, "terms: there's nothing to check but the glossary")
       BadGlossary(bad) => io.report(2, "terms: {system.unquoted_line(bad.message)}")
     }
   }
