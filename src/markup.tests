@@ -134,6 +134,10 @@ test "a phrase reads through emphasis and links, but not their targets" {
     == "/a sign in b g i j_k .NET"
 }
 
+test "a link's target may have round brackets in it" {
+  expect read("[a](https://b.example/c_(d)) e [f](g(1)h) i") == "/a e f i"
+}
+
 test "a bold first line starts one sentence, if the bold ends with the line" {
   expect read("- <b>a</b>\r\n  b c\r\n  d") == "/a/b c d"
   expect read("**a\nb** c") == "/a b c"
