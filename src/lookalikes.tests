@@ -88,3 +88,21 @@ test "an address is skipped, and the words on each side of it aren't" {
   words = prose.read_words("prose{before}{each(addresses)}{after}prose")
   expect words.map(word => word.text).join(" ") == "prose prose"
 }
+
+type TargetPart = name | title | bracketed(List<TargetPart>)
+
+fn target_text(parts: [TargetPart]) -> Text {
+  parts
+    .map(part => match part {
+      :name => "hidden/x_"
+      :title => " \"hidden, x\""
+      :bracketed(inner) => "({target_text(inner)})"
+    })
+    .join("")
+}
+
+test "a link reads just as its text does, whatever its target" (target: List<TargetPart>) {
+  words = prose.read_words("(a [b]({target_text(target)}) c) d")
+  expect prose.phrase_text(words) == "a b c d"
+  expect words.map(word => word.joint == :space) == [false, true, true, false]
+}
