@@ -140,14 +140,20 @@ fn Page.code_span(self, from: Int) -> (Int, Role) {
 
 // Measures the "(url)" or "[label]" that follows a link's text, or returns 0.
 fn link_target_size(rest: [u8]) -> Int {
-  closer: u8 = match rest.first() {
-    some('(') => ')'
-    some('[') => ']'
-    else => return 0
+  var depth = 0
+  for at, byte in rest {
+    match byte {
+      '(' if rest[0] == '(' => depth += 1
+      ')' if depth == 1 => return at + 1
+      ')' if depth > 1 => depth -= 1
+      '[' if at == 0 => {}
+      ']' if rest[0] == '[' => return at + 1
+      ')' | '[' | ']' | '\n' => return 0
+      else => if at == 0 { return 0 }
+    }
   }
 
-  end = rest[1..].find_where(byte => byte is ')' | '[' | ']' | '\n') else return 0
-  if rest[end + 1] == closer { end + 2 } else { 0 }
+  0
 }
 
 const angle_brackets = ascii_set("<>")
