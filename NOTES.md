@@ -10,6 +10,31 @@
   the break, but a wrapped name can have its capitals judged differently, which bends rule 3.
 - **Is `[` a bracket that starts a sentence?** Taken as no: it's read as a link's mark, so only `(`
   starts one.
+- **Should a ban on "bug" find "BUGS"?** Taken as no, since a short word in capitals can't be told
+  from HTTPS beside "HTTP". So a heading such as "KNOWN BUGS" gets past the ban.
+- **Should endings be checked against a dictionary?** Taken as no. So "added" is taken for "AD" if
+  nobody wrote "add", and "caring" for "car". And "e-mails" doesn't compete with "emailed" unless
+  the bare word appears too.
+- **Should a word lose two endings?** Taken as no, so "sub-settings" isn't counted with "subset".
+- **Does a rule on a phrase with an ending cover the bare phrase?** Taken as no: a ban on
+  "whitelists" misses "whitelist", and "web service (WS)" differs from the glossary's "web
+  services".
+- **Which other headings excuse their capitals?** Taken as none. In "Using Widgets without Oil" they
+  make variants, since "without" isn't a minor word. So does the first word under a plain heading
+  such as "Getting started", if there's no blank line between, which bends rule 5.
+- **Is an abbreviation spelled out in any other way than the two in README.md?** Taken as no, so
+  "single sign-on, or SSO", "Key Management Service (AWS KMS)" and "**S**ingle **S**ign-**O**n
+  (SSO)" are reported as never spelled out.
+- **Should it know more of Markdown's dialects?** Taken as no. Text that's indented after a blank
+  line is skipped as code in an MDX component or under `=== "Tab"`. MDX's imports are read as prose,
+  and so is front matter that's TOML or begins with a comment. Emphasis or an entity inside a word,
+  as in `don&rsquo;t`, splits it.
+- **Is a backtick a mark of code in plain text?** Taken as yes, since standard input may be
+  Markdown. So where a paragraph opens two quotations with backticks, the text between them is
+  skipped.
+- **Should "10-setup.md" be read after "2-start.md"?** Taken as no: names sort by their characters,
+  which can make a use of an abbreviation look early.
+- **Should advice keep a final dot?** Taken as no, so `prefer: e.g.` gives `Use "e.g"`.
 
 ## Rules that must always hold
 1. The glossary outranks the majority, however many authors disagree with it.
@@ -76,22 +101,27 @@
   differ only as a term's variants do are one way of spelling it out.
 - If several phrases before a bracket could be the long form, it's the one with the most initials
   among the letters, and then the shortest. An "and", or an "of" that comes first, doesn't count.
-- One that's never spelled out is reported at its first use, if the glossary defines it or it's two
-  to five capitals. Roman numerals are let off, and so are words that also appear in lower case or
-  with a small first letter, as "IOS" does in "iOS". Such a word isn't counted as a use of "iOS".
+- One that's never spelled out is reported at its first use outside text in capitals, if the
+  glossary defines it or it's two to five capitals. Roman numerals are let off, and so are words
+  that also appear in lower case, or with a small first letter. But "IOS" isn't counted as a use of
+  "iOS".
 
 **Files**
 - In a folder, it reads .md, .markdown, .mdx, .txt and .text files, but not hidden files or symbolic
   links. A folder with none is an error.
 - A file that's named twice is read once, and the glossary is never read as a document. It's an
   error if that leaves nothing to check.
+
+**What isn't prose**
 - Text in angle brackets is skipped if it could be a tag or a placeholder, as `<your name>` could.
   It's prose if it has punctuation among its names, or is more like `a<b and c>d`.
-- A line that begins with `[label]:` is skipped only if it has just one address, and perhaps a title.
+- A line that begins with `[label]:` is skipped only if it has just one address, and perhaps a
+  title.
 - A mark after a backslash is an ordinary character, so `sign\-in` is "sign-in".
-- An address has `://` or `@`, or begins as `www.`, `/a`, `./a`, `~/a`, `C:\` or `--a` does. So is
-  `a/b.c`, a page at a .com, .org, .net or .io host, and a name that ends in .md, .txt, .html, .pdf,
+- An address has `://` or `@`, or begins as `www.`, `/a`, `./a`, `~/a`, `C:\` or `--a` does. Or it's
+  `a/b.c`, a page at a .com, .org, .net or .io host, or a name that ends in .md, .txt, .html, .pdf,
   .png, .json, .xml, .yaml or .yml. Others, such as "sign-in.py" and "docs/sign-in", are prose.
-- A fence that's left open ends with the quotation, list item or indented callout that it's in. A list
-  item only ends there at a list marker, or after a blank line, in case its code isn't indented.
+- A fence that's left open ends with the quotation, list item or indented callout that it's in. A
+  list item only ends there at a list marker, or after a blank line, in case its code isn't
+  indented.
 - Indented lines and `~~~` fences are code only in Markdown files. Standard input is plain text.
