@@ -69,6 +69,11 @@ test "a fence that's left open ends with its callout" {
   expect read("!!! note\n\n    a\n    ```\n    b\n\nc") == "/a/c"
 }
 
+test "a title in double quotes opens an indented callout" {
+  marks = each("===", "!!!", "???", "???+")
+  expect read("{marks} \"a\"\n\n    b\n\n    ```\n    c\n    ```\n\nd\n\n    e") == "/a/b/d"
+}
+
 test "a callout needs a kind" {
   expect read("{each("!!!", "???", "???+", "!!! ?")}\n\n    a\n\nb") == "/b"
 }
