@@ -12,6 +12,10 @@ table Container | opener: Str                | margin: Str | closer: Str {
   fixed         | "!!! note\n    "           | "    "      | ""
   folded        | "??? note\n\t"             | "\t"        | ""
   unfolded      | "???+ note \"Why so\"\n  " | "  "        | ""
+  tab           | "=== \"Why so\"\n\n    "   | "    "      | ""
+  only_title    | "!!! \"Why so\"\n    "     | "    "      | ""
+  folded_title  | "??? \"\"\n\n\t"           | "\t"        | ""
+  open_title    | "???+\"Why so\"\n  "       | "  "        | ""
   colons        | ":::tip\n"                 | ""          | ":::\n"
   spaced_colons | "::: tip Why so\n"         | ""          | ":::\n"
   quoted        | "> [!CAUTION]\n> "         | "> "        | ""
