@@ -26,7 +26,7 @@
   "single sign-on, or SSO", "Key Management Service (AWS KMS)" and "**S**ingle **S**ign-**O**n
   (SSO)" are reported as never spelled out.
 - **Should it know more of Markdown's dialects?** Taken as no. Text that's indented after a blank
-  line is skipped as code in an MDX component or under `=== "Tab"`. MDX's imports are read as prose,
+  line is skipped as code in an MDX component. MDX's imports are read as prose,
   and so is front matter that's TOML or begins with a comment. Emphasis or an entity inside a word,
   as in `don&rsquo;t`, splits it.
 - **Is a backtick a mark of code in plain text?** Taken as yes, since standard input may be
@@ -92,7 +92,8 @@
 **Callouts**
 - A kind is any word that begins with a letter, and all that follows it on a `!!!`, `???` or `:::`
   line is the title. Callouts may be inside lists, quotations and each other.
-- Any indent deeper than the `!!!` or `???` line's is under it, and a tab counts as four spaces.
+- With no kind, the title needs both of its quotes. `===` takes no kind, and `===+` opens nothing.
+- Any indent deeper than the opening line's is under it, and a tab character counts as four spaces.
 - In a `:::` callout, an indented line after a blank one is code, as it is outside.
 
 **Abbreviations**

@@ -1,11 +1,11 @@
 // Recognizes where Markdown's callouts open, and where an indented one ends.
 import unicode
 
-// `size` measures the marks and the kind. The rest of the line is a title, or else begins the body.
+// `size` measures the marks and any kind. The rest of the line is a title, or else begins the body.
 pub data Opener { style: Style, size: Int }
 
 pub table Style | has_title: Bool {
-  indented      | true   // !!! note
+  indented      | true   // !!! note, or === "Title"
   fenced        | true   // :::note
   quoted        | false  // > [!NOTE]
 }
@@ -15,8 +15,10 @@ pub fn opener(text: Str, is_quoted: Bool) -> Opener? {
   match try text.get(0) {
     '!' | '?' => {
       marks = try ["!!!", "???+", "???"].first_where(known => text.starts_with(known))
-      Opener { style: :indented, size: try kind_end(text, marks.size) }
+      size = try (kind_end(text, marks.size) else title_start(text, marks.size))
+      Opener { style: :indented, size }
     }
+    '=' if text.starts_with("===") => Opener { style: :indented, size: try title_start(text, 3) }
     ':' if text.starts_with(":::") => Opener {
       style: :fenced,
       size: try kind_end(text, text.bytes.skip(0, ":")),
@@ -39,6 +41,12 @@ fn kind_end(text: Str, marks_size: Int) -> Int? {
   from = text.bytes.skip(marks_size, blanks)
   if not starts_with_letter(text[from..]) { return none }
   if text[from..].find_in(after_kind) is some(size) { from + size } else { text.size }
+}
+
+// Returns none if no title in double quotes follows the marks.
+fn title_start(text: Str, marks_size: Int) -> Int? {
+  from = text.bytes.skip(marks_size, blanks)
+  if (try text[from..].strip_prefix("\"")).has('"') { from } else { none }
 }
 
 fn starts_with_letter(text: Str) -> Bool {

@@ -74,8 +74,9 @@ test "a title in double quotes opens an indented callout" {
   expect read("{marks} \"a\"\n\n    b\n\n    ```\n    c\n    ```\n\nd\n\n    e") == "/a/b/d"
 }
 
-test "a callout needs a kind" {
-  expect read("{each("!!!", "???", "???+", "!!! ?")}\n\n    a\n\nb") == "/b"
+test "a callout needs a kind or a title in double quotes, and a tab needs the title" {
+  expect read("{each("!!!", "???", "???+", "!!! ?", "===", "??? \"")}\n\n    a\n\nb") == "/b"
+  expect read("{each("=== a", "=== 'a'", "=== \"a", "==== \"a\"", "== \"a\"")}\n\n    b") == "/a"
 }
 
 test "a callout's title is read as a heading is" {
@@ -85,6 +86,8 @@ test "a callout's title is read as a heading is" {
     "::: précaution Oil the Widgets",
     "::::tip[Oil the Widgets]",
     "- !!!note Oil the Widgets",
+    "=== \"Oil the Widgets\"",
+    "???+ \"Oil the Widgets\"",
   )
 
   page = "a\n{opener}\n    in time"
