@@ -220,6 +220,21 @@ test "a callout's title and the capitals inside its sentences are checked" with 
   })
 }
 
+test "a banned word is found in an MDX component, but not in its fenced code" with scenarios {
+  page = "<Tabs>\n\n    Open the tabs and edit the whitelist.\n\n"
+    + "    ```\n    whitelist add\n    ```\n\n</Tabs>\n"
+  with_files(
+    [("g.txt", "ban: whitelist\n"), ("a.mdx", page), ("b.md", "Run it.\n\n    whitelist show\n")],
+    () => {
+      expect run_command("-g g.txt a.mdx b.md") == found("""
+        Banned by the glossary
+             1  whitelist
+                  a.mdx:3:32: whitelist
+        """)
+    },
+  )
+}
+
 test "a phrase runs on from a bold line" with scenarios {
   with_files(
     [("rules", "prefer: single sign-on\n"), ("a.md", "**Use single**\nsign on here.\n")],
