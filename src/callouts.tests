@@ -1,10 +1,10 @@
-// Writes pages with callouts, and checks that a callout changes nothing about what's found in it.
+// Writes pages with callouts and MDX components, and checks that they change nothing that's found.
 import ./documents { Document }
 import ./glossary
 import ./main
 
-fn report_on(text: Str, rules: Str) -> Text {
-  main.check([Document { name: "a.md", text }], glossary.parse(rules))
+fn report_on(text: Str, rules: Str, name: Str = "a.md") -> Text {
+  main.check([Document { name, text }], glossary.parse(rules))
 }
 
 // `opener` is all that comes before the body's first line, and `margin` begins each later one.
@@ -61,29 +61,92 @@ test "each banned word in prose is listed at its place, and none in code" (
     }
   }
 
+  expect_prose_listed(page, "a.md")
+}
+
+fn expect_prose_listed(page: Str, name: Str) {
   var places = List<Text>()
   for index, line in page.lines() {
     if line.find_bytes("whitelist") is some(at) {
-      places.push("a.md:{index + 1}:{at + 1}: whitelist")
+      places.push("{name}:{index + 1}:{at + 1}: whitelist")
     }
   }
 
-  report = report_on(page.replace("\n", each("\n", "\r\n")), "ban: whitelist, blacklist")
-  expect report.lines().filter(line => line.contains("a.md")).map(line => copy line.trim())
-    == places
+  report = report_on(page.replace("\n", each("\n", "\r\n")), "ban: whitelist, blacklist", name)
+  expect report.lines().filter(line => line.contains(name)).map(line => copy line.trim()) == places
+}
+
+// These are containers that only MDX has.
+table Component | opener: Str                        | margin: Str | closer: Str {
+  flush         | "<Note>\n\n"                       | ""          | "\n</Note>\n"
+  narrow        | "<Tabs>\n\n  "                     | "  "        | "\n</Tabs>\n"
+  wide          | "<TabItem value=\"a\">\n\n    "    | "    "      | "\n</TabItem>\n"
+  tabbed        | "<Tabs.Item>\n\n\t"                | "\t"        | "\n</Tabs.Item>\n"
+  tight         | "<Card>\n    "                     | "    "      | "</Card>\n"
+  wrapped       | "<Card\n    icon=\"a\"\n>\n\n    " | "    "      | "\n</Card>\n"
+  only_indent   | "\n        "                       | "        "  | "\n"
+}
+
+// `components` has the innermost first.
+fn in_components(components: [Component], body: Str) -> Text {
+  var page = copy body
+  for component in components {
+    page = "{component.opener}{page.lines().join("\n{component.margin}")}\n{component.closer}"
+  }
+
+  page
+}
+
+test "in MDX, each banned word in prose is listed however it's indented, and none in code" (
+  parts: List<(List<Component>, Block)>,
+) {
+  texts = parts.map(((components, block)) => in_components(components, block.text()))
+  expect_prose_listed(texts.join("\n"), "a.mdx")
+}
+
+// These have a closing tag that's less indented than their body.
+type Indenting = Component where it is not :flush | :only_indent
+
+test "a component's fence hides just its code, even if it's left open or is indented unevenly" (
+  innermost: Indenting,
+  outer: List<Component>,
+) {
+  // The lines that begin with "@" aren't indented at all.
+  body = each(
+    "```\nblacklist\n\n<b>\n</b> blacklist\n",
+    "```\nblacklist\n     ```\nwhitelist\n",
+    "```\n@<b>\n\n@</b> blacklist\n```\nwhitelist\n",
+  )
+
+  lines = in_components(outer, in_components([innermost], body))
+    .lines()
+    .map(line => "{line.cut('@').1 else line}\n")
+  expect_prose_listed("{lines.join("")}\nwhitelist\n", "a.mdx")
 }
 
 // A paragraph has a block to itself in each of these.
 type Holder = Container where it != :tight_item
 
-// `containers` has the innermost first. With `is_after_kind`, the paragraph begins on the line of
-// a "> [!TIP]" inside them all.
-data Setting { containers: List<Holder>, is_after_kind: Bool, has_returns: Bool }
+// `containers` has the innermost first, and any `components` go around them. With `is_after_kind`,
+// the paragraph begins on the line of a "> [!TIP]" inside them all.
+data Setting {
+  containers: List<Holder>,
+  components: List<Component>,
+  is_after_kind: Bool,
+  has_returns: Bool,
+}
+
+fn Setting.without_components(self) -> Setting { Setting { ..self, components: [] } }
+
+fn Setting.name(self) -> Str {
+  if @components.is_empty() { "a.md" } else { "a.mdx" }
+}
 
 fn Setting.around(self, paragraph: Str) -> Text {
   var page = copy paragraph
   if @is_after_kind { page = "> [!TIP] {page.replace("\n", "\n>        ")}" }
   for container in @containers { page = container.around(page) }
+  page = in_components(@components, page)
   if @has_returns { page.replace("\n", "\r\n") } else { page }
 }
 
@@ -122,15 +185,16 @@ table Gap    | text: Str {
   stop       | ". "
 }
 
-test "a paragraph has the same findings in a callout, and the kind has none" (
+test "a paragraph has the same findings in a callout or a component, and the kind has none" (
   first: Token,
   rest: List<(Gap, Token)>,
-  setting: Setting,
+  drawn: Setting,
 ) {
+  setting = each(drawn.without_components(), drawn)
   paragraph = "{first.text}{rest.map(((gap, token)) => "{gap.text}{token.text}").join("")}"
   rules = "ban: whitelist, note, tip, caution"
-  expect report_on(setting.around(paragraph), rules).lines().map(line => copy line)
-    == setting.moved(report_on(paragraph, rules))
+  expect report_on(setting.around(paragraph), rules, setting.name()).lines().map(line => copy line)
+    == setting.moved(report_on(paragraph, rules, setting.name()))
 }
 
 // What a paragraph has before a word, and whether that word then starts a sentence.
@@ -164,10 +228,11 @@ table Lead    | text: Str                             | starts_sentence: Bool {
   full_width  | "Oil them！ "                         | true
 }
 
-test "a capital makes a variant just when it doesn't start a sentence" (setting: Setting) {
+test "a capital makes a variant just when it doesn't start a sentence" (drawn: Setting) {
+  setting = each(drawn.without_components(), drawn)
   lead = each(Lead.all)
   page = "{setting.around("{lead.text}Widgets work.")}\n\nThe widgets work."
-  verdict = report_on(page, "").lines().first().map(line => copy line) else ""
+  verdict = report_on(page, "", setting.name()).lines().first().map(line => copy line) else ""
   expect verdict
     == if lead.starts_sentence { "" } else { "No winner: \"Widgets\" and \"widgets\" are tied" }
 }
