@@ -25,8 +25,7 @@
 - **Is an abbreviation spelled out in any other way than the two in README.md?** Taken as no, so
   "single sign-on, or SSO", "Key Management Service (AWS KMS)" and "**S**ingle **S**ign-**O**n
   (SSO)" are reported as never spelled out.
-- **Should it know more of Markdown's dialects?** Taken as no. Text that's indented after a blank
-  line is skipped as code in an MDX component. MDX's imports are read as prose,
+- **Should it know more of Markdown's dialects?** Taken as no. MDX's imports are read as prose,
   and so is front matter that's TOML or begins with a comment. Emphasis or an entity inside a word,
   as in `don&rsquo;t`, splits it.
 - **Is a backtick a mark of code in plain text?** Taken as yes, since standard input may be
@@ -44,8 +43,8 @@
 5. A capital that merely starts a sentence never makes a variant.
 6. Every minority use is listed, at the place where it's written.
 7. An abbreviation is reported if it's used before it's spelled out, or is spelled out in two ways.
-8. A sentence in a callout gets the same findings as it would in a paragraph of its own, at the
-   place where it's written.
+8. A sentence in a tab, a callout or an MDX component gets the same findings as it would in a
+   paragraph of its own, at the place where it's written. Fenced code there is still skipped.
 9. A glossary rule finds its phrase with any spacing, common words or not.
 
 ## Other rules that a user would notice
@@ -125,4 +124,7 @@
 - A fence that's left open ends with the quotation, list item or indented callout that it's in. A
   list item only ends there at a list marker, or after a blank line, in case its code isn't
   indented.
-- Indented lines and `~~~` fences are code only in Markdown files. Standard input is plain text.
+- In a .mdx file, an indented fence closes at marks with any indent. If it's left open, it ends at a
+  closing tag, so long as that's its first line that's less indented.
+- Indented lines are code only in .md and .markdown files, and `~~~` fences only in those and .mdx
+  files. Standard input is plain text.

@@ -9,7 +9,8 @@ pub fn Document.format(self) -> Format { format_of(@name) else :plain }
 
 fn format_of(name: Str) -> Format? {
   match (try name.cut_last('.').1).lower_ascii() {
-    "md" | "markdown" | "mdx" => :markdown
+    "md" | "markdown" => :markdown
+    "mdx" => :mdx
     "txt" | "text" => :plain
     else => none
   }

@@ -11,8 +11,9 @@ pub const opaque: Char = '\u{fdd1}'         // It ends a phrase, but not a sente
 pub const boundary: Char = '\u{fdd2}'       // It ends a block, such as a heading or a list item.
 pub const bold_line_end: Char = '\u{fdd3}'  // It's invisible, and ends a line that's all bold.
 
-// In plain text, indented lines are prose, and a line of tildes is an underline and not a fence.
-pub type Format = markdown | plain
+// MDX is Markdown with no indented code. Plain text has none either, and there a line of tildes is
+// an underline and not a fence.
+pub type Format = markdown | mdx | plain
 
 type Role = prose | space | dash | invisible | opaque | boundary | bold_line_end
 
@@ -49,7 +50,13 @@ fn Page.mark(edit self, from: Int, to: Int, role: Role) {
 }
 
 // The run of marks that opened a code block, and how far it's indented in its container.
-type Fence { marks: Text, indent: Int, quote_depth: Int }
+type Fence {
+  marks: Text,
+  indent: Int,
+  quote_depth: Int,
+  is_in_component: Bool,  // It's indented in MDX.
+  has_outdented_code: Bool = false,
+}
 
 // What the lines so far mean for the next one.
 type Context {
@@ -100,7 +107,7 @@ fn Line.of(text: Str, format: Format) -> Line {
   marker_size = list_marker_size(text[indent..])
   lead = text[..lead_size(text)]
   callout = match format {
-    :markdown => callouts.opener(text[lead.size..].trim_end(), is_quoted: lead.has('>'))
+    :markdown | :mdx => callouts.opener(text[lead.size..].trim_end(), is_quoted: lead.has('>'))
     :plain => none
   }
 
@@ -132,9 +139,10 @@ fn Page.mark_line(edit self, text: Str, from: Int, format: Format, edit context:
   to = from + text.size
   if not context.is_in_paragraph { context.end_quoted_list(line) }
 
-  // A fence that's left open in a callout, a quotation or a list mustn't hide the rest of the page.
+  // A fence that's left open inside something mustn't hide the rest of the page.
   ends_callout = not line.is_blank() and context.open_callouts.end_at(line.margin)
   if ends_callout { context.fence = none } else { context.follow_fence(line) }
+  context.follow_component(line)
   context.follows_blank_line = line.is_blank()
 
   if context.read_code(line, format) or line.has_no_prose() {
@@ -206,6 +214,16 @@ fn Context.follow_fence(edit self, line: Line) {
   fence.indent += @open_containers.leave(line.lead, is_blank: false)
 }
 
+// Ends an open fence at the closing tag of the component that it's in. That's the first line that's
+// less indented, so if some code has been, a tag can't be told from more of it.
+fn Context.follow_component(edit self, line: Line) {
+  edit fence = @fence else return
+  if not fence.is_in_component or fence.has_outdented_code or line.is_blank() { return }
+  if @open_containers.indent_of(line.lead) is some(indent) and indent < fence.indent {
+    if line.body.starts_with("</") { @fence = none } else { fence.has_outdented_code = true }
+  }
+}
+
 // Returns true if the line is code, or opens or closes a fence.
 fn Context.read_code(edit self, line: Line, format: Format) -> Bool {
   if @fence is some(fence) {
@@ -216,22 +234,25 @@ fn Context.read_code(edit self, line: Line, format: Format) -> Bool {
   if format == :markdown and line.is_indented() and @allows_indented_code() { return true }
 
   marks = line.fence_marks()
-  opens = (marks.starts_with("~~~") and format == :markdown)
+  opens = (marks.starts_with("~~~") and format != :plain)
     or (marks.starts_with("```") and not line.body[marks.size..].has('`'))
   if opens {
-    @fence = Fence { marks, indent: @start_block(line), quote_depth: line.quote_depth() }
+    indent = @start_block(line)
+    is_in_component = format == :mdx and indent > 0
+    @fence = Fence { marks, indent, quote_depth: line.quote_depth(), is_in_component }
   }
 
   opens
 }
 
-// A line that's indented by four more is code. So is one that a quotation or a list would begin.
+// A line that a quotation or a list would begin is code. So is one that's indented by four more,
+// except in a component.
 fn Context.closes(self, fence: Fence, line: Line) -> Bool {
   margin = if fence.indent < 4 { 0 } else { fence.indent }
   line.body == line.fence_marks()
     and line.body.starts_with(fence.marks)
     and @open_containers.indent_of(line.lead) is some(indent)
-    and indent < margin + 4
+    and (indent < margin + 4 or fence.is_in_component)
 }
 
 fn Line.fence_marks(self) -> Str { @body[..@body.bytes.skip(0, fence_marks)] }
