@@ -220,8 +220,10 @@ test "a callout's title and the capitals inside its sentences are checked" with 
   })
 }
 
-test "a banned word is found in an MDX component, but not in its fenced code" with scenarios {
-  page = "<Tabs>\n\n    Open the tabs and edit the whitelist.\n\n"
+test "a banned word is found in an MDX component, but not in imports or fenced code"
+    with scenarios {
+  page = "import Tabs from \"@theme/Tabs\";\nimport Whitelist from \"./parts\";\n\n"
+    + "<Tabs>\n\n    Open the tabs and edit the whitelist.\n\n"
     + "    ```\n    whitelist add\n    ```\n\n</Tabs>\n"
   with_files(
     [("g.txt", "ban: whitelist\n"), ("a.mdx", page), ("b.md", "Run it.\n\n    whitelist show\n")],
@@ -229,10 +231,24 @@ test "a banned word is found in an MDX component, but not in its fenced code" wi
       expect run_command("-g g.txt a.mdx b.md") == found("""
         Banned by the glossary
              1  whitelist
-                  a.mdx:3:32: whitelist
+                  a.mdx:6:32: whitelist
         """)
     },
   )
+}
+
+test "a banned word is found in a tab, but not in TOML front matter or code" with scenarios {
+  page = "+++\nslug = \"whitelist\"\n+++\n\n"
+    + "=== \"Linux\"\n\n    Edit the whitelist.\n\n    ```\n    whitelist add\n    ```\n\n"
+    + "??? \"More\"\n\n    Widgets need a whitelist.\n\nThe widgets work.\n\n    whitelist show\n"
+  with_files([("g.txt", whitelist_rule), ("a.md", page)], () => {
+    expect run_command("-g g.txt a.md") == found("""
+      Use "allowlist" (glossary)
+           2  whitelist
+                a.md:7:14: whitelist
+                a.md:15:20: whitelist
+      """)
+  })
 }
 
 test "a phrase runs on from a bold line" with scenarios {
