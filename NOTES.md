@@ -25,9 +25,8 @@
 - **Is an abbreviation spelled out in any other way than the two in README.md?** Taken as no, so
   "single sign-on, or SSO", "Key Management Service (AWS KMS)" and "**S**ingle **S**ign-**O**n
   (SSO)" are reported as never spelled out.
-- **Should it know more of Markdown's dialects?** Taken as no. MDX's imports are read as prose,
-  and so is front matter that's TOML or begins with a comment. Emphasis or an entity inside a word,
-  as in `don&rsquo;t`, splits it.
+- **Should it know more of Markdown's dialects?** Taken as no. YAML front matter that begins with a
+  comment is read as prose. Emphasis or an entity inside a word, as in `don&rsquo;t`, splits it.
 - **Is a backtick a mark of code in plain text?** Taken as yes, since standard input may be
   Markdown. So where a paragraph opens two quotations with backticks, the text between them is
   skipped.
@@ -124,6 +123,8 @@
 - A fence that's left open ends with the quotation, list item or indented callout that it's in. A
   list item only ends there at a list marker, or after a blank line, in case its code isn't
   indented.
+- An MDX import or export has to begin its line, and not go on from the line before, as it would
+  from a paragraph, a tag or a callout's title. Otherwise it's prose.
 - In a .mdx file, an indented fence closes at marks with any indent. If it's left open, it ends at a
   closing tag, so long as that's its first line that's less indented.
 - Indented lines are code only in .md and .markdown files, and `~~~` fences only in those and .mdx

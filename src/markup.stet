@@ -65,6 +65,7 @@ type Context {
   open_containers: containers.Stack = containers.Stack.new(),
   quote_depth: Int = 0,
   is_in_paragraph: Bool = false,
+  is_in_script: Bool = false,  // MDX's imports and exports
   follows_blank_line: Bool = false,
 
   // This is the outermost list's, or none outside a list. Here any indent keeps a list going,
@@ -73,7 +74,7 @@ type Context {
 }
 
 fn Page.mark_blocks(edit self, text: Str, format: Format) {
-  var from = front_matter_size(text), context = Context {}
+  var from = front_matter_size(text, format), context = Context {}
   @mark(0, from, :boundary)
   for line in text[from..].split_inclusive('\n') {
     @mark_line(line, from, format, edit context)
@@ -81,12 +82,14 @@ fn Page.mark_blocks(edit self, text: Str, format: Format) {
   }
 }
 
-// Front matter begins with a setting. Otherwise the first line is just a rule across the page.
-fn front_matter_size(text: Str) -> Int {
+// After "---", front matter begins with a setting. Otherwise that's just a rule across the page.
+fn front_matter_size(text: Str, format: Format) -> Int {
   lines = text.split_inclusive('\n')
   [first, second, ..] = lines else return 0
-  if first.trim_end() != "---" or not second.has(':') { return 0 }
-  last = lines[1..].find_where(line => line.trim_end() == "---") else return 0
+  marks = first.trim_end()
+  opens = (marks == "---" and second.has(':')) or (marks == "+++" and format != :plain)
+  if not opens { return 0 }
+  last = lines[1..].find_where(line => line.trim_end() == marks) else return 0
   lines[..last + 2].sum(line => line.size)
 }
 
@@ -231,6 +234,7 @@ fn Context.read_code(edit self, line: Line, format: Format) -> Bool {
     return true
   }
 
+  if format == :mdx and @read_script(line) { return true }
   if format == :markdown and line.is_indented() and @allows_indented_code() { return true }
 
   marks = line.fence_marks()
@@ -243,6 +247,19 @@ fn Context.read_code(edit self, line: Line, format: Format) -> Bool {
   }
 
   opens
+}
+
+// Returns true if the line is in a block of imports or exports.
+fn Context.read_script(edit self, line: Line) -> Bool {
+  // Here a lone ">" ends a tag, and isn't a quotation's blank line.
+  if line.text.is_blank() {
+    @is_in_script = false
+  } else if not @is_in_paragraph
+      and ["import ", "export "].any(word => line.text.starts_with(word)) {
+    @is_in_script = true
+  }
+
+  @is_in_script
 }
 
 // A line that a quotation or a list would begin is code. So is one that's indented by four more,
