@@ -74,6 +74,11 @@ test "a title in double quotes opens an indented callout" {
   expect read("{marks} \"a\"\n\n    b\n\n    ```\n    c\n    ```\n\nd\n\n    e") == "/a/b/d"
 }
 
+test "a callout's closing marks open no fence if they or the code aren't indented" {
+  expect read("=== \"a\"\n    ```\n    b\n```\n\nc") == "/a/c"
+  expect read("=== \"a\"\n    ```\nb\n    ```\n\nc") == "/a/b/c"
+}
+
 test "a callout needs a kind or a title in double quotes, and a tab needs the title" {
   expect read("{each("!!!", "???", "???+", "!!! ?", "===", "??? \"")}\n\n    a\n\nb") == "/b"
   expect read("{each("=== a", "=== 'a'", "=== \"a", "==== \"a\"", "== \"a\"")}\n\n    b") == "/a"
