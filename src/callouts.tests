@@ -111,17 +111,37 @@ test "a component's fence hides just its code, even if it's left open or is inde
   innermost: Indenting,
   outer: List<Component>,
 ) {
-  // The lines that begin with "@" aren't indented at all.
   body = each(
     "```\nblacklist\n\n<b>\n</b> blacklist\n",
     "```\nblacklist\n     ```\nwhitelist\n",
     "```\n@<b>\n\n@</b> blacklist\n```\nwhitelist\n",
   )
 
-  lines = in_components(outer, in_components([innermost], body))
-    .lines()
-    .map(line => "{line.cut('@').1 else line}\n")
-  expect_prose_listed("{lines.join("")}\nwhitelist\n", "a.mdx")
+  page = outdented(in_components(outer, in_components([innermost], body)))
+  expect_prose_listed("{page}\nwhitelist\n", "a.mdx")
+}
+
+// A line that begins with "@" isn't indented at all.
+fn outdented(page: Str) -> Text {
+  page.lines().map(line => "{line.cut('@').1 else line}\n").join("")
+}
+
+type IndentedCallout = Container
+  where it is not :colons | :spaced_colons | :quoted | :list_item | :tight_item
+
+test "a callout's fence hides nothing after it, even if it's left open or is indented unevenly" (
+  callout: IndentedCallout,
+  blocks: List<Block>,
+) {
+  body = each(
+    "```\nblacklist\n",
+    "```\nblacklist\n@whitelist\n",
+    "```\nblacklist\n@```\n",
+    "```\nblacklist\n@a\n\n@b\n```\n",
+  )
+
+  rest = blocks.map(block => "\n{block.text().replace("```sh", "```")}").join("")
+  expect_prose_listed("{outdented(callout.around(body))}{rest}\nwhitelist\n", each("a.md", "a.mdx"))
 }
 
 // A paragraph has a block to itself in each of these.
