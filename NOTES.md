@@ -122,7 +122,8 @@
   .png, .json, .xml, .yaml or .yml. Others, such as "sign-in.py" and "docs/sign-in", are prose.
 - A fence that's left open ends with the quotation, list item or indented callout that it's in. A
   list item only ends there at a list marker, or after a blank line, in case its code isn't
-  indented.
+  indented. If a callout's code isn't indented, it's read as prose, but its closing marks open no
+  new fence.
 - An MDX import or export has to begin its line, and not go on from the line before, as it would
   from a paragraph, a tag or a callout's title. Otherwise it's prose.
 - In a .mdx file, an indented fence closes at marks with any indent. If it's left open, it ends at a

@@ -61,6 +61,7 @@ type Fence {
 // What the lines so far mean for the next one.
 type Context {
   fence: Fence? = none,
+  cut_fence: Fence? = none,  // A line that wasn't indented ended it, and its callout.
   open_callouts: callouts.Nest = callouts.Nest.new(),
   open_containers: containers.Stack = containers.Stack.new(),
   quote_depth: Int = 0,
@@ -144,11 +145,12 @@ fn Page.mark_line(edit self, text: Str, from: Int, format: Format, edit context:
 
   // A fence that's left open inside something mustn't hide the rest of the page.
   ends_callout = not line.is_blank() and context.open_callouts.end_at(line.margin)
-  if ends_callout { context.fence = none } else { context.follow_fence(line) }
+  if ends_callout { context.cut_fence_short() } else { context.follow_fence(line) }
   context.follow_component(line)
+  is_code = context.closes_cut_fence(line) or context.read_code(line, format)
   context.follows_blank_line = line.is_blank()
 
-  if context.read_code(line, format) or line.has_no_prose() {
+  if is_code or line.has_no_prose() {
     @mark(from, to, :boundary)
     if context.fence is none {
       _ = context.open_containers.leave(line.lead, line.is_blank())
@@ -202,6 +204,24 @@ fn Context.end_quoted_list(edit self, line: Line) {
 
 fn Context.allows_indented_code(self) -> Bool {
   not @is_in_paragraph and @list_quote_depth is none and @open_callouts.is_empty()
+}
+
+// With no blank line first, the line that ends a callout may be code whose author didn't indent it.
+fn Context.cut_fence_short(edit self) {
+  @cut_fence = if @follows_blank_line { none } else { @fence }
+  @fence = none
+}
+
+// Such code's closing marks mustn't open another fence. They aren't looked for past any other
+// marks.
+fn Context.closes_cut_fence(edit self, line: Line) -> Bool {
+  fence = @cut_fence else return false
+  closes = line.body == fence.marks and line.marker_size == 0 and not @follows_blank_line
+  if not line.fence_marks().is_empty() or line.marker_size > 0 or line.callout is not none {
+    @cut_fence = none
+  }
+
+  closes
 }
 
 // Ends an open fence if the line has left the quotation or the list item that it's in.
