@@ -305,6 +305,18 @@ test "a glossary rule finds a phrase of common words" with scenarios {
   })
 }
 
+test "an ordinary word isn't a short term in capitals with -ed or -ing" with scenarios {
+  page = "Active Directory (AD) holds users. We added one to AD, and are adding more.\n"
+    + "A personal identification number (PIN) is pinned. Keep it pinned.\nIt was killed.\n"
+  with_files([("g.txt", "ban: KILL\n"), ("a.md", page)], () => {
+    expect run_command("-g g.txt a.md") == found("""
+      Banned by the glossary
+           1  kill
+                a.md:3:8: killed
+      """)
+  })
+}
+
 table Piece   | text: Str {
   sign        | "sign"
   word_in     | "in"
