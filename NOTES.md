@@ -12,8 +12,8 @@
   starts one.
 - **Should a ban on "bug" find "BUGS"?** Taken as no, since a short word in capitals can't be told
   from HTTPS beside "HTTP". So a heading such as "KNOWN BUGS" gets past the ban.
-- **Should endings be checked against a dictionary?** Taken as no. So "added" is taken for "AD" if
-  nobody wrote "add", and "caring" for "car". And "e-mails" doesn't compete with "emailed" unless
+- **Should endings be checked against a dictionary?** Taken as no. So "caring" is taken for
+  "car" if nobody wrote "care". And "e-mails" doesn't compete with "emailed" unless
   the bare word appears too.
 - **Should a word lose two endings?** Taken as no, so "sub-settings" isn't counted with "subset".
 - **Does a rule on a phrase with an ending cover the bare phrase?** Taken as no: a ban on
@@ -61,6 +61,9 @@
 - Only a phrase's last word loses an ending, and only if the term also appears without one, in the
   documents or the glossary. The S of a short acronym, such as HTTPS, isn't an ending. A word
   like that is an acronym unless it ends a phrase that's all capitals, as in "WHITE LISTS".
+- If a term has five letters or fewer, and the documents and the glossary only write its bare form
+  in capitals, a word loses -ed or -ing to become it only if it has those capitals too, or if some
+  spelling of the term is banned. So "added" isn't a use of "AD". A digit counts as a letter.
 - A common word only loses an ending to become another: "does" is a use of "do", but "has" isn't
   one of "HA". A single letter only loses 's, or an s if it's a capital, as in "plan Bs".
 - Punctuation, code, a new block or a new file ends a phrase. A hyphen at a line's end is a hyphen,

@@ -43,6 +43,8 @@ pub fn Ending.base_of(self, word: Str) -> Text? {
   "{stem}{if is_shouted { @restored.upper_ascii() } else { copy @restored }}"
 }
 
+pub fn Ending.makes_verb(self) -> Bool { @suffix is "ed" | "ied" | "ing" }
+
 const vowels = ascii_set("aeiouy")
 
 fn Ending.can_follow(self, stem: Str) -> Bool {

@@ -12,6 +12,8 @@ pub type Glossary {
   sources: Map<Text, Phrase> = Map(),
   pub readonly long_forms: Map<Text, Phrase> = Map(),  // by abbreviation
   named: Set<Text> = Set(),  // every spelling on a line that prefers or bans it
+  in_small_letters: Set<Text> = Set(),  // each key that some line writes with a small letter
+  banned: Set<Text> = Set(),  // each key that has a banned spelling, even if another is preferred
 }
 
 pub data Invalid { line: Int, problem: Problem }
@@ -45,6 +47,10 @@ pub fn Glossary.is_in_capitals(self, key: Str) -> Bool {
     and prose.has_capital(phrase.spelling)
     and not prose.has_lower_case(phrase.spelling)
 }
+
+pub fn Glossary.has_small_letters(self, key: Str) -> Bool { @in_small_letters.has(key) }
+
+pub fn Glossary.bans(self, key: Str) -> Bool { @banned.has(key) }
 
 pub fn Glossary.prefers_or_bans(self, spelling: Str) -> Bool { @named.has(spelling) }
 
@@ -140,6 +146,8 @@ fn is_phrase(text: Str, words: [Word]) -> Bool {
 // Spellings of one key are all allowed if they share a line, as "setup, set up" would. On separate
 // lines they're more likely to be a mistake.
 fn Glossary.prefer(edit self, phrase: Phrase, same_line: [Phrase]) {
+  if prose.has_lower_case(phrase.spelling) { @in_small_letters.add(phrase.key) }
+
   var allowed = List<Text>()
   for other in same_line {
     if other.key == phrase.key { allowed.push_unique(other.spelling) }
@@ -163,6 +171,9 @@ fn Glossary.abbreviate(edit self, short: Phrase, long: Phrase) {
 }
 
 fn Glossary.ban(edit self, phrase: Phrase, replacement: Phrase?) {
+  if prose.has_lower_case(phrase.spelling) { @in_small_letters.add(phrase.key) }
+  @banned.add(phrase.key)
+
   rule: Rule = if replacement is some(better) { :replace(better.key) } else { :ban }
   match @rules.get(phrase.key) {
     none => @add(phrase, rule)

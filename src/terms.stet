@@ -16,6 +16,8 @@ part proofs/terms
 
 type Term {
   rule: Rule? = none,
+  is_banned: Bool = false,  // The glossary bans some spelling of it.
+  has_small_letters: Bool = false,  // Someone wrote it with one, and with no ending.
   is_guess: Bool = false,  // It's a term less an ending, and hasn't been seen without one.
   needs_capitals: Bool = false,  // The glossary has it as IT or US, which "it" and "us" aren't.
   is_acronym: Bool = false,  // Someone wrote it like HTTPS, so its s isn't an ending.
@@ -47,12 +49,14 @@ pub fn find_groups(words: [Word], style: Glossary) -> List<Group> {
     term = lexicon.add(key)
     lexicon.terms[term] = Term {
       rule,
+      is_banned: style.bans(key),
+      has_small_letters: style.has_small_letters(key),
       needs_capitals: english.is_common(key) and style.is_in_capitals(key),
     }
   }
 
   lexicon.add_written_terms(words)
-  lexicon.confirm_guesses(words)
+  lexicon.note_bare_uses(words)
 
   var matches = lexicon.find_matches(words)
   is_in_name = lexicon.words_in_names(words, matches)
@@ -237,20 +241,26 @@ fn Lexicon.add(edit self, key: Str, is_guess: Bool = false) -> Size {
   number
 }
 
-// "sign-ins" suggests a term "signin", which is real if someone wrote it, even just as "sign in".
-fn Lexicon.confirm_guesses(edit self, words: [Word]) {
-  var seen = Set<Size>()
+// Notes how each term is written with no ending. "sign-ins" suggests a term "signin", which is real
+// if someone wrote it, even just as "sign in".
+fn Lexicon.note_bare_uses(edit self, words: [Word]) {
+  var terms = copy @terms
   for from in 0..words.size {
     @each_phrase(words, from, (last, cursor) => {
       term = @index.number_after(cursor, words[last].text) else return
-      if @terms[term].is_guess and @term_used(term, words[from..last + 1]) is not none {
-        seen.add(term)
+      phrase = words[from..last + 1]
+      edit noted = terms[term]
+      if (noted.is_guess or not noted.has_small_letters) and @term_used(term, phrase) is not none {
+        noted.is_guess = false
+        if has_lower_case(phrase) { noted.has_small_letters = true }
       }
     })
   }
 
-  for term in seen { @terms[term].is_guess = false }
+  @terms = terms
 }
+
+fn has_lower_case(phrase: [Word]) -> Bool { phrase.any(word => prose.has_lower_case(word.text)) }
 
 fn Lexicon.add_written_terms(edit self, words: [Word]) {
   for at, word in words {
@@ -412,16 +422,29 @@ fn Lexicon.term_spelled(self, cursor: Cursor, phrase: [Word]) -> (Size, Ending?)
     base = ending.base_of(word.text) else continue
     term = @index.number_after(cursor, base) else continue
     if @terms[term].is_guess { continue }
+
+    // "added" isn't a use of AD, though "SSHed" is one of SSH.
+    if ending.makes_verb()
+        and @terms[term].is_short_in_capitals(cursor.letters + base.char_count())
+        and (prose.has_lower_case(base) or has_lower_case(phrase[..phrase.size - 1])) {
+      continue
+    }
+
     if not is_acronym or @is_in_glossary(term) { return (term, ending) }
   }
 
   (try whole, none)
 }
 
+// A ban is left out, since it has to find its phrase whatever the capitals are.
+fn Term.is_short_in_capitals(self, letters: Int) -> Bool {
+  letters <= 5 and not @has_small_letters and not @is_banned
+}
+
 // "plain HTTPS" ends in an acronym, but "WHITE LISTS" is just shouted.
 fn ends_in_acronym(phrase: [Word]) -> Bool {
   endings.is_acronym_in_s(phrase[phrase.size - 1].text)
-    and (phrase.size == 1 or phrase.any(word => prose.has_lower_case(word.text)))
+    and (phrase.size == 1 or has_lower_case(phrase))
 }
 
 fn Term.note(edit self, take form: Form) {
