@@ -67,3 +67,48 @@ test "a short term in capitals only takes -ed or -ing with those capitals, or if
   same: List<Text> = if is_use { [inflected_case.of(verb.bare)] } else { [] }
   expect groups([word] + written, rules) == groups(same + written, rules)
 }
+
+// Each phrase comes first, and then its forms. Between them they have each vowel as a verb's only
+// one, each sound that takes -es, and each size of word around an acronym's.
+const paradigms = [
+  "tag,tags,tag's,tagged,tagging",
+  "test,tests,tested,testing",
+  "fix,fixes,fixed,fixing",
+  "log,logs,logged,logging",
+  "bug,bugs,bug's,bugged,bugging",
+  "sync,syncs,synced,syncing",
+  "type,types,typed,typing",
+  "try,tries,tried,trying",
+  "bus,buses,bused",
+  "buzz,buzzes",
+  "patch,patches",
+  "crash,crashes,crashed",
+  "echo,echoes,echoed",
+  "email,emails,emailed",
+  "white list,white lists,white-lists,whitelists,white listed",
+  "plan B,plan Bs,plan B's",
+]
+
+fn listed(page: Str, rules: Str) -> List<Text> {
+  terms.find_groups(prose.read_words(page), glossary.parse(rules))
+    .flat_map(group => group.rows.flat_map(row => row.listed.map(use => use.text)))
+}
+
+// Writes a phrase with a hyphen that no document has, so that all of its uses are wrong.
+fn respelled(phrase: Str) -> Text { "{phrase[..1]}-{phrase[1..]}" }
+
+test "a rule covers its phrase with each simple ending" {
+  forms = each(paradigms).split(',').list()
+  rules = each("ban: {forms[0]}", "ban: {forms[0]} -> other", "prefer: {respelled(forms[0])}")
+  form = each(forms)
+  use = each(copy form, capitalized(form))
+  expect listed("We like {use}.", rules) == [use]
+}
+
+test "a rule covers its word with an ending in capitals too, unless that looks like an acronym" {
+  forms = each(paradigms.filter(paradigm => not paradigm.has(' '))).split(',').list()
+  use = each(forms).upper_ascii()
+  rules = each("ban: {forms[0].upper_ascii()}", "prefer: {respelled(forms[0])}")
+  is_acronym = use.ends_with("S") and use.size <= 5 and use != forms[0].upper_ascii()
+  expect listed("# {use}", rules).has(use) == not is_acronym
+}

@@ -317,6 +317,25 @@ test "an ordinary word isn't a short term in capitals with -ed or -ing" with sce
   })
 }
 
+test "a rule covers its phrase with an ending" with scenarios {
+  page = "# EMAILS\n\nIt synced, and then crashes.\n"
+  with_files([("g.txt", "ban: sync, crash\nprefer: e-mail\n"), ("a.md", page)], () => {
+    expect run_command("-g g.txt a.md") == found("""
+      Use "e-mail" (glossary)
+           1  email
+                a.md:1:3: EMAILS
+
+      Banned by the glossary
+           1  sync
+                a.md:3:4: synced
+
+      Banned by the glossary
+           1  crash
+                a.md:3:21: crashes
+      """)
+  })
+}
+
 table Piece   | text: Str {
   sign        | "sign"
   word_in     | "in"
