@@ -80,6 +80,11 @@ test "a banned phrase that ends in one letter is found with an ending" {
   expect groups(each("we plan as we go", "We Plan As We Go"), "ban: plan A") == []
 }
 
+test "an acronym with no vowel is found with -ed or -ing" {
+  expect groups("we SSHed in, and are SSHing", "ban: SSH") == ["SSH 2"]
+  expect groups("a string, a STRING", "ban: STR") == ["STRING 1, string 1"]
+}
+
 test "a longer glossary phrase protects a banned word inside it, even across a line break" {
   expect groups("a master\nkey, a master", "ban: master\nprefer: master key") == ["master 1"]
 }
