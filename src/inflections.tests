@@ -105,6 +105,18 @@ test "a rule covers its phrase with each simple ending" {
   expect listed("We like {use}.", rules) == [use]
 }
 
+type Letter = c | d | e | p | s
+
+test "a ban covers any acronym with a small ending" (
+  first: Letter,
+  second: Letter,
+  rest: List<Letter>,
+) {
+  acronym = ([first, second] + rest).map(letter => letter.name.upper_ascii()).join("")
+  use = "{acronym}{each("'s", "ed", "ing")}"
+  expect listed("We like {use}.", "ban: {acronym}") == [use]
+}
+
 test "a rule covers its word with an ending in capitals too, unless that looks like an acronym" {
   forms = each(paradigms.filter(paradigm => not paradigm.has(' '))).split(',').list()
   use = each(forms).upper_ascii()
