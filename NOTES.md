@@ -64,6 +64,8 @@
 - If a term has five letters or fewer, and the documents and the glossary only write its bare form
   in capitals, a word loses -ed or -ing to become it only if it has those capitals too, or if some
   spelling of the term is banned. So "added" isn't a use of "AD". A digit counts as a letter.
+- A word only loses -ed or -ing if a vowel is left, or if the ending is small and follows capitals,
+  as in "SSHed".
 - A common word only loses an ending to become another: "does" is a use of "do", but "has" isn't
   one of "HA". A single letter only loses 's, or an s if it's a capital, as in "plan Bs".
 - Punctuation, code, a new block or a new file ends a phrase. A hyphen at a line's end is a hyphen,

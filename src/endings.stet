@@ -31,7 +31,8 @@ pub fn Ending.base_of(self, word: Str) -> Text? {
         and word.ends_with("s")
         and prose.has_capital(stem)
         and not english.is_common(word))
-    else => @can_follow(stem.lower_ascii())
+    else =>
+      @can_follow(stem.lower_ascii()) or (self is :ed | :ing and is_acronym_before(stem, word))
   }
 
   if not fits_stem { return none }
@@ -57,6 +58,11 @@ fn Ending.can_follow(self, stem: Str) -> Bool {
     :ed_for_e | :ed | :ing_for_e | :ing => is_verb
     :doubled_ed | :doubled_ing => is_verb and ends_with_double_letter(stem)
   }
+}
+
+// The capitals of "SSHed" show where its ending begins, whatever the letters are.
+fn is_acronym_before(stem: Str, word: Str) -> Bool {
+  not prose.has_lower_case(stem) and prose.has_capital(stem) and prose.has_lower_case(word)
 }
 
 fn ends_with_double_letter(stem: Str) -> Bool {
