@@ -317,6 +317,21 @@ test "an ordinary word isn't a short term in capitals with -ed or -ing" with sce
   })
 }
 
+test "a ban in small letters finds a capital S, and one in capitals doesn't" with scenarios {
+  page = "# KNOWN BUGS\n\nNo bugs are left. Use HTTPS.\n"
+  with_files([("g.txt", "ban: bug, HTTP\n"), ("a.md", page)], () => {
+    expect run_command("-g g.txt a.md") == found("""
+      Banned by the glossary
+           2  bug
+                a.md:1:9: BUGS
+                a.md:3:4: bugs
+
+      HTTPS is never spelled out (1 use)
+                a.md:3:23: HTTPS
+      """)
+  })
+}
+
 test "a rule covers its phrase with an ending" with scenarios {
   page = "# EMAILS\n\nIt synced, and then crashes.\n"
   with_files([("g.txt", "ban: sync, crash\nprefer: e-mail\n"), ("a.md", page)], () => {

@@ -58,7 +58,8 @@ test "an acronym keeps its S" {
 }
 
 test "an acronym keeps its S at the end of a phrase, but a shouted phrase doesn't" {
-  expect groups("use plain{each(" ", "-")}HTTPS", "ban: plain HTTP") == []
+  rules = each("ban: PLAIN HTTP", "prefer: plain HTTP")
+  expect groups("use plain{each(" ", "-")}HTTPS", rules) == []
   expect groups("the WHITE LISTS, WHITE-LISTS or whitelists", "ban: whitelist")
     == ["WHITE LIST 1, WHITE-LIST 1, whitelist 1"]
 }
@@ -72,7 +73,15 @@ test "the glossary outranks even a unanimous majority" {
 test "a banned phrase is found however it's written, and counted with its replacement" {
   expect groups("Whitelisted, white\nlist, an allowlist", "ban: whitelist -> allowlist")
     == ["allowlist 1, white list 1, whitelist 1"]
-  expect groups("many BUGS, bugs, debug", "ban: bug") == ["bug 1"]
+  expect groups("many BUGS, bugs, debug", "ban: bug") == ["BUG 1, bug 1"]
+}
+
+test "a ban with any small letter finds an acronym's S, unless the glossary has that acronym" {
+  expect groups("use HTTPS", "ban: http") == ["HTTP 1"]
+  expect groups("use plain HTTPS", "ban: plain HTTP") == ["plain HTTP 1"]
+  rules =
+    each("ban: http -> HTTPS", "ban: http\nprefer: HTTPS", "ban: http\nabbreviation: HTTPS = a")
+  expect groups("use HTTPS", rules) == []
 }
 
 test "a banned phrase that ends in one letter is found with an ending" {
