@@ -105,6 +105,26 @@ test "a rule covers its phrase with each simple ending" {
   expect listed("We like {use}.", rules) == [use]
 }
 
+test "a ban that has a small letter finds each form, whichever of its letters are capitals" (
+  is_capital: [Bool; 12],
+  is_shouted: Bool,
+) {
+  forms = each(paradigms).split(',').list()
+  banned = each(copy forms[0], capitalized(forms[0]))
+  rules = each(
+    "ban: {banned}",
+    "ban: {banned.upper_ascii()} -> other\nban: {banned} -> other",
+    "ban: {banned} -> {respelled(banned)}",
+  )
+
+  var use = ""
+  for at, c in each(forms).char_list() {
+    use.push_char(if is_shouted or is_capital[at] { unicode.upper_char(c) } else { c })
+  }
+
+  expect listed("{if is_shouted { "#" } else { "We like" }} {use}", rules) == [use]
+}
+
 type Letter = c | d | e | p | s
 
 test "a ban covers any acronym with a small ending" (
