@@ -10,8 +10,6 @@
   the break, but a wrapped name can have its capitals judged differently, which bends rule 3.
 - **Is `[` a bracket that starts a sentence?** Taken as no: it's read as a link's mark, so only `(`
   starts one.
-- **Should a ban on "bug" find "BUGS"?** Taken as no, since a short word in capitals can't be told
-  from HTTPS beside "HTTP". So a heading such as "KNOWN BUGS" gets past the ban.
 - **Should endings be checked against a dictionary?** Taken as no. So "caring" is taken for
   "car" if nobody wrote "care". And "e-mails" doesn't compete with "emailed" unless
   the bare word appears too.
@@ -61,13 +59,16 @@
 - Only a phrase's last word loses an ending, and only if the term also appears without one, in the
   documents or the glossary. The S of a short acronym, such as HTTPS, isn't an ending. A word
   like that is an acronym unless it ends a phrase that's all capitals, as in "WHITE LISTS".
+  README.md gives the exception for bans. It covers "plain HTTP" too, which has small letters, so
+  a ban on that finds "plain HTTPS" unless the glossary has that whole phrase.
 - If a term has five letters or fewer, and the documents and the glossary only write its bare form
   in capitals, a word loses -ed or -ing to become it only if it has those capitals too, or if some
   spelling of the term is banned. So "added" isn't a use of "AD". A digit counts as a letter.
 - A word only loses -ed or -ing if a vowel is left, or if the ending is small and follows capitals,
   as in "SSHed".
 - A common word only loses an ending to become another: "does" is a use of "do", but "has" isn't
-  one of "HA". A single letter only loses 's, or an s if it's a capital, as in "plan Bs".
+  one of "HA". A single letter only loses 's, or an s if it's a capital, as in "plan Bs". It
+  only loses a capital S to a ban that has a small letter.
 - Punctuation, code, a new block or a new file ends a phrase. A hyphen at a line's end is a hyphen,
   and a backslash there is just a line break. `<br>` starts a new block.
 - Without a glossary rule, common words and single letters have no variants ("IT" and "it"), and

@@ -25,12 +25,9 @@ pub fn Ending.base_of(self, word: Str) -> Text? {
   fits_stem = match stem.char_count() {
     0 => false
 
-    // "B's" and "Bs" have endings, but "ms" and "As" don't.
+    // "B's", "Bs" and "BS" have endings, but "ms" and "As" don't.
     1 => self == :possessive
-      or (self == :s
-        and word.ends_with("s")
-        and prose.has_capital(stem)
-        and not english.is_common(word))
+      or (self == :s and prose.has_capital(stem) and not english.is_common(word))
     else =>
       @can_follow(stem.lower_ascii()) or (self is :ed | :ing and is_acronym_before(stem, word))
   }

@@ -6,14 +6,17 @@ import ./prose { Word }
 // `replace` holds the key of the preferred phrase to use instead.
 pub type Rule = prefer(List<Text>) | replace(Text) | ban
 
+// A phrase is banned in capitals unless some ban on it has a small letter.
+pub type Ban = in_capitals | with_small_letter
+
 // There's one rule for each key, so it covers all the ways to write that phrase.
 pub type Glossary {
   pub readonly rules: Map<Text, Rule> = Map(),
   sources: Map<Text, Phrase> = Map(),
   pub readonly long_forms: Map<Text, Phrase> = Map(),  // by abbreviation
   named: Set<Text> = Set(),  // every spelling on a line that prefers or bans it
-  in_small_letters: Set<Text> = Set(),  // each key that some line writes with a small letter
-  banned: Set<Text> = Set(),  // each key that has a banned spelling, even if another is preferred
+  in_small_letters: Set<Text> = Set(),  // each key that's preferred with a small letter
+  pub readonly bans: Map<Text, Ban> = Map(),  // even on a key that has a preferred spelling
 }
 
 pub data Invalid { line: Int, problem: Problem }
@@ -48,9 +51,9 @@ pub fn Glossary.is_in_capitals(self, key: Str) -> Bool {
     and not prose.has_lower_case(phrase.spelling)
 }
 
-pub fn Glossary.has_small_letters(self, key: Str) -> Bool { @in_small_letters.has(key) }
-
-pub fn Glossary.bans(self, key: Str) -> Bool { @banned.has(key) }
+pub fn Glossary.has_small_letters(self, key: Str) -> Bool {
+  @in_small_letters.has(key) or @bans.get(key) == :with_small_letter
+}
 
 pub fn Glossary.prefers_or_bans(self, spelling: Str) -> Bool { @named.has(spelling) }
 
@@ -171,8 +174,8 @@ fn Glossary.abbreviate(edit self, short: Phrase, long: Phrase) {
 }
 
 fn Glossary.ban(edit self, phrase: Phrase, replacement: Phrase?) {
-  if prose.has_lower_case(phrase.spelling) { @in_small_letters.add(phrase.key) }
-  @banned.add(phrase.key)
+  edit ban = @bans.get_or_insert(phrase.key, :in_capitals)
+  if prose.has_lower_case(phrase.spelling) { ban = :with_small_letter }
 
   rule: Rule = if replacement is some(better) { :replace(better.key) } else { :ban }
   match @rules.get(phrase.key) {

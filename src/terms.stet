@@ -5,7 +5,7 @@
 import ./endings { Ending }
 import ./english
 import ./forms { Form }
-import ./glossary { Glossary, Rule }
+import ./glossary { Ban, Glossary, Rule }
 import ./keys { Cursor, Index }
 import ./longest { Match }
 import ./prose { Word }
@@ -16,7 +16,7 @@ part proofs/terms
 
 type Term {
   rule: Rule? = none,
-  is_banned: Bool = false,  // The glossary bans some spelling of it.
+  ban: Ban? = none,
   has_small_letters: Bool = false,  // Someone wrote it with one, and with no ending.
   is_guess: Bool = false,  // It's a term less an ending, and hasn't been seen without one.
   needs_capitals: Bool = false,  // The glossary has it as IT or US, which "it" and "us" aren't.
@@ -49,7 +49,7 @@ pub fn find_groups(words: [Word], style: Glossary) -> List<Group> {
     term = lexicon.add(key)
     lexicon.terms[term] = Term {
       rule,
-      is_banned: style.bans(key),
+      ban: style.bans.get(key),
       has_small_letters: style.has_small_letters(key),
       needs_capitals: english.is_common(key) and style.is_in_capitals(key),
     }
@@ -412,9 +412,7 @@ fn Lexicon.is_in_glossary(self, term: Size) -> Bool { @terms[term].rule is not n
 fn Lexicon.term_spelled(self, cursor: Cursor, phrase: [Word]) -> (Size, Ending?)? {
   word = phrase[phrase.size - 1]
   whole = @index.number_after(cursor, word.text)
-  if ends_in_acronym(phrase) or (whole is some(term) and @is_in_glossary(term)) {
-    return (try whole, none)
-  }
+  if whole is some(term) and @is_in_glossary(term) { return (term, none) }
 
   // One author's "BUGS" mustn't hide everyone's "bugs" from a rule about "bug".
   is_acronym = whole is some(term) and @terms[term].is_acronym
@@ -422,6 +420,9 @@ fn Lexicon.term_spelled(self, cursor: Cursor, phrase: [Word]) -> (Size, Ending?)
     base = ending.base_of(word.text) else continue
     term = @index.number_after(cursor, base) else continue
     if @terms[term].is_guess { continue }
+
+    // A ban on "bug" finds "BUGS", but one on HTTP passes HTTPS.
+    if ends_in_acronym(phrase) and @terms[term].ban != :with_small_letter { continue }
 
     // "added" isn't a use of AD, though "SSHed" is one of SSH.
     if ending.makes_verb()
@@ -438,13 +439,15 @@ fn Lexicon.term_spelled(self, cursor: Cursor, phrase: [Word]) -> (Size, Ending?)
 
 // A ban is left out, since it has to find its phrase whatever the capitals are.
 fn Term.is_short_in_capitals(self, letters: Int) -> Bool {
-  letters <= 5 and not @has_small_letters and not @is_banned
+  letters <= 5 and not @has_small_letters and @ban is none
 }
 
-// "plain HTTPS" ends in an acronym, but "WHITE LISTS" is just shouted.
+// "plain HTTPS" ends in an acronym, but "WHITE LISTS" is just shouted. A word of two letters is
+// an acronym even then.
 fn ends_in_acronym(phrase: [Word]) -> Bool {
-  endings.is_acronym_in_s(phrase[phrase.size - 1].text)
-    and (phrase.size == 1 or has_lower_case(phrase))
+  last = phrase[phrase.size - 1]
+  endings.is_acronym_in_s(last.text)
+    and (phrase.size == 1 or has_lower_case(phrase) or last.text.char_count() == 2)
 }
 
 fn Term.note(edit self, take form: Form) {
