@@ -75,6 +75,8 @@ test "a long form is found whole, and without the words before it" (
     .replace("'", if is_typeset { "’" } else { "'" })
   lead = before.map(filler => "{filler.name} ").join("")
   expect spelled("{lead}{written} ({short}).", short) == long
+  after_or = spelled("{lead}{written}, or {short}.", short)
+  expect after_or == if short is "HTML" | "XML" | "DB" { none } else { long }
   expect spelled("{lead}{short} ({each("", "a ", "the ")}{written}).", short) == long
 }
 
@@ -98,4 +100,20 @@ test "other brackets spell nothing out" {
   )
 
   expect spelled(text, "SSO") is none
+}
+
+test "a comma and \"or\" may be wrapped, capitalized or in emphasis" {
+  link = each(",\nor ", ", or\n", ", Or ", ", or **", "*, or *")
+  expect spelled("Single Sign-On{link}SSO", "SSO") == "Single Sign-On"
+}
+
+test "nothing is spelled out without both the comma and \"or\"" {
+  link =
+    each(" or ", ", ", ", and ", ", or the ", ". Or ", ", or, ", ", or-", ",\n\nor ", ", or\n\n")
+  expect spelled("single sign-on{link}SSO", "SSO") is none
+  expect spelled(each("or SSO", ", or SSO"), "SSO") is none
+}
+
+test "a bracket after the abbreviation comes before the words in front of \"or\"" {
+  expect spelled("pay cash, or PC (personal check)", "PC") == "personal check"
 }

@@ -20,6 +20,9 @@ fn Short.long_form(self, way: Way) -> Str {
   ways[way % ways.size]
 }
 
+// Some word in each of these gives a letter that isn't its initial.
+const beyond_initials = ["database", "extra input", "exit interview", "Kubernetes"]
+
 // None of these makes another way to spell it out.
 type Variant = as_is | spaced | title_case | plural
 
@@ -42,7 +45,8 @@ type Kind =
   | alone
   | after_long_form(Way, Variant)
   | before_long_form(Way, Variant)
-  | in_lower_case  // This is an ordinary word, and no use of the abbreviation.
+  | after_or(Way, Variant)  // This only spells it out by initials, or as the glossary does.
+  | in_lower_case           // This is an ordinary word, and no use of the abbreviation.
 
 data Mention { is_second: Bool, kind: Kind, ending: Ending, slot: Slot }
 
@@ -52,7 +56,7 @@ type Rule = prefer | define(Way)
 data LongForm { way: Text, text: Text, place: Text }
 data Use { short: Short, text: Text, place: Text, is_shouted: Bool, long: LongForm? }
 
-fn Manual.mention(edit self, short: Short, mention: Mention) -> Use? {
+fn Manual.mention(edit self, short: Short, mention: Mention, official: Str?) -> Use? {
   has_own_s = short.text.ends_with("s") and mention.ending == :plural
   text = "{short.text}{if has_own_s { "" } else { mention.ending.text }}"
 
@@ -72,6 +76,13 @@ fn Manual.mention(edit self, short: Short, mention: Mention) -> Use? {
       (long_at, short_at) = if is_after { (0, 1) } else { (1, 0) }
       long = LongForm { way: short.long_form(way), text: phrase, place: places[long_at] }
       Use { short, text, place: places[short_at], is_shouted, long }
+    }
+    :after_or(way, variant) => {
+      phrase = variant.of(short.long_form(way))
+      places = @add(["{phrase}, or ", text], slot)
+      counts = not beyond_initials.has(short.long_form(way)) or short.long_form(way) == official
+      long = LongForm { way: short.long_form(way), text: phrase, place: places[0] }
+      Use { short, text, place: places[1], is_shouted, long: if counts { long } else { none } }
     }
     :in_lower_case => {
       _ = @add([short.text.lower_ascii()], slot)
@@ -141,7 +152,7 @@ test "what's said about abbreviations agrees with the model" (
   var manual = Manual.new(), uses = List<Use>(), ordinary = List<Short>()
   for mention in mentions {
     short = if mention.is_second { second } else { first }
-    use = manual.mention(short, mention) else {
+    use = manual.mention(short, mention, official) else {
       ordinary.push(short)
       continue
     }
