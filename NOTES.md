@@ -20,9 +20,9 @@
 - **Which other headings excuse their capitals?** Taken as none. In "Using Widgets without Oil" they
   make variants, since "without" isn't a minor word. So does the first word under a plain heading
   such as "Getting started", if there's no blank line between, which bends rule 5.
-- **Is an abbreviation spelled out in any other way than the two in README.md?** Taken as no, so
-  "single sign-on, or SSO", "Key Management Service (AWS KMS)" and "**S**ingle **S**ign-**O**n
-  (SSO)" are reported as never spelled out.
+- **Is an abbreviation spelled out in any other way than the three in README.md?** Taken as no, so
+  "Key Management Service (AWS KMS)" and "**S**ingle **S**ign-**O**n (SSO)" are reported as never
+  spelled out.
 - **Should it know more of Markdown's dialects?** Taken as no. YAML front matter that begins with a
   comment is read as prose. Emphasis or an entity inside a word, as in `don&rsquo;t`, splits it.
 - **Is a backtick a mark of code in plain text?** Taken as yes, since standard input may be
@@ -104,8 +104,11 @@
 - The documents are read as one, so spelling it out in an earlier file is enough.
 - A long form has to supply the abbreviation's letters, unless it's the glossary's. Long forms that
   differ only as a term's variants do are one way of spelling it out.
-- If several phrases before a bracket could be the long form, it's the one with the most initials
-  among the letters, and then the shortest. An "and", or an "of" that comes first, doesn't count.
+- If several phrases before a bracket or an "or" could be the long form, it's the one with the most
+  initials among the letters, and then the shortest. An "and", or an "of" that comes first, doesn't
+  count. A minor word may be left out.
+- After a comma and "or", the abbreviation has to come next, with no quote or article. There the X
+  of XML isn't the initial of "extensible". A long form in a bracket after it is taken first.
 - One that's never spelled out is reported at its first use outside text in capitals, if the
   glossary defines it or it's two to five capitals. Roman numerals are let off, and so are words
   that also appear in lower case, or with a small first letter. But "IOS" isn't counted as a use of

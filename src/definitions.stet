@@ -1,5 +1,6 @@
-// Recognizes where an abbreviation is spelled out: "single sign-on (SSO)" or "SSO (single
-// sign-on)". The words have to supply its letters, or else "SSO (see below)" would count.
+// Recognizes where an abbreviation is spelled out: "single sign-on (SSO)", "SSO (single sign-on)"
+// or "single sign-on, or SSO". The words have to supply its letters, or else "SSO (see below)"
+// would count.
 import unicode
 import ./english
 import ./keys
@@ -12,11 +13,35 @@ pub fn long_form(
   abbreviation: Str,
   official_key: Text? = none,
 ) -> (Int, Int)? {
-  if long_form_before(words, at, abbreviation, official_key) is some(range) { return range }
+  long_form_before(words, at, abbreviation, official_key)
+    else long_form_after(words, at, abbreviation, official_key)
+    else long_form_before_or(words, at, abbreviation, official_key)
+}
+
+// Which of its letters a word of a long form may give.
+type Share = initial | any_letters
+
+fn long_form_after(words: [Word], at: Size, abbreviation: Str, official_key: Text?) -> (Int, Int)? {
   to = try bracket_end(words, at + 1)
   inside = words[at + 1..to]
   latest = inside.find_where(word => not english.is_minor(word.text)) else inside.size
   (at + 1 + try long_form_start(inside, abbreviation, official_key, latest), to)
+}
+
+// Only initials count here, since "the client, or CLI" is more likely to offer a choice.
+fn long_form_before_or(
+  words: [Word],
+  at: Size,
+  abbreviation: Str,
+  official_key: Text?,
+) -> (Int, Int)? {
+  link = try words.get(at - 1)
+  if link.joint != :comma or not link.text.equals_no_case_ascii("or") or words[at].joint != :space {
+    return none
+  }
+
+  to = at - 1
+  (try long_form_start(words[..to], abbreviation, official_key, latest: to, share: :initial), to)
 }
 
 // A bracket may hold several abbreviations, as "(CI/CD)" does. Their long forms come in that order.
@@ -52,12 +77,18 @@ fn bracket_end(words: [Word], from: Size) -> Int? {
 
 // Finds a long form that ends `words`, and starts no later than `latest`. The glossary's counts
 // whatever its letters are, as "Kubernetes" does for K8s.
-fn long_form_start(words: [Word], abbreviation: Str, official_key: Text?, latest: Int) -> Int? {
+fn long_form_start(
+  words: [Word],
+  abbreviation: Str,
+  official_key: Text?,
+  latest: Int,
+  share: Share = :any_letters,
+) -> Int? {
   if official_key is some(key) and key_start(words, key) is some(at) {
     return if at <= latest { at } else { none }
   }
 
-  spelling_start(words, abbreviation, latest)
+  spelling_start(words, abbreviation, latest, share)
 }
 
 // Finds the phrase at the end of `words` that has this key, apart from an ending.
@@ -75,14 +106,19 @@ data Start { at: Int, initials: Int }
 
 // The phrase with the most initials is the long form, so it's "secure sockets layer" and not
 // "sockets layer". Among equals it's the shortest, so "time to live" doesn't take a "the".
-fn spelling_start(words: [Word], abbreviation: Str, latest: Int) -> Int? {
-  starts = spelling_starts(words, abbreviation).filter(start => start.at <= latest)
+fn spelling_start(
+  words: [Word],
+  abbreviation: Str,
+  latest: Int,
+  share: Share = :any_letters,
+) -> Int? {
+  starts = spelling_starts(words, abbreviation, share).filter(start => start.at <= latest)
   starts.min_by(start => (-start.initials, -start.at))?.at
 }
 
 // Finds each phrase at the end of `words` that spells the abbreviation. Each word gives its initial
 // and perhaps later letters, as "hypertext" gives HT, but a minor word may give none.
-fn spelling_starts(words: [Word], abbreviation: Str) -> List<Start> {
+fn spelling_starts(words: [Word], abbreviation: Str, share: Share) -> List<Start> {
   letters = unicode.fold_simple(abbreviation).char_list().filter(c => unicode.is_letter(c))
 
   // Working backward, this has each number of letters that could still be left to supply, with the
@@ -99,7 +135,7 @@ fn spelling_starts(words: [Word], abbreviation: Str) -> List<Start> {
       }
 
       for left in max(count - chars.size, 0)..count {
-        if not supplies(chars, letters[left..count]) { continue }
+        if not supplies(chars, letters[left..count], share) { continue }
         initials = if is_weak(word.text, is_first: left == 0) { so_far } else { so_far + 1 }
         if left == 0 {
           starts.push(Start { at, initials })
@@ -132,7 +168,8 @@ fn is_echo(word: Str, abbreviation: Str) -> Bool {
 }
 
 // An X may stand for "ex", as in XML.
-fn supplies(word: [Char], letters: [Char]) -> Bool {
+fn supplies(word: [Char], letters: [Char], share: Share) -> Bool {
+  if share == :initial { return letters == word[..1] }
   has_initial = word[0] == letters[0] or (letters[0] == 'x' and word is ['e', 'x', ..])
   var found = 1
   for c in word[1..] {

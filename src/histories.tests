@@ -21,7 +21,13 @@ fn Short.long_form(self, way: Way) -> Str {
 }
 
 // Some word in each of these gives a letter that isn't its initial.
-const beyond_initials = ["database", "extra input", "exit interview", "Kubernetes"]
+const beyond_initials = [
+  "database",
+  "extra input",
+  "exit interview",
+  "why yes it works you guess",
+  "Kubernetes",
+]
 
 // None of these makes another way to spell it out.
 type Variant = as_is | spaced | title_case | plural
