@@ -161,6 +161,20 @@ test "a folder's Markdown and text files are read, but not hidden files or the g
   )
 }
 
+test "a folder's chapter 2 is read before its chapter 10" with scenarios {
+  with_files(
+    [
+      ("book/1-intro.md", "Welcome.\n"),
+      ("book/2-start.md", "Single sign-on (SSO) is here.\n"),
+      ("book/10-setup.md", "Use SSO.\n"),
+    ],
+    () => {
+      expect run_command("book") == CommandResult {}
+      expect run_command("book/10-setup.md book/2-start.md").stdout.contains("used before")
+    },
+  )
+}
+
 test "a file that's named twice is counted once" with scenarios {
   with_files([("docs/a.md", "an email"), ("docs/b.md", "an e-mail")], () => {
     expect run_command("docs docs/a.md ./docs/a.md") == run_command("docs")
