@@ -175,6 +175,45 @@ test "a folder's chapter 2 is read before its chapter 10" with scenarios {
   )
 }
 
+// These run together into names. Some sort just before the digits, and some just after.
+table NamePart    | text: Str {
+  zero            | "0"
+  one             | "1"
+  two             | "2"
+  ten             | "10"
+  huge            | "99999999999999999999"
+  hyphen          | "-"
+  dot             | "a."
+  colon           | ":"
+  letter          | "é"
+  folder          | "a/"
+  numbered_folder | "2/"
+}
+
+type Name = List<NamePart> where it.size <= 5
+
+// Gives every number the same width, so that they sort as their characters do.
+fn padded(path: Str) -> Text {
+  path.char_list()
+    .chunks_by(c => c.is_digit())
+    .map(run => Text.from_chars(run).pad_start(if run[0].is_digit() { 100 } else { 0 }, '0'))
+    .join("")
+}
+
+test "a folder's paths are read in order of their numbers, and then of their characters" (
+  names: List<Name>,
+) with scenarios {
+  var paths: List<Text> = ["d/x.md"]
+  for name in names.first_items(12) {
+    paths.push_unique("d/{name.map(piece => piece.text).join("")}x.md")
+  }
+
+  with_files(paths.map(path => (path[..], "bug".bytes)) + [("rules", "ban: bug".bytes)], () => {
+    expect run_command("-g rules d").stdout.lines()[2..].map(line => copy line.trim())
+      == paths.sorted_by(path => (padded(path), path)).map(path => "{path}:1:1: bug")
+  })
+}
+
 test "a file that's named twice is counted once" with scenarios {
   with_files([("docs/a.md", "an email"), ("docs/b.md", "an e-mail")], () => {
     expect run_command("docs docs/a.md ./docs/a.md") == run_command("docs")
