@@ -28,8 +28,6 @@
 - **Is a backtick a mark of code in plain text?** Taken as yes, since standard input may be
   Markdown. So where a paragraph opens two quotations with backticks, the text between them is
   skipped.
-- **Should "10-setup.md" be read after "2-start.md"?** Taken as no: names sort by their characters,
-  which can make a use of an abbreviation look early.
 - **Should advice keep a final dot?** Taken as no, so `prefer: e.g.` gives `Use "e.g"`.
 
 ## Rules that must always hold
@@ -117,6 +115,8 @@
 **Files**
 - In a folder, it reads .md, .markdown, .mdx, .txt and .text files, but not hidden files or symbolic
   links. A folder with none is an error.
+- A folder's paths sort by their characters, but a run of the digits 0 to 9 compares with another as
+  a number. Paths that tie that way, as 01.md and 1.md do, sort by their characters alone.
 - A file that's named twice is read once, and the glossary is never read as a document. It's an
   error if that leaves nothing to check.
 

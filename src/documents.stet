@@ -54,10 +54,24 @@ fn Loader.add_folder(edit self, folder: Path, name: Str) {
 
   // Finding nothing to read mustn't look like finding nothing wrong.
   if entries.is_empty() { fail EmptyFolder { name } }
-  for entry in entries {
-    path = folder.inside(entry.name) else panic("a walk stays inside its folder")
-    @add_file(path, "{name.trim_end_chars("/")}/{entry.name}")
+  for (_, below) in entries.map(entry => (reading_order(entry.name), entry.name)).sorted() {
+    path = folder.inside(below) else panic("a walk stays inside its folder")
+    @add_file(path, "{name.trim_end_chars("/")}/{below}")
   }
+}
+
+// Returns a key that sorts as the path's bytes do, except that numbers compare by their values.
+// Each is written as one "0", and then its length and its digits, without leading zeros.
+fn reading_order(path: Str) -> List<Int> {
+  var key = List<Int>()
+  for run in path.bytes.chunks_by(byte => byte.is_digit()) {
+    is_number = run[0].is_digit()
+    bytes = if is_number { run.trim_start_chars("0") } else { run }
+    if is_number { key.append([Int('0'), bytes.size]) }
+    for byte in bytes { key.push(byte) }
+  }
+
+  key
 }
 
 fn is_hidden(path: Str) -> Bool { path.split('/').any(name => name.starts_with(".")) }
