@@ -82,6 +82,16 @@ test "a glossary names the winners and the bans" with scenarios {
   )
 }
 
+test "advice keeps the glossary's final dot" with scenarios {
+  with_files([("g.txt", "ban: ie -> i.e.\n"), ("a.md", "Pick one, ie the first.\n")], () => {
+    expect run_command("-g g.txt a.md") == found("""
+      Use "i.e." (glossary)
+           1  ie
+                a.md:1:11: ie
+      """)
+  })
+}
+
 test "a glossary that's missing or wrong stops the check" with scenarios {
   with_files([("rules", "prefer: sign-in\nprefer: signin\n"), ("a", "")], () => {
     expect run_command("-g x a") == refused("\"x\": no such file or folder")
