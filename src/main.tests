@@ -92,6 +92,31 @@ test "advice keeps the glossary's final dot" with scenarios {
   })
 }
 
+// Each way for the glossary to give advice. "$" and "%" are where it may write a final dot.
+table Advice  | rules: Str                            | page: Str                | line: Str {
+  preferred   | "prefer: e.g$"                        | "See E.G. or e.g. this." | `Use "e.g$" (glossary)`
+  either      | "prefer: Ph.D$, ph.d%"                | "A PH.D. or a Ph.D."     | `Use "Ph.D$" or "ph.d%" (glossary)`
+  replacement | "ban: et cetera% -> etc$"             | "Oil, etc., et cetera."  | `Use "etc$" (glossary)`
+  respelled   | "ban: Etc% -> etc$"                   | "Oil, Etc."              | `Use "etc$" (glossary)`
+  short_form  | "abbreviation: U.S$ = United States%" | "The u.s."               | `Use "U.S$" (glossary)`
+  long_form   | "abbreviation: AI% = Acme Inc$"       | "An idea (AI)."          | `AI is spelled out inconsistently. Use "Acme Inc$" (glossary)`
+}
+
+test "advice is written as the glossary has it, and a final dot changes nothing else" {
+  advice = each(Advice.all)
+  dots = (each("", "."), each("", "."))
+  (first, rest) = report_with(advice, dots).cut('\n')
+  expect first == with_dots(advice.line, dots)
+  expect rest == report_with(advice, ("", "")).cut('\n').1
+}
+
+fn with_dots(text: Str, dots: (Str, Str)) -> Text { text.replace("$", dots.0).replace("%", dots.1) }
+
+fn report_with(advice: Advice, dots: (Str, Str)) -> Text {
+  style = glossary.parse(with_dots(advice.rules, dots))
+  check([Document { name: "a.md", text: advice.page }], style)
+}
+
 test "a glossary that's missing or wrong stops the check" with scenarios {
   with_files([("rules", "prefer: sign-in\nprefer: signin\n"), ("a", "")], () => {
     expect run_command("-g x a") == refused("\"x\": no such file or folder")
