@@ -28,7 +28,6 @@
 - **Is a backtick a mark of code in plain text?** Taken as yes, since standard input may be
   Markdown. So where a paragraph opens two quotations with backticks, the text between them is
   skipped.
-- **Should advice keep a final dot?** Taken as no, so `prefer: e.g.` gives `Use "e.g"`.
 
 ## Rules that must always hold
 1. The glossary outranks the majority, however many authors disagree with it.
@@ -45,6 +44,8 @@
 ## Other rules that a user would notice
 **Groups**
 - Only groups with something to list are printed, in order of first use. Abbreviations come last.
+- Advice keeps a final dot if the glossary has one anywhere that it prefers that spelling. Matching
+  and the rows ignore it.
 - A majority needs more uses than any rival, and not more than half.
 - An ending alone is no mistake: "sign-ins" counts as the spelling "sign-in".
 - A glossary phrase beats a longer one that isn't in the glossary, so "whitelist-based" can't hide a

@@ -15,6 +15,7 @@ pub type Glossary {
   sources: Map<Text, Phrase> = Map(),
   pub readonly long_forms: Map<Text, Phrase> = Map(),  // by abbreviation
   named: Set<Text> = Set(),  // every spelling on a line that prefers or bans it
+  dotted: Set<Text> = Set(),  // each preferred spelling that's written with a final dot
   in_small_letters: Set<Text> = Set(),  // each key that's preferred with a small letter
   pub readonly bans: Map<Text, Ban> = Map(),  // even on a key that has a preferred spelling
 }
@@ -36,7 +37,7 @@ pub fn Problem.message(self) -> Text {
   }
 }
 
-pub data Phrase { spelling: Text, key: Text, line: Int }
+pub data Phrase { spelling: Text, key: Text, line: Int, has_final_dot: Bool }
 
 type Entry =
   | prefer(List<Phrase>)
@@ -56,6 +57,11 @@ pub fn Glossary.has_small_letters(self, key: Str) -> Bool {
 }
 
 pub fn Glossary.prefers_or_bans(self, spelling: Str) -> Bool { @named.has(spelling) }
+
+// A spelling leaves out a final dot, as a document's words do. This puts it back.
+pub fn Glossary.as_written(self, spelling: Str) -> Text {
+  if @dotted.has(spelling) { "{spelling}." } else { spelling }
+}
 
 pub fn parse(text: Str) -> Glossary {
   var entries = List<Entry>()
@@ -134,7 +140,12 @@ fn parse_phrase(padded: Str, line: Int) -> Phrase {
   text = unicode.nfc(unicode.trim(padded))
   words = prose.read_words(text)
   if not is_phrase(text, words) { fail Invalid { line, problem: :not_a_phrase(text) } }
-  Phrase { spelling: prose.phrase_text(words), key: keys.key_of(words), line }
+  Phrase {
+    spelling: prose.phrase_text(words),
+    key: keys.key_of(words),
+    line,
+    has_final_dot: text.ends_with("."),
+  }
 }
 
 // Other punctuation is refused, or a ban on "--force" would quietly ban "force". The last dot of
@@ -150,6 +161,7 @@ fn is_phrase(text: Str, words: [Word]) -> Bool {
 // lines they're more likely to be a mistake.
 fn Glossary.prefer(edit self, phrase: Phrase, same_line: [Phrase]) {
   if prose.has_lower_case(phrase.spelling) { @in_small_letters.add(phrase.key) }
+  if phrase.has_final_dot { @dotted.add(phrase.spelling) }
 
   var allowed = List<Text>()
   for other in same_line {

@@ -27,6 +27,7 @@ pub fn check(set: [Document], style: Glossary) -> Text {
   report.render(
     terms.find_groups(words, style),
     abbreviations.find_problems(words, style),
+    style,
     set.map(document => document.name),
   )
 }

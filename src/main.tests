@@ -163,7 +163,8 @@ test "abbreviations are followed through the documents in the order given" with 
 }
 
 test "a long form, a comma and \"or\" spell out an abbreviation of its initials" with scenarios {
-  page = "SSO is new. Use single sign-on, or SSO, at work. SSO is quick.\nUse the client, or CLI.\n"
+  page =
+    "SSO is new. Use single sign-on, or SSO, at work. SSO is quick.\n" + "Use the client, or CLI.\n"
   with_files([("a.md", page)], () => {
     expect run_command("a.md") == found("""
       SSO is used before it's spelled out, at a.md:1:17

@@ -1,22 +1,23 @@
 // Writes findings for a person to read. Each location is file:line:column, which editors follow.
 import printf
 import ./abbreviations { Finding }
+import ./glossary { Glossary }
 import ./prose { Place }
 import ./tally { Group, Row }
 import ./vote { Verdict }
 
 // `names` has each document's name, by its number.
-pub fn render(groups: [Group], findings: [Finding], names: [Text]) -> Text {
-  sections = groups.map(group => group_text(group, names))
-    + findings.map(finding => finding_text(finding, names))
+pub fn render(groups: [Group], findings: [Finding], style: Glossary, names: [Text]) -> Text {
+  sections = groups.map(group => group_text(group, style, names))
+    + findings.map(finding => finding_text(finding, style, names))
   sections.join("\n")
 }
 
-fn group_text(group: Group, names: [Text]) -> Text {
-  "{advice(group.verdict)}\n{rows_text(group.rows, names)}"
+fn group_text(group: Group, style: Glossary, names: [Text]) -> Text {
+  "{advice(group.verdict, style)}\n{rows_text(group.rows, names)}"
 }
 
-fn finding_text(finding: Finding, names: [Text]) -> Text {
+fn finding_text(finding: Finding, style: Glossary, names: [Text]) -> Text {
   short = finding.abbreviation
   match finding.problem {
     :used_early(uses, place) => {
@@ -28,14 +29,17 @@ fn finding_text(finding: Finding, names: [Text]) -> Text {
       "{short} is never spelled out ({count.with_noun("use", "uses")})\n{line}"
     }
     :spelled_out_differently(group) =>
-      "{short} is spelled out inconsistently. {group_text(group, names)}"
+      "{short} is spelled out inconsistently. {group_text(group, style, names)}"
   }
 }
 
-fn advice(verdict: Verdict) -> Text {
+fn advice(verdict: Verdict, style: Glossary) -> Text {
   match verdict {
     :glossary([]) => "Banned by the glossary"
-    :glossary(allowed) => "Use {quoted(allowed, " or ")} (glossary)"
+    :glossary(allowed) => {
+      written = allowed.map(spelling => style.as_written(spelling))
+      "Use {quoted(written, " or ")} (glossary)"
+    }
     :majority(winner) => "Use \"{winner}\" (majority)"
     :tie(tied) => "No winner: {quoted(tied, " and ")} are tied"
   }
