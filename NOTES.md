@@ -1,33 +1,7 @@
 # Notes
 
 ## Open questions about the spec
-- **Is a line that's indented further inside a `!!!` or `???` callout code?** Taken as no, as in a
-  list: "the body is prose", and only a fence makes code there.
-- **Does plain text, such as standard input, have callouts?** Taken as no: they're only in Markdown
-  files. A bold first line counts in both, since emphasis is read in both.
-- **Is a paragraph's first line a heading if it's in title case, and the next begins with a
-  capital?** Taken as yes, unless it ends in a hyphen or a common word. A phrase still runs across
-  the break, but a wrapped name can have its capitals judged differently, which bends rule 3.
-- **Is `[` a bracket that starts a sentence?** Taken as no: it's read as a link's mark, so only `(`
-  starts one.
-- **Should endings be checked against a dictionary?** Taken as no. So "caring" is taken for
-  "car" if nobody wrote "care". And "e-mails" doesn't compete with "emailed" unless
-  the bare word appears too.
-- **Should a word lose two endings?** Taken as no, so "sub-settings" isn't counted with "subset".
-- **Does a rule on a phrase with an ending cover the bare phrase?** Taken as no: a ban on
-  "whitelists" misses "whitelist", and "web service (WS)" differs from the glossary's "web
-  services".
-- **Which other headings excuse their capitals?** Taken as none. In "Using Widgets without Oil" they
-  make variants, since "without" isn't a minor word. So does the first word under a plain heading
-  such as "Getting started", if there's no blank line between, which bends rule 5.
-- **Is an abbreviation spelled out in any other way than the three in README.md?** Taken as no, so
-  "Key Management Service (AWS KMS)" and "**S**ingle **S**ign-**O**n (SSO)" are reported as never
-  spelled out.
-- **Should it know more of Markdown's dialects?** Taken as no. YAML front matter that begins with a
-  comment is read as prose. Emphasis or an entity inside a word, as in `don&rsquo;t`, splits it.
-- **Is a backtick a mark of code in plain text?** Taken as yes, since standard input may be
-  Markdown. So where a paragraph opens two quotations with backticks, the text between them is
-  skipped.
+None.
 
 ## Rules that must always hold
 1. The glossary outranks the majority, however many authors disagree with it.
@@ -40,6 +14,7 @@
 8. A sentence in a tab, a callout or an MDX component gets the same findings as it would in a
    paragraph of its own, at the place where it's written. Fenced code there is still skipped.
 9. A glossary rule finds its phrase with any spacing, common words or not.
+10. Whatever a ban found in prose before a change, it still finds.
 
 ## Other rules that a user would notice
 **Groups**
@@ -55,19 +30,6 @@
 - Words with spaces between them are a term only if the glossary has them, or someone wrote them as
   one word, a whole hyphenated compound or a capitalized name.
 - Outside the glossary, a phrase that's always written one way doesn't take words from shorter ones.
-- Only a phrase's last word loses an ending, and only if the term also appears without one, in the
-  documents or the glossary. The S of a short acronym, such as HTTPS, isn't an ending. A word
-  like that is an acronym unless it ends a phrase that's all capitals, as in "WHITE LISTS".
-  README.md gives the exception for bans. It covers "plain HTTP" too, which has small letters, so
-  a ban on that finds "plain HTTPS" unless the glossary has that whole phrase.
-- If a term has five letters or fewer, and the documents and the glossary only write its bare form
-  in capitals, a word loses -ed or -ing to become it only if it has those capitals too, or if some
-  spelling of the term is banned. So "added" isn't a use of "AD". A digit counts as a letter.
-- A word only loses -ed or -ing if a vowel is left, or if the ending is small and follows capitals,
-  as in "SSHed".
-- A common word only loses an ending to become another: "does" is a use of "do", but "has" isn't
-  one of "HA". A single letter only loses 's, or an s if it's a capital, as in "plan Bs". It
-  only loses a capital S to a ban that has a small letter.
 - Punctuation, code, a new block or a new file ends a phrase. A hyphen at a line's end is a hyphen,
   and a backslash there is just a line break. `<br>` starts a new block.
 - Without a glossary rule, common words and single letters have no variants ("IT" and "it"), and
@@ -79,28 +41,62 @@
 - A name that has a common word is still compared with its other spaced uses, as "My Account" is
   with "my account".
 
+**Endings**
+- Only a phrase's last word loses an ending, and only if the term also appears without one, in the
+  documents or the glossary. So "e-mails" doesn't compete with "emailed" unless the bare word
+  appears too.
+- There's no dictionary, so "caring" is taken for "car" if nobody wrote "care".
+- A word loses only one ending, so "sub-settings" isn't counted with "subset".
+- A rule on a phrase with an ending doesn't cover the bare phrase. A ban on "whitelists" misses
+  "whitelist", and "web service (WS)" differs from the glossary's "web services".
+- The S of a short acronym, such as HTTPS, isn't an ending. A word like that is an acronym unless it
+  ends a phrase that's all capitals, as in "WHITE LISTS".
+- A ban with a small letter anywhere in its phrase takes that S off too. So one on "plain HTTP"
+  finds "plain HTTPS", unless the glossary has that whole phrase.
+- If a term has five letters or fewer, and the documents and the glossary only write its bare form
+  in capitals, a word loses -ed or -ing to become it only if it has those capitals too, or if some
+  spelling of the term is banned. So "added" isn't a use of "AD". A digit counts as a letter.
+- A word only loses -ed or -ing if a vowel is left, or if the ending is small and follows capitals,
+  as in "SSHed".
+- A common word only loses an ending to become another: "does" is a use of "do", but "has" isn't
+  one of "HA". A single letter only loses 's, or an s if it's a capital, as in "plan Bs". It
+  only loses a capital S to a ban that has a small letter.
+
 **Capitals**
 - A colon, a dash, an opening quote or bracket, a list item and a table cell each start a sentence.
   So does a dash or an opening quote that's written by name, as `&mdash;` is. An item may also be a
   line that begins with "b)", "iv)" or a symbol such as ◦ or ✅.
+- The only bracket that starts a sentence is `(`, since `[` is read as a link's mark.
 - A footnote's label, such as `[^note]`, isn't prose. It ends a phrase, and doesn't hide the start
   of the next sentence.
 - Bold is `**`, `__`, `<b>` or `<strong>`. A first line isn't all bold if its bold goes on into the
   next line.
 - A capital is also excused in a title-case heading, in a block that's all capitals, and (unless the
   glossary has the word) inside a name such as "Control Panel", which is compared as a whole.
+- A paragraph's first line is a heading if it's in title case and the next begins with a capital,
+  unless it ends in a hyphen or a common word. A phrase still runs across the break, but a wrapped
+  name can have its capitals judged differently, which bends rule 3.
+- No other heading excuses its capitals. In "Using Widgets without Oil" they make variants, since
+  "without" isn't a minor word. So does the first word under a plain heading such as "Getting
+  started", if there's no blank line between, which bends rule 5.
 - An excused capital votes for each spelling that it fits, and is counted under the strongest. If
   those tie, it gets a row of its own, such as "Web or web".
 
 **Callouts**
+- Only Markdown files have callouts, so standard input has none. A bold first line counts in plain
+  text too, since emphasis is read in both.
 - A kind is any word that begins with a letter, and all that follows it on a `!!!`, `???` or `:::`
   line is the title. Callouts may be inside lists, quotations and each other.
 - With no kind, the title needs both of its quotes. `===` takes no kind, and `===+` opens nothing.
 - Any indent deeper than the opening line's is under it, and a tab character counts as four spaces.
+- A line that's indented further in an indented callout is prose, as in a list. Only a fence makes
+  code there.
 - In a `:::` callout, an indented line after a blank one is code, as it is outside.
 
 **Abbreviations**
 - The documents are read as one, so spelling it out in an earlier file is enough.
+- It's only spelled out in the three ways that README.md gives. So "Key Management Service (AWS
+  KMS)" and "**S**ingle **S**ign-**O**n (SSO)" are reported as never spelled out.
 - A long form has to supply the abbreviation's letters, unless it's the glossary's. Long forms that
   differ only as a term's variants do are one way of spelling it out.
 - If several phrases before a bracket or an "or" could be the long form, it's the one with the most
@@ -126,6 +122,10 @@
   It's prose if it has punctuation among its names, or is more like `a<b and c>d`.
 - A line that begins with `[label]:` is skipped only if it has just one address, and perhaps a
   title.
+- Front matter after `---` has to begin with a setting, and is prose if it begins with a comment.
+- Emphasis or an entity inside a word, as in `don&rsquo;t`, splits it.
+- Backticks mark code in plain text too, since standard input may be Markdown. So where a paragraph
+  opens two quotations with backticks, the text between them is skipped.
 - A mark after a backslash is an ordinary character, so `sign\-in` is "sign-in".
 - An address has `://` or `@`, or begins as `www.`, `/a`, `./a`, `~/a`, `C:\` or `--a` does. Or it's
   `a/b.c`, a page at a .com, .org, .net or .io host, or a name that ends in .md, .txt, .html, .pdf,
