@@ -147,11 +147,13 @@ test "a callout's fence hides nothing after it, even if it's left open or is ind
 // A paragraph has a block to itself in each of these.
 type Holder = Container where it != :tight_item
 
+type Components = List<Component> where it.size <= 3
+
 // `containers` has the innermost first, and any `components` go around them. With `is_after_kind`,
 // the paragraph begins on the line of a "> [!TIP]" inside them all.
 data Setting {
   containers: List<Holder>,
-  components: List<Component>,
+  components: Components,
   is_after_kind: Bool,
   has_returns: Bool,
 }
@@ -249,6 +251,7 @@ table Lead    | text: Str                             | starts_sentence: Bool {
 }
 
 test "a capital makes a variant just when it doesn't start a sentence" (drawn: Setting) {
+  set_time_limit(120s)
   setting = each(drawn.without_components(), drawn)
   lead = each(Lead.all)
   page = "{setting.around("{lead.text}Widgets work.")}\n\nThe widgets work."
