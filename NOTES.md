@@ -9,12 +9,18 @@ None.
 3. The longest matching phrase wins, and a line break inside it changes nothing.
 4. Each occurrence is counted once.
 5. A capital that merely starts a sentence never makes a variant.
-6. Every minority use is listed, at the place where it's written.
-7. An abbreviation is reported if it's used before it's spelled out, or is spelled out in two ways.
+6. Every minority use is listed, at the place where it's written, unless a baseline accepts it.
+7. An abbreviation is reported if it's used before it's spelled out, or is spelled out in two ways,
+   unless a baseline accepts those uses.
 8. A sentence in a tab, a callout or an MDX component gets the same findings as it would in a
    paragraph of its own, at the place where it's written. Fenced code there is still skipped.
 9. A glossary rule finds its phrase with any spacing, common words or not.
 10. Whatever a ban found in prose before a change, it still finds.
+11. A baseline never hides more uses of a kind and text in a file than it accepts, and pruning never
+    makes it accept more.
+12. A baseline never changes a count or a piece of advice.
+13. Straight after `--accept`, the same check passes, whatever the files are called.
+14. A baseline is written whole or not at all, and no other file changes.
 
 ## Other rules that a user would notice
 **Groups**
@@ -114,8 +120,22 @@ None.
   links. A folder with none is an error.
 - A folder's paths sort by their characters, but a run of the digits 0 to 9 compares with another as
   a number. Paths that tie that way, as 01.md and 1.md do, sort by their characters alone.
-- A file that's named twice is read once, and the glossary is never read as a document. It's an
-  error if that leaves nothing to check.
+- A file that's named twice is read once, and the glossary and the baseline are never read as
+  documents. It's an error if that leaves nothing to check.
+
+**Baselines**
+- A line's count covers the whole report. So a long form that's listed both as a term's variant and
+  as a way of spelling out takes 2.
+- An abbreviation that's never spelled out is one listed use, however often it's used.
+- One space separates the parts of a line, and all the rest of the line is the file's name, with any
+  spaces or quotes. A count is digits alone, and one that's 2^63 or more is malformed. So is an
+  `undefined` line with a file, or with a count above 1. A line of only spaces is blank.
+- Every leading `./` is dropped, with any more slashes after it, and from a line that was written by
+  hand too. Names are otherwise compared as they're written, so `manual/../a.md` isn't `a.md`.
+- Standard input's name is `stdin`. The report shows a control character in a name as U+FFFD, so
+  files whose names differ only in those share their lines.
+- `--accept` refuses a baseline that's also the glossary, even if it's empty.
+- Runs that write one baseline take turns, and each starts from what the last one wrote.
 
 **What isn't prose**
 - Text in angle brackets is skipped if it could be a tag or a placeholder, as `<your name>` could.
