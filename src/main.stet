@@ -5,7 +5,7 @@ import ./abbreviations
 import ./documents { Document }
 import ./glossary { Glossary }
 import ./prose
-import ./report
+import ./report { Section }
 import ./terms
 
 // Finds competing spellings, hyphenations and abbreviations in a set of documents.
@@ -18,13 +18,15 @@ data Options {
 Options is cli.Cli { paths as "PATH", glossary as "-g --glossary FILE" }
 
 // Returns the report, which is empty if there's nothing to find.
-pub fn check(set: [Document], style: Glossary) -> Text {
+pub fn check(set: [Document], style: Glossary) -> Text { report.render(find(set, style)) }
+
+pub fn find(set: [Document], style: Glossary) -> List<Section> {
   var words = List<prose.Word>()
   for number, document in set {
     words.append(prose.read_words(document.text, number, document.format()))
   }
 
-  report.render(
+  report.sections(
     terms.find_groups(words, style),
     abbreviations.find_problems(words, style),
     style,
