@@ -129,7 +129,8 @@ None.
 - An abbreviation that's never spelled out is one listed use, however often it's used.
 - One space separates the parts of a line, and all the rest of the line is the file's name, with any
   spaces or quotes. A count is digits alone, and one that's 2^63 or more is malformed. So is an
-  `undefined` line with a file, or with a count above 1. A line of only spaces is blank.
+  `undefined` line with a file or a count above 1, and any line with a CR that isn't part of its
+  CRLF. A line of only spaces is blank.
 - Every leading `./` is dropped, with any more slashes after it, and from a line that was written by
   hand too. Names are otherwise compared as they're written, so `manual/../a.md` isn't `a.md`.
 - Standard input's name is `stdin`. The report shows a control character in a name as U+FFFD, so
