@@ -75,3 +75,10 @@ pub fn Baseline.text(self) -> Text {
 
   text
 }
+
+// Returns the baseline that accepts just these uses.
+pub fn Baseline.of(listed: [Key]) -> Baseline {
+  var baseline = Baseline {}
+  for key in listed { baseline.counts.increment(key) }
+  baseline
+}

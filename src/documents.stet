@@ -20,11 +20,11 @@ fn format_of(name: Str) -> Format? {
 type Loader { documents: List<Document> = [], seen: Set<(Int, Int)> = Set() }
 
 pub type EmptyFolder { pub name: Text }
-pub type OnlyGlossary {}
+pub type NothingToCheck {}
 
-// With no operands, the one document is standard input. The glossary is never a document, even if
-// it's in a folder that's named.
-pub fn load(operands: [cli.File], glossary: cli.File?) -> List<Document> {
+// With no operands, the one document is standard input. The glossary and the baseline are never
+// documents, even in a folder that's named.
+pub fn load(operands: [cli.File], glossary: cli.File?, baseline: cli.File?) -> List<Document> {
   // A check can't pass without reading something.
   claim if succeeds { not result.is_empty() }
 
@@ -35,6 +35,7 @@ pub fn load(operands: [cli.File], glossary: cli.File?) -> List<Document> {
 
   var loader = Loader {}
   if glossary is some(file) { _ = loader.is_new(file.path()) }
+  if baseline is some(file) { _ = loader.is_new(file.path()) }
   for operand in operands {
     if io.stat(operand.path())?.kind == :folder {
       loader.add_folder(operand.path(), operand.text())
@@ -43,7 +44,7 @@ pub fn load(operands: [cli.File], glossary: cli.File?) -> List<Document> {
     }
   }
 
-  if loader.documents.is_empty() { fail OnlyGlossary {} }
+  if loader.documents.is_empty() { fail NothingToCheck {} }
   loader.documents
 }
 

@@ -2,6 +2,8 @@ import cli
 import io
 import system
 import ./abbreviations
+import ./baseline { Baseline }
+import ./comparison
 import ./documents { Document }
 import ./glossary { Glossary }
 import ./prose
@@ -13,9 +15,12 @@ import ./terms
 data Options {
   paths: List<cli.File>,  // files or folders, in reading order (default: standard input)
   glossary: cli.File?,    // a file of preferred and banned phrases
+  baseline: cli.File?,    // a file of accepted findings, which aren't reported
 }
 
-Options is cli.Cli { paths as "PATH", glossary as "-g --glossary FILE" }
+Options is cli.Cli {
+  paths as "PATH", glossary as "-g --glossary FILE", baseline as "-b --baseline FILE"
+}
 
 // Returns the report, which is empty if there's nothing to find.
 pub fn check(set: [Document], style: Glossary) -> Text { report.render(find(set, style)) }
@@ -34,18 +39,36 @@ pub fn find(set: [Document], style: Glossary) -> List<Section> {
   )
 }
 
-type BadGlossary { message: Text }
+type BadLine { message: Text }
 
 fn load_glossary(file: cli.File) -> Glossary {
   text = io.read_text(file.path())
   glossary.parse(text) catch e {
-    fail BadGlossary { message: "{file.text()}:{e.line}: {e.problem.message()}" }
+    fail BadLine { message: "{file.text()}:{e.line}: {e.problem.message()}" }
+  }
+}
+
+fn load_baseline(file: cli.File) -> Baseline {
+  text = io.read_text(file.path())
+  baseline.parse(text) catch e {
+    fail BadLine { message: "{file.text()}:{e.line}: {e.problem.message()}" }
   }
 }
 
 fn run(options: Options) -> u8 {
   style = if options.glossary is some(file) { load_glossary(file) } else { Glossary.empty() }
-  findings = check(documents.load(options.paths, options.glossary), style)
+  file = options.baseline
+    else return print_report(check(documents.load(options.paths, options.glossary, none), style))
+
+  accepted = load_baseline(file)
+  sections = find(documents.load(options.paths, options.glossary, file), style)
+  compared = comparison.compare(sections, accepted)
+  code = print_report(report.render(compared.sections))
+  io.report(code, "terms: {compared.accepted} accepted, {compared.no_longer_found} no longer found")
+}
+
+// Returns the exit code.
+fn print_report(findings: Str) -> u8 {
   io.with_stdout(add => add(findings))
   if findings.is_empty() { 0 } else { 1 }
 }
@@ -57,8 +80,12 @@ fn main() -> u8 {
       io.Error(reason) => io.report(2, "terms: {reason}")
       documents.EmptyFolder(folder) =>
         io.report(2, "terms: {folder.name} has no Markdown or text files")
-      documents.OnlyGlossary(_) => io.report(2, "terms: there's nothing to check but the glossary")
-      BadGlossary(bad) => io.report(2, "terms: {system.unquoted_line(bad.message)}")
+      documents.NothingToCheck(_) => match (options.glossary, options.baseline) {
+        (_, none) => io.report(2, "terms: there's nothing to check but the glossary")
+        (none, _) => io.report(2, "terms: there's nothing to check but the baseline")
+        else => io.report(2, "terms: there's nothing to check but the glossary or the baseline")
+      }
+      BadLine(bad) => io.report(2, "terms: {system.unquoted_line(bad.message)}")
     }
   }
 }

@@ -1,0 +1,176 @@
+// These tests run the real main with a baseline, on a simulated machine.
+import server/scenarios { CommandResult, read_file, run_command, write_file }
+import ./main
+
+fn with_files(files: [(Str, [u8])], scene: fn()) {
+  scenarios.run(main.main, autostart: false, files: files, scene)
+}
+
+fn passed(summary: Str) -> CommandResult { CommandResult { stderr: "terms: {summary}\n" } }
+
+fn found(findings: Str, summary: Str) -> CommandResult {
+  CommandResult { exit_code: 1, stdout: "{findings}\n", stderr: "terms: {summary}\n" }
+}
+
+fn refused(message: Str) -> CommandResult {
+  CommandResult { exit_code: 2, stderr: "terms: {message}\n" }
+}
+
+test "uses beyond a line's count are all listed, and accepted ones still count" with scenarios {
+  base =
+    "2 variant \"sign in\" a.md\r\n\r\n1 variant \"signin\" a.md\r\n1 variant \"e-mail\" b.md\r\n"
+  with_files(
+    [
+      ("base", base),
+      ("a.md", "We sign in, you sign in, they sign in.\nThe signin is slow.\n"),
+      (
+        "b.md",
+        "One sign-in, two sign-ins, my sign-in, your sign-in, our signin.\nSend email, get email, keep e-mail.\n",
+      ),
+    ],
+    () => {
+      expect run_command("-b base a.md b.md") == found(
+        """
+          Use "sign-in" (majority)
+               4  sign-in
+               3  sign in
+                    a.md:1:4: sign in (2 of 3 accepted)
+                    a.md:1:17: sign in (2 of 3 accepted)
+                    a.md:1:31: sign in (2 of 3 accepted)
+               2  signin
+                    b.md:1:58: signin
+          """,
+        "2 accepted, 0 no longer found",
+      )
+      expect read_file("base") == base
+    },
+  )
+}
+
+test "a use that's accepted as one kind is listed as another" with scenarios {
+  with_files(
+    [
+      ("glossary.txt", "prefer: email\n"),
+      ("base", "1 undefined \"SSO\"\n1 variant \"e-mail\" a.md\n"),
+      (
+        "a.md",
+        "Send email, get email, keep e-mail.\nUse SSO now. It means single sign-on (SSO).\n",
+      ),
+    ],
+    () => {
+      expect run_command("-g glossary.txt -b base a.md") == found(
+        """
+          Use "email" (glossary)
+               2  email
+               1  e-mail
+                    a.md:1:29: e-mail
+
+          SSO is used before it's spelled out, at a.md:2:23
+                    a.md:2:5: SSO
+          """,
+        "0 accepted, 2 no longer found",
+      )
+    },
+  )
+}
+
+test "accepted uses still vote" with scenarios {
+  with_files(
+    [
+      ("base", "2 variant \"e-mail\" a.md\n"),
+      ("a.md", "Send email, get email.\nKeep e-mail, drop e-mail.\n"),
+    ],
+    () => {
+      expect run_command("-b base a.md") == found(
+        """
+          No winner: "e-mail" and "email" are tied
+               2  e-mail
+               2  email
+                    a.md:1:6: email
+                    a.md:1:17: email
+          """,
+        "2 accepted, 0 no longer found",
+      )
+    },
+  )
+}
+
+test "a renamed file's uses are new, but an undefined abbreviation may be anywhere" with scenarios {
+  with_files(
+    [
+      ("rules", "ban: bug"),
+      ("base", "1 undefined \"API\"\n1 glossary \"bug\" a.md\n"),
+      ("b.md", "A bug in the APIs, and in the API."),
+    ],
+    () => {
+      expect run_command("-g rules -b base b.md") == found(
+        """
+          Banned by the glossary
+               1  bug
+                    b.md:1:3: bug
+          """,
+        "1 accepted, 1 no longer found",
+      )
+    },
+  )
+}
+
+test "a line's count covers every finding that lists its text" with scenarios {
+  page = "A web service (WS), a web service (WS), a work station (WS).\nMy workstation, your workstation."
+  with_files([("a.md", page), ("base", "1 variant \"work station\" a.md")], () => {
+    expect run_command("-b base a.md").stdout.count("work station (1 of 2 accepted)\n") == 2
+    write_file("base", "2 variant \"work station\" a.md")
+    expect run_command("-b base a.md") == passed("2 accepted, 0 no longer found")
+  })
+}
+
+test "a shortfall doesn't fail the check, however large it is" with scenarios {
+  most = Int.max_value()
+  with_files([("base", "{most} variant \"Web\" stdin\n{most} early \"SSO\" a.md\n")], () => {
+    expect run_command("-b base", input: "a Web, web, web")
+      == passed("1 accepted, 18446744073709551613 no longer found")
+  })
+}
+
+test "the baseline is never read as a document" with scenarios {
+  with_files(
+    [
+      ("d/rules.txt", "ban: bug"),
+      ("d/base.txt", "1 glossary \"bug\" d/a.md"),
+      ("d/a.md", "A bug."),
+    ],
+    () => {
+      expect run_command("-g d/rules.txt -b ./d/base.txt {each("d", "d/a.md d/base.txt")}")
+        == passed("1 accepted, 0 no longer found")
+      expect run_command("-b d/base.txt d/base.txt")
+        == refused("there's nothing to check but the baseline")
+      expect run_command("-g d/rules.txt -b d/base.txt d/base.txt d/rules.txt")
+        == refused("there's nothing to check but the glossary or the baseline")
+    },
+  )
+}
+
+test "a baseline that's wrong or can't be read stops the check" with scenarios {
+  (base, message) = each(
+    (
+      "\n# Start\n".bytes,
+      `base:2: expected COUNT early|glossary|variant "TEXT" FILE, or 1 undefined "TEXT"`,
+    ),
+    (`0 early "SSO" a.md`.bytes, "base:1: the count is below 1"),
+    (
+      "1 undefined \"A\"\n\n1 undefined \"A\"".bytes,
+      "base:3: line 1 has the same kind, text and file",
+    ),
+    ([u8(0xff)][..], "\"base\": it isn't UTF-8 text"),
+  )
+
+  with_files([("base", base), ("a.md", "a Web, web, web")], () => {
+    expect run_command("-b base a.md") == refused(message)
+  })
+}
+
+test "a baseline that's missing stops the check" with scenarios {
+  with_files([("a.md", "a Web, web, web")], () => {
+    expect run_command("-b base a.md") == refused("\"base\": no such file or folder")
+  })
+}
