@@ -82,3 +82,13 @@ pub fn Baseline.of(listed: [Key]) -> Baseline {
   for key in listed { baseline.counts.increment(key) }
   baseline
 }
+
+// Lowers each count to the number that's listed now, and drops those that reach 0.
+pub fn Baseline.pruned(self, listed: Baseline) -> Baseline {
+  var pruned = Baseline {}
+  for key, count in @counts {
+    if listed.count(key) > 0 { pruned.counts[key] = min(count, listed.count(key)) }
+  }
+
+  pruned
+}

@@ -35,7 +35,7 @@ pub fn load(operands: [cli.File], glossary: cli.File?, baseline: cli.File?) -> L
 
   var loader = Loader {}
   if glossary is some(file) { _ = loader.is_new(file.path()) }
-  if baseline is some(file) { _ = loader.is_new(file.path()) }
+  if baseline is some(file) and io.exists(file.path()) { _ = loader.is_new(file.path()) }
   for operand in operands {
     if io.stat(operand.path())?.kind == :folder {
       loader.add_folder(operand.path(), operand.text())

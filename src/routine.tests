@@ -1,5 +1,7 @@
 // These tests run the real main with a baseline, on a simulated machine.
-import server/scenarios { CommandResult, read_file, run_command, write_file }
+import server/scenarios {
+  CommandResult, main_host, read_file, read_file_bytes, run_command, write_file,
+}
 import ./main
 
 fn with_files(files: [(Str, [u8])], scene: fn()) {
@@ -165,12 +167,137 @@ test "a baseline that's wrong or can't be read stops the check" with scenarios {
   )
 
   with_files([("base", base), ("a.md", "a Web, web, web")], () => {
-    expect run_command("-b base a.md") == refused(message)
+    expect run_command("-b base a.md {each("", "--accept", "--prune")}") == refused(message)
+    expect read_file_bytes("base") == base
   })
 }
 
 test "a baseline that's missing stops the check" with scenarios {
   with_files([("a.md", "a Web, web, web")], () => {
-    expect run_command("-b base a.md") == refused("\"base\": no such file or folder")
+    expect run_command("-b base a.md {each("", "--prune")}")
+      == refused("\"base\": no such file or folder")
+    expect read_file("base") is none
+  })
+}
+
+test "what's accepted passes, and still does when it has moved" with scenarios {
+  with_files(
+    [
+      ("glossary.txt", "ban: whitelist -> allowlist\n"),
+      ("manual/a.md", "Use SSO to sign in, or sign in by hand.\n"),
+      (
+        "manual/b c.md",
+        "With single sign-on (SSO), the sign-in is whitelisted.\n"
+          + "Each sign-in calls the API, and the API logs the sign-in.\n",
+      ),
+    ],
+    () => {
+      expect run_command("-g glossary.txt -b manual/accepted.txt --accept manual")
+        == passed("5 accepted, 0 no longer found")
+      expect read_file("manual/accepted.txt") == """
+        1 undefined "API"
+        1 early "SSO" manual/a.md
+        2 variant "sign in" manual/a.md
+        1 glossary "whitelisted" manual/b c.md
+
+        """
+
+      write_file(
+        "manual/a.md",
+        "# Start\n\nThe APIs are ready. Use SSO to sign\nin, or sign in\nby hand.\n",
+      )
+      expect run_command("-g glossary.txt --baseline manual/accepted.txt ./manual")
+        == passed("5 accepted, 0 no longer found")
+    },
+  )
+}
+
+test "accepting replaces every line, and may leave none" with scenarios {
+  with_files([("base", "5 variant \"Web\" stdin\n1 undefined \"API\"\n")], () => {
+    expect run_command("-b base --accept", input: "a Web, web, web")
+      == passed("1 accepted, 0 no longer found")
+    expect read_file("base") == "1 variant \"Web\" stdin\n"
+    expect run_command("-b base --accept", input: "a web")
+      == passed("0 accepted, 0 no longer found")
+    expect read_file("base") == ""
+  })
+}
+
+test "pruning lowers and drops lines, so a mistake that returns is listed" with scenarios {
+  with_files(
+    [
+      ("glossary.txt", "ban: whitelist -> allowlist\n"),
+      ("base", "3 glossary \"whitelist\" a.md\n1 glossary \"whitelist\" gone.md\n"),
+      ("a.md", "Edit the whitelist.\nThen read the white list.\n"),
+    ],
+    () => {
+      expect run_command("-g glossary.txt -b base --prune a.md") == found(
+        """
+          Use "allowlist" (glossary)
+               1  white list
+                    a.md:2:15: white list
+               1  whitelist
+          """,
+        "1 accepted, 0 no longer found",
+      )
+
+      // Pruning again doesn't raise the count.
+      write_file("a.md", "Edit the whitelist.\nThen read the whitelist.\n")
+      expect run_command("-g glossary.txt -b base a.md {each("", "--prune")}") == found(
+        """
+          Use "allowlist" (glossary)
+               2  whitelist
+                    a.md:1:10: whitelist (1 of 2 accepted)
+                    a.md:2:15: whitelist (1 of 2 accepted)
+          """,
+        "0 accepted, 0 no longer found",
+      )
+      expect read_file("base") == "1 glossary \"whitelist\" a.md\n"
+    },
+  )
+}
+
+test "a chapter or the glossary isn't overwritten by mistake" with scenarios {
+  with_files([("a.md", "# Start\n"), ("b.md", "Send email, keep e-mail.\n"), ("rules", "")], () => {
+    result = run_command("--accept -b a.md {each("b.md", "a.md")}")
+    expect result.exit_code == 2 and result.stdout == ""
+    expect result.stderr.starts_with("terms: a.md:1: expected")
+    expect read_file("a.md") == "# Start\n"
+
+    expect run_command("--accept -g rules -b ./rules b.md")
+      == refused("the baseline can't also be the glossary")
+    expect read_file("rules") == ""
+  })
+}
+
+test "accepting and pruning need a baseline, and can't be combined" with scenarios {
+  (options, message) = each(
+    ("--accept", "--accept and --prune need a --baseline"),
+    ("--prune", "--accept and --prune need a --baseline"),
+    ("-b base --accept --prune", "--accept and --prune can't be used together"),
+  )
+
+  with_files([("a.md", "a Web, web, web"), ("base", "\n")], () => {
+    result = run_command("{options} a.md")
+    expect result.exit_code == 2 and result.stdout == "" and result.stderr.contains(message)
+    expect read_file("base") == "\n"
+  })
+}
+
+test "a document or a glossary that can't be read leaves the baseline as it was" with scenarios {
+  with_files([("a.md", "a Web, web, web"), ("base", "1 undefined \"API\"")], () => {
+    expect run_command("-b base {each("--accept", "--prune")} a.md {each("x", "-g x")}")
+      == refused("\"x\": no such file or folder")
+    expect read_file("base") == "1 undefined \"API\""
+  })
+}
+
+test "a baseline that can't be written stops the check" with scenarios {
+  with_files([("a.md", "a Web, web, a bug"), ("base", "5 variant \"Web\" a.md")], () => {
+    expect run_command("-b x/base --accept a.md") == refused("\"x/base\": no such file or folder")
+    main_host().edit_disk(disk => { disk.free_bytes = 0 })
+    expect run_command("-b base {each("--accept", "--prune")} a.md")
+      == refused("\"base\": the disk is full")
+    expect read_file("base") == "5 variant \"Web\" a.md"
   })
 }
