@@ -17,7 +17,7 @@ fn format_of(name: Str) -> Format? {
 }
 
 // `seen` identifies the files that were read, so that one that's named twice is counted once.
-type Loader { documents: List<Document> = [], seen: Set<(Int, Int)> = Set() }
+type Loader { baseline: Path?, documents: List<Document> = [], seen: Set<(Int, Int)> = Set() }
 
 pub type EmptyFolder { pub name: Text }
 pub type NothingToCheck {}
@@ -33,9 +33,9 @@ pub fn load(operands: [cli.File], glossary: cli.File?, baseline: cli.File?) -> L
     return [Document { name: "stdin", text }]
   }
 
-  var loader = Loader {}
+  var loader = Loader { baseline: baseline?.path() }
+  loader.skip_baseline()
   if glossary is some(file) { _ = loader.is_new(file.path()) }
-  if baseline is some(file) and io.exists(file.path()) { _ = loader.is_new(file.path()) }
   for operand in operands {
     if io.stat(operand.path())?.kind == :folder {
       loader.add_folder(operand.path(), operand.text())
@@ -83,7 +83,14 @@ fn Loader.add_file(edit self, path: Path, name: Str) {
 
 fn Loader.is_new(edit self, path: Path) -> Bool {
   stat = io.stat(path) else fail io.error(path, :missing)
+  @skip_baseline()  // Another run may have replaced it with a new file.
   is_new = not @seen.has((stat.device, stat.inode))
   @seen.add((stat.device, stat.inode))
   is_new
+}
+
+fn Loader.skip_baseline(edit self) {
+  if @baseline is some(path) and io.stat(path) is some(stat) {
+    @seen.add((stat.device, stat.inode))
+  }
 }

@@ -1,7 +1,9 @@
 // These tests run the real main with a baseline, on a simulated machine.
 import server/scenarios {
-  CommandResult, main_host, read_file, read_file_bytes, run_command, write_file,
+  CommandResult, check_all_or_nothing, check_concurrent, main_host, read_file, read_file_bytes,
+  run_command, write_file,
 }
+import shlex
 import ./main
 
 fn with_files(files: [(Str, [u8])], scene: fn()) {
@@ -300,4 +302,61 @@ test "a baseline that can't be written stops the check" with scenarios {
       == refused("\"base\": the disk is full")
     expect read_file("base") == "5 variant \"Web\" a.md"
   })
+}
+
+test "straight after accepting, the check passes, whatever the files are called" with scenarios {
+  name = each(
+    " a.md",
+    "a.md ",
+    " ",
+    `a "b".md`,
+    "a\n1 early \"x\" b",
+    "a.md\r",
+    "a\t.md",
+    "a\u{202e}.md",
+    "\u{feff}",
+    "é\\n",
+    "-a",
+    "a:1:1: b",
+    "stdin",
+  )
+
+  with_files(
+    [(name, "An SSO, a Web."), ("a\u{7}.md", "A Web, web, web, web. Single sign-on (SSO).")],
+    () => {
+      paths = shlex.join(["{each("./", "././", ".//")}{name}", "a\u{7}.md"])
+      expect run_command("-b base --accept {paths}") == passed("3 accepted, 0 no longer found")
+      expect run_command("-b base {paths}") == passed("3 accepted, 0 no longer found")
+    },
+  )
+}
+
+// The baseline has the banned word, so it would be listed if it were read as a document.
+fn with_manual(scene: fn()) {
+  with_files(
+    [
+      ("rules", "ban: bug"),
+      ("d/a.md", "A bug."),
+      ("d/b.md", "A bug, and a bug."),
+      ("d/base.txt", "3 glossary \"bug\" d/a.md\n3 glossary \"bug\" d/b.md\n"),
+    ],
+    scene,
+  )
+}
+
+test "the baseline is written whole or not at all" with scenarios {
+  options = each("-b d/base.txt --accept", "-b d/base.txt --prune", "-b d/new.txt --accept")
+  with_manual(() => check_all_or_nothing("-g rules {options} d"))
+}
+
+test "runs that write one baseline take turns, and none reads it as a document" with scenarios {
+  (first, second) = each(
+    ("--prune d", "--prune d/a.md"),
+    ("--prune d/a.md", "--accept d"),
+    ("--accept d", "--accept d/b.md"),
+    ("d", "--prune d"),
+  )
+
+  options = "-g rules -b d/base.txt"
+  with_manual(() => check_concurrent("{options} {first}", "{options} {second}"))
 }
