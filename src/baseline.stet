@@ -15,6 +15,7 @@ pub fn file_name(listed: Str) -> Str {
 
 // How many listed uses are accepted for each key.
 pub type Baseline { pub readonly counts: Map<Key, Int> = Map() }
+  claim every _, count in @counts { count >= 1 }
 
 pub fn Baseline.count(self, key: Key) -> Int { @counts.get(key) else 0 }
 
@@ -78,6 +79,8 @@ pub fn Baseline.text(self) -> Text {
 
 // Returns the baseline that accepts just these uses.
 pub fn Baseline.of(listed: [Key]) -> Baseline {
+  claim every key: Key { result.count(key) == listed.count(other => other == key) }
+
   var baseline = Baseline {}
   for key in listed { baseline.counts.increment(key) }
   baseline
@@ -85,6 +88,11 @@ pub fn Baseline.of(listed: [Key]) -> Baseline {
 
 // Lowers each count to the number that's listed now, and drops those that reach 0.
 pub fn Baseline.pruned(self, listed: Baseline) -> Baseline {
+  claim every key: Key { result.count(key) == min(@count(key), listed.count(key)) }
+
+  // It never adds a line or raises a count.
+  claim every key, count in result.counts { @counts.has(key) and count <= @counts[key] }
+
   var pruned = Baseline {}
   for key, count in @counts {
     if listed.count(key) > 0 { pruned.counts[key] = min(count, listed.count(key)) }
