@@ -40,11 +40,7 @@ fn keys_in(section: [Line]) -> List<Key> {
   }
 
   var keys = List<Key>()
-  for at, line in section {
-    invariant every key: Key {
-      keys.count(other => other == key) == times_in(key, section[..at])
-    }
-
+  for line in section {
     if line is :use(key, _) { keys.push(key) }
   }
 
@@ -102,10 +98,6 @@ fn lines_left(section: [Line], listed: Baseline, baseline: Baseline) -> Section 
   var left = List<Line>()
   for at, line in section {
     invariant summaries(left) == summaries(section[..at])
-    invariant every key: Key {
-      times_in(key, left)
-        == if listed.count(key) <= baseline.count(key) { 0 } else { times_in(key, section[..at]) }
-    }
 
     if line_left(line, listed, baseline) is some(shown) { left.push(shown) }
   }
@@ -128,10 +120,7 @@ pub proof fn accepted_report_passes(sections: [Section]) {
   left = compare(sections, accepting(sections)).sections
   if left.first() is some(section) {
     prove every line in section { line is :summary(_) } by {
-      if line is :use(key, _) {
-        prove times_listed(key, left) == 0
-        prove times_in(key, section) == 0
-      }
+      if line is :use(key, _) { prove times_listed(key, left) == 0 }
     }
   }
 }
