@@ -135,7 +135,8 @@ None.
   hand too. Names are otherwise compared as they're written, so `manual/../a.md` isn't `a.md`.
 - Standard input's name is `stdin`. The report shows a control character in a name as U+FFFD, so
   files whose names differ only in those share their lines.
-- `--accept` refuses a baseline that's also the glossary, even if it's empty.
+- `--accept` refuses a baseline that's also the glossary, even if it's empty. It also refuses a
+  symbolic link to a missing file.
 - Runs that write one baseline take turns, and each starts from what the last one wrote.
 
 **What isn't prose**
