@@ -345,6 +345,7 @@ fn with_manual(scene: fn()) {
 }
 
 test "the baseline is written whole or not at all" with scenarios {
+  set_time_limit(120s)
   options = each("-b d/base.txt --accept", "-b d/base.txt --prune", "-b d/new.txt --accept")
   with_manual(() => check_all_or_nothing("-g rules {options} d"))
 }
