@@ -1,7 +1,9 @@
 # Notes
 
 ## Open questions about the spec
-None.
+- Should `--ignore-case` also let off capitals that go against the glossary, such as "Github" under
+  `prefer: GitHub`? Its ticket doesn't mention the glossary, so rules 1 and 10 stand, and they're
+  still listed in rows of their own. A glossary finding's other rows are merged, as the ticket says.
 
 ## Rules that must always hold
 1. The glossary outranks the majority, however many authors disagree with it.
@@ -21,6 +23,10 @@ None.
 12. A baseline never changes a count or a piece of advice.
 13. Straight after `--accept`, the same check passes, whatever the files are called.
 14. A baseline is written whole or not at all, and no other file changes.
+15. With `--ignore-case`, spellings that differ only in capitals are one spelling for rules 2 and 6.
+    Those that compete without it, and differ in spacing or hyphens, still compete.
+16. `--ignore-case` never changes which words make up a use, a finding about an abbreviation, or
+    which uses are listed under the glossary's advice. Without it, capitals count.
 
 ## Other rules that a user would notice
 **Groups**
@@ -87,6 +93,16 @@ None.
   started", if there's no blank line between, which bends rule 5.
 - An excused capital votes for each spelling that it fits, and is counted under the strongest. If
   those tie, it gets a row of its own, such as "Web or web".
+
+**Ignoring capitals**
+- Spellings that differ only in capitals share a row, which takes in any such as "Web or web". It
+  shows the one that most uses fit, or of several, the last by bytes. So does advice that names it.
+- A tie's advice names those spellings in the order that they'd have without the option.
+- A spelling that differs only in capitals from one that the glossary allows keeps the row that it
+  has without the option. So do the two of `prefer: REST, rest`.
+- Capitals are compared a letter at a time, in any alphabet, so "ß" isn't "SS".
+- A phrase whose uses differ only in capitals still takes its words from shorter ones, though it
+  isn't reported.
 
 **Callouts**
 - Only Markdown files have callouts, so standard input has none. A bold first line counts in plain
