@@ -12,7 +12,8 @@ pub data Occurrence { form: Form, place: Place, text: Text }
 // `listed` has the uses that may need to change.
 pub data Row { spellings: List<Text>, count: Int, listed: List<Occurrence> }
 
-// Only `tally` makes one. Claims can also refer to its uses, and to the spellings that competed.
+// Only `tally_among` makes one. Claims can also refer to its uses, and to the spellings that
+// competed.
 pub type Group {
   pub readonly verdict: Verdict,
   pub readonly rows: List<Row>,
@@ -106,6 +107,34 @@ pub spec fn is_largest(row: Row, rows: [Row]) -> Bool {
 
 // `allowed` has the spellings that the glossary allows, and is none if it doesn't know the term.
 pub fn tally(occurrences: [Occurrence], allowed: List<Text>?) -> Group {
+  // Authors who could all have meant one spelling get no findings, unless the glossary objects.
+  claim every spelling: Text {
+    if votes_for(spelling, occurrences) == occurrences.size and (allowed?.has(spelling) else true) {
+      not result.has_findings()
+    }
+  }
+
+  group = tally_among(count_votes(occurrences, allowed else []), occurrences, allowed)
+  prove every spelling: Text {
+    if votes_for(spelling, occurrences) == occurrences.size and (allowed?.has(spelling) else true) {
+      every use in occurrences { obeys(use.form, group.verdict) }
+    }
+  } by {
+    prove every use in occurrences { use.form.could_be(spelling) }
+  }
+
+  group
+}
+
+// Decides among `candidates`, and counts each use under one of them.
+pub fn tally_among(
+  candidates: [Candidate],
+  occurrences: [Occurrence],
+  allowed: List<Text>?,
+) -> Group {
+  proved require is_fair_count(candidates, occurrences, allowed else [])
+  claim result.rivals == candidates
+
   // Each use is counted once, and as many are listed as go against the verdict.
   claim result.uses == occurrences and result.total() == occurrences.size
   claim result.rows.sum(row => row.listed.size)
@@ -135,15 +164,7 @@ pub fn tally(occurrences: [Occurrence], allowed: List<Text>?) -> Group {
     any row in result.rows { row.spellings == [winner] and is_largest(row, result.rows) }
   }
 
-  // Authors who could all have meant one spelling get no findings, unless the glossary objects.
-  claim every spelling: Text {
-    if votes_for(spelling, occurrences) == occurrences.size and (allowed?.has(spelling) else true) {
-      not result.has_findings()
-    }
-  }
-
   preferred = allowed else []
-  candidates = count_votes(occurrences, preferred)
   verdict = vote.decide(allowed, candidates)
 
   var rows = count_rows(occurrences, verdict, candidates, preferred)
@@ -152,14 +173,6 @@ pub fn tally(occurrences: [Occurrence], allowed: List<Text>?) -> Group {
   )
   proof listed_just_if_wrong(rows, occurrences, verdict, candidates, preferred)
   proof counts_back_the_verdict(rows, occurrences, verdict, candidates)
-  prove every spelling: Text {
-    if votes_for(spelling, occurrences) == occurrences.size and (allowed?.has(spelling) else true) {
-      every use in occurrences { obeys(use.form, verdict) }
-    }
-  } by {
-    prove every use in occurrences { use.form.could_be(spelling) }
-  }
-
   Group { verdict, rows, uses: proof_only(occurrences), rivals: proof_only(candidates) }
 }
 
