@@ -100,7 +100,6 @@
 - A tie's advice names those spellings in the order that they'd have without the option.
 - A spelling that differs only in capitals from one that the glossary allows keeps the row that it
   has without the option. So do the two of `prefer: REST, rest`.
-- Capitals are compared a letter at a time, in any alphabet, so "ß" isn't "SS".
 - A phrase whose uses differ only in capitals still takes its words from shorter ones, though it
   isn't reported.
 

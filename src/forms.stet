@@ -208,6 +208,14 @@ fn Form.lowered(self) -> Text {
   @text_by(letter => letter.lowered)
 }
 
+// Spellings that differ only in capitals give the same text. Folding alone would keep İ from the i
+// that it may stand for at the start of a sentence.
+pub fn caseless(spelling: Str) -> Text {
+  text_of(spelling.char_list().map(c => unicode.fold_char(unicode.lower_char(c))))
+}
+
+pub fn Form.caseless(self) -> Text { caseless(@written()) }
+
 // Returns the spellings that compete among `forms`, beginning with the `given` ones. A form only
 // adds a spelling if it fits none so far, and those with the fewest unknown capitals go first.
 pub fn spellings(forms: [Form], given: [Text]) -> List<Text> {

@@ -15,6 +15,7 @@ import ./terms
 data Options {
   paths: List<cli.File>,  // files or folders, in reading order (default: standard input)
   glossary: cli.File?,    // a file of preferred and banned phrases
+  ignore_case: Bool,      // let spellings that differ only in capitals vote as one
   baseline: cli.File?,    // a file of accepted findings, which aren't reported
   accept: Bool,           // first replace the baseline with all of today's findings
   prune: Bool,            // first take the findings that have gone out of the baseline
@@ -23,20 +24,25 @@ data Options {
     baseline is not none or not (accept or prune), "--accept and --prune need a --baseline"
 
 Options is cli.Cli {
-  paths as "PATH", glossary as "-g --glossary FILE", baseline as "-b --baseline FILE"
+  paths as "PATH",
+  glossary as "-g --glossary FILE",
+  ignore_case as "-i --ignore-case",
+  baseline as "-b --baseline FILE"
 }
 
 // Returns the report, which is empty if there's nothing to find.
-pub fn check(set: [Document], style: Glossary) -> Text { report.render(find(set, style)) }
+pub fn check(set: [Document], style: Glossary, ignore_case: Bool = false) -> Text {
+  report.render(find(set, style, ignore_case))
+}
 
-pub fn find(set: [Document], style: Glossary) -> List<Section> {
+pub fn find(set: [Document], style: Glossary, ignore_case: Bool = false) -> List<Section> {
   var words = List<prose.Word>()
   for number, document in set {
     words.append(prose.read_words(document.text, number, document.format()))
   }
 
   report.sections(
-    terms.find_groups(words, style),
+    terms.find_groups(words, style, ignore_case),
     abbreviations.find_problems(words, style),
     style,
     set.map(document => document.name),
@@ -83,8 +89,10 @@ type SameFile {}
 
 fn run(options: Options) -> u8 {
   style = if options.glossary is some(file) { load_glossary(file) } else { Glossary.empty() }
-  file = options.baseline
-    else return print_report(check(documents.load(options.paths, options.glossary, none), style))
+  file = options.baseline else {
+    set = documents.load(options.paths, options.glossary, none)
+    return print_report(check(set, style, options.ignore_case))
+  }
 
   var accepted = load_baseline(file, options.accept)
 
@@ -95,7 +103,7 @@ fn run(options: Options) -> u8 {
     fail SameFile {}
   }
 
-  sections = find(documents.load(options.paths, options.glossary, file), style)
+  sections = find(documents.load(options.paths, options.glossary, file), style, options.ignore_case)
   if options.accept or options.prune {
     accepted = rewrite_baseline(file, comparison.accepting(sections), options.accept)
   }

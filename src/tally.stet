@@ -178,7 +178,7 @@ pub fn tally_among(
 
 // A use votes for each spelling that it fits. So one that starts a sentence helps "sign-in" to beat
 // "signin", but doesn't help either of "sign-in" and "Sign-in" to beat the other.
-fn count_votes(occurrences: [Occurrence], preferred: [Text]) -> List<Candidate> {
+pub fn count_votes(occurrences: [Occurrence], preferred: [Text]) -> List<Candidate> {
   claim is_fair_count(result, occurrences, preferred)
   claim every spelling: Text {
     if preferred.is_empty() and every use in occurrences { use.form.could_be(spelling) } {

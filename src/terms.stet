@@ -2,6 +2,7 @@
 //
 // Each glossary phrase, word, hyphenated compound and capitalized name is a term. Any words that
 // have a term's key are a use of it, so "sign in" is noticed once there's a "signin".
+import ./capitals
 import ./endings { Ending }
 import ./english
 import ./forms { Form }
@@ -43,7 +44,7 @@ fn breaks_of(phrase: [Word]) -> Breaks {
 }
 
 // Returns the groups that have something to report, in the order of their first uses.
-pub fn find_groups(words: [Word], style: Glossary) -> List<Group> {
+pub fn find_groups(words: [Word], style: Glossary, ignore_case: Bool = false) -> List<Group> {
   var lexicon = Lexicon { index: Index.new(), terms: [] }
   for key, rule in style.rules {
     term = lexicon.add(key)
@@ -68,11 +69,18 @@ pub fn find_groups(words: [Word], style: Glossary) -> List<Group> {
   // "Github-hosted" would hide its "Github".
   matches.retain(found => found.is_in_glossary or lexicon.terms[found.term].forms is :contested)
 
-  lexicon.tally_groups(matches, words, is_in_name).filter(group => group.has_findings())
+  lexicon.tally_groups(matches, words, is_in_name, ignore_case)
+    .filter(group => group.has_findings())
 }
 
 // Returns every group, even those with nothing to report.
-fn Lexicon.tally_groups(self, matches: [Match], words: [Word], is_in_name: [Bool]) -> List<Group> {
+fn Lexicon.tally_groups(
+  self,
+  matches: [Match],
+  words: [Word],
+  is_in_name: [Bool],
+  ignore_case: Bool,
+) -> List<Group> {
   // Together the groups count each chosen phrase once.
   claim result.sum(group => group.total()) == longest.choose(matches, words.size).size
   spec entries = @sort_into_groups(matches, words.size).entry_list()
@@ -83,7 +91,7 @@ fn Lexicon.tally_groups(self, matches: [Match], words: [Word], is_in_name: [Bool
   var groups = List<Group>()
   by_term = @sort_into_groups(matches, words.size)
   for term, chosen in by_term {
-    groups.push(tally_matches(chosen, words, is_in_name, @terms[term].allowed()))
+    groups.push(tally_matches(chosen, words, is_in_name, @terms[term].allowed(), ignore_case))
   }
 
   groups
@@ -167,6 +175,7 @@ fn tally_matches(
   words: [Word],
   is_in_name: [Bool],
   allowed: List<Text>?,
+  ignore_case: Bool,
 ) -> Group {
   claim is_tally_of(result, matches, words, allowed)
 
@@ -212,7 +221,7 @@ fn tally_matches(
     })
   }
 
-  tally.tally(uses, allowed)
+  if ignore_case { capitals.tally_ignoring_case(uses, allowed) } else { tally.tally(uses, allowed) }
 }
 
 // A banned phrase is counted in the group of its replacement.
