@@ -1,4 +1,5 @@
-// Writes manuals about three terms at a time, and works out their whole reports from the spec.
+// Writes manuals about three terms at a time, and works out their whole reports from the spec, with
+// and without --ignore-case.
 import unicode
 import ./manuals { Excuse, Manual, Slot, capitalized }
 
@@ -152,11 +153,51 @@ fn section(uses: [Written], allowed: List<Text>?) -> Text? {
   })
 
   if wrong.is_empty() { return none }
+  rows = uses.group_by(use => row_of(use, spellings, uses, preferred))
+  printed(allowed, winners, rows, wrong)
+}
+
+fn row_of(use: Written, spellings: [Text], uses: [Written], preferred: [Text]) -> List<Text> {
+  fitting = spellings.filter(spelling => use.could_mean(spelling))
+  if preferred.has(fitting[0]) { copy fitting[..1] } else { strongest(fitting, uses) }
+}
+
+fn is_alike(a: Str, b: Str) -> Bool { unicode.upper(a) == unicode.upper(b) }
+
+// Rows that differ only in capitals become one, unless the glossary says which capitals are right.
+fn section_ignoring_case(uses: [Written], allowed: List<Text>?) -> Text? {
+  preferred = allowed else []
+  spellings = rivals(uses, preferred)
   rows = uses.group_by(use => {
-    fitting = spellings.filter(spelling => use.could_mean(spelling))
-    if preferred.has(fitting[0]) { copy fitting[..1] } else { strongest(fitting, uses) }
+    if preferred.any(spelling => is_alike(spelling, use.bare)) {
+      return row_of(use, spellings, uses, preferred)
+    }
+
+    alike = spellings.filter(spelling => is_alike(spelling, use.bare))
+    copy strongest(alike, uses).sorted().last_items(1)
   })
 
+  most = rows.map((_, row) => row.size).max()
+  winners =
+    spellings.filter(spelling => rows.any((key, row) => key == [spelling] and row.size == most))
+  wrong = uses.filter(use => {
+    if allowed is none {
+      winners.size > 1 or not is_alike(winners[0], use.bare)
+    } else {
+      not preferred.any(spelling => use.could_mean(spelling))
+    }
+  })
+
+  if wrong.is_empty() { none } else { printed(allowed, winners, rows, wrong) }
+}
+
+fn printed(
+  allowed: List<Text>?,
+  winners: [Text],
+  rows: Map<List<Text>, List<Written>>,
+  wrong: [Written],
+) -> Text {
+  preferred = allowed else []
   var text = "{advice(allowed, winners)}\n"
   for row in rows.entry_list()
       .sorted_by(row => (not preferred.has(row.key[0]), -row.value.size, row.key.join("/"))) {
@@ -215,9 +256,12 @@ test "the whole report agrees with the model" (uses: List<Use>, first: Rule?, se
     })
   }
 
-  sections = written
-    .group_by(use => use.group)
-    .filter_map((role, group) => section(group, topics[Int(role)].allowed()))
+  groups = written.group_by(use => use.group)
+  sections = groups.filter_map((role, group) => section(group, topics[Int(role)].allowed()))
   rules = topics[..2].map(topic => topic.glossary_line(families[2])).join("\n")
   expect manual.report(rules) == sections.join("\n")
+
+  merged =
+    groups.filter_map((role, group) => section_ignoring_case(group, topics[Int(role)].allowed()))
+  expect manual.report(rules, ignore_case: true) == merged.join("\n")
 }

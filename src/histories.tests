@@ -179,7 +179,9 @@ test "what's said about abbreviations agrees with the model" (
     sections.push(ways_section(history, if short == first { official } else { none }))
   }
 
-  expect without_terms(manual.report(rules)) == sections.filter_map(section => section).join("\n")
+  expected = sections.filter_map(section => section).join("\n")
+  expect without_terms(manual.report(rules)) == expected
+  expect without_terms(manual.report(rules, ignore_case: true)) == expected
 }
 
 // The groups of terms come first, and families.tests checks those.

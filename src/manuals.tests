@@ -66,7 +66,9 @@ fn end_of(document: Document) -> Text {
   "{document.name}:{document.text.count("\n") + 1}:{last_line.char_count() + 1}"
 }
 
-pub fn Manual.report(self, rules: Str) -> Text { main.check(@documents, glossary.parse(rules)) }
+pub fn Manual.report(self, rules: Str, ignore_case: Bool = false) -> Text {
+  main.check(@documents, glossary.parse(rules), ignore_case)
+}
 
 pub fn capitalized(word: Str) -> Text {
   first = word.first_chars(1)

@@ -1,6 +1,8 @@
 // Runs a few words together in every way, so that phrases overlap, and checks which are counted.
 import ./glossary
+import ./manuals
 import ./prose { Place }
+import ./tally { Group }
 import ./terms
 
 // Two have the same length, so that phrases tie.
@@ -101,4 +103,31 @@ test "the longest phrase takes its words, however the lines are broken" (
       Line { count: row.count, listed: row.listed.map(use => use.place) },
     )
   }) == expected
+}
+
+// Adds up the rows by their spellings in small letters.
+fn counts_without_capitals(group: Group) -> Map<Text, Int> {
+  var counts = Map<Text, Int>()
+  for row in group.rows {
+    counts.get_or_insert(row.spellings[0].lower_ascii(), 0) += row.count
+  }
+
+  counts
+}
+
+test "ignoring case keeps each phrase's words, and each rival in spacing or hyphens" (
+  pieces: List<(Piece, Bool)>,
+) {
+  var text = ""
+  for (piece, has_capital) in pieces {
+    text.add(if has_capital { manuals.capitalized(piece.word()) } else { piece.word() })
+    text.add(piece.gap_after.text)
+  }
+
+  words = prose.read_words(text)
+  before = terms.find_groups(words, glossary.parse("")).map(group => counts_without_capitals(group))
+  after = terms.find_groups(words, glossary.parse(""), ignore_case: true)
+  expect after.map(group => counts_without_capitals(group))
+    == before.filter(counts => counts.size > 1)
+  expect after.all(group => group.rows.size == counts_without_capitals(group).size)
 }
