@@ -25,3 +25,21 @@ test "$code" = 1
   for file in manual/*; do echo "          $file:1502:8: sign in"; done
 } > expected
 diff expected out
+
+# With 10 MB more, each row has two spellings that differ only in capitals.
+awk 'BEGIN {
+  for (line = 0; line < 200000; line++) print "Use the Sign-In, and the Sign-In, or else Sign In."
+}' > manual/capitals.md
+
+code=0
+"$PROGRAM" --ignore-case manual > out || code=$?
+test "$code" = 1
+
+{
+  echo 'Use "Sign-In" (majority)'
+  echo '700000  Sign-In'
+  echo '200100  Sign In'
+  for file in manual/0*; do echo "          $file:1502:8: sign in"; done
+  seq 200000 | sed 's|.*|          manual/capitals.md:&:43: Sign In|'
+} > expected
+diff expected out
