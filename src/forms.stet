@@ -208,13 +208,37 @@ fn Form.lowered(self) -> Text {
   @text_by(letter => letter.lowered)
 }
 
-// Spellings that differ only in capitals give the same text. Folding alone would keep İ from the i
-// that it may stand for at the start of a sentence.
-pub fn caseless(spelling: Str) -> Text {
-  text_of(spelling.char_list().map(c => unicode.fold_char(unicode.lower_char(c))))
+// Folding alone would keep İ from the i that it may stand for at the start of a sentence.
+fn caseless_char(c: Char) -> Char { unicode.fold_char(unicode.lower_char(c)) }
+
+// Two spellings differ only in capitals if this is the same for both.
+pub spec fn without_case(spelling: Str) -> List<Char> {
+  chars_of(spelling).map(c => caseless_char(c))
 }
 
-pub fn Form.caseless(self) -> Text { caseless(@written()) }
+pub spec fn Form.without_case(self) -> List<Char> {
+  @letters.map(letter => caseless_char(letter.written))
+}
+
+pub fn caseless(spelling: Str) -> List<Char> {
+  claim result == without_case(spelling)
+
+  spelling.char_list().map(c => caseless_char(c))
+}
+
+pub fn Form.caseless(self) -> List<Char> {
+  // The prover can't see Unicode's tables, so this is checked as it runs.
+  require every letter in @letters {
+    caseless_char(letter.lowered) == caseless_char(letter.written)
+  }
+
+  claim result == @without_case()
+  claim every spelling: Text {
+    if @could_be(spelling) { without_case(spelling) == result }
+  }
+
+  @letters.map(letter => caseless_char(letter.written))
+}
 
 // Returns the spellings that compete among `forms`, beginning with the `given` ones. A form only
 // adds a spelling if it fits none so far, and those with the fewest unknown capitals go first.

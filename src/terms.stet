@@ -5,7 +5,7 @@
 import ./capitals
 import ./endings { Ending }
 import ./english
-import ./forms { Form }
+import ./forms { Form, without_case }
 import ./glossary { Ban, Glossary, Rule }
 import ./keys { Cursor, Index }
 import ./longest { Match }
@@ -85,7 +85,7 @@ fn Lexicon.tally_groups(
   claim result.sum(group => group.total()) == longest.choose(matches, words.size).size
   spec entries = @sort_into_groups(matches, words.size).entry_list()
   claim result.size == entries.size and every at, entry in entries {
-    is_tally_of(result[at], entry.value, words, @terms[entry.key].allowed())
+    is_tally_of(result[at], entry.value, words, @terms[entry.key].allowed(), ignore_case)
   }
 
   var groups = List<Group>()
@@ -163,10 +163,18 @@ spec fn goes_against(found: Match, words: [Word], verdict: Verdict) -> Bool {
   }
 }
 
-spec fn is_tally_of(group: Group, matches: [Match], words: [Word], allowed: List<Text>?) -> Bool {
+// With `ignore_case`, a group keeps each use under its row's capitals, and not its own.
+spec fn is_tally_of(
+  group: Group,
+  matches: [Match],
+  words: [Word],
+  allowed: List<Text>?,
+  ignore_case: Bool,
+) -> Bool {
   group.total() == matches.size
     and group.uses.size == matches.size
-    and (every at, found in matches { is_use_of(group.uses[at], found, words) })
+    and (every at, found in matches { words.get(found.from)?.place == group.uses[at].place })
+    and (ignore_case or every at, found in matches { is_use_of(group.uses[at], found, words) })
     and if allowed is some(spellings) { group.verdict is :glossary(named) and named == spellings }
 }
 
@@ -177,7 +185,7 @@ fn tally_matches(
   allowed: List<Text>?,
   ignore_case: Bool,
 ) -> Group {
-  claim is_tally_of(result, matches, words, allowed)
+  claim is_tally_of(result, matches, words, allowed, ignore_case)
 
   // A capital that merely starts a sentence never makes a variant. It's no reason to report a
   // group, or to list a use of the right spelling in one that's reported.
@@ -198,8 +206,21 @@ fn tally_matches(
 
   // Nor does it excuse anything else. A use that's spelled some other way is listed.
   claim every at, found in matches {
-    if is_in_plain_prose(found, words, is_in_name) and goes_against(found, words, result.verdict) {
+    if (not ignore_case or allowed is not none)
+        and is_in_plain_prose(found, words, is_in_name)
+        and goes_against(found, words, result.verdict) {
       result.lists(result.uses[at])
+    }
+  }
+
+  // If a vote ignores case, a use is listed unless it's the winner but for its capitals.
+  claim every at, found in matches {
+    every spelling: Text {
+      if ignore_case and allowed is none and is_spelled(found, words, spelling) {
+        result.lists(result.uses[at])
+          == not (result.verdict is :majority(winner)
+            and without_case(winner) == without_case(spelling))
+      }
     }
   }
 
@@ -221,7 +242,25 @@ fn tally_matches(
     })
   }
 
-  if ignore_case { capitals.tally_ignoring_case(uses, allowed) } else { tally.tally(uses, allowed) }
+  group = if ignore_case {
+    capitals.tally_ignoring_case(uses, allowed)
+  } else {
+    tally.tally(uses, allowed)
+  }
+
+  prove every at, found in matches {
+    if is_in_plain_prose(found, words, is_in_name) and goes_against(found, words, group.verdict) {
+      not tally.obeys(uses[at].form, group.verdict)
+    }
+  }
+
+  prove if not ignore_case or allowed is not none {
+    every at, use in uses {
+      group.lists(group.uses[at]) == not tally.obeys(use.form, group.verdict)
+    }
+  }
+
+  group
 }
 
 // A banned phrase is counted in the group of its replacement.

@@ -92,3 +92,11 @@ pub proof fn leads_alone(candidates: [Candidate], winner: Text, votes: Int) {
 
   claim leaders(candidates) == [winner]
 }
+
+pub proof fn leaders_differ(candidates: [Candidate]) {
+  require every j in 0..candidates.size {
+    every i in 0..j { candidates[i].spelling != candidates[j].spelling }
+  }
+
+  claim if leaders(candidates).size >= 2 { leaders(candidates)[0] != leaders(candidates)[1] }
+}
