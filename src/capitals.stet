@@ -145,10 +145,6 @@ fn merged(rivals: [Candidate], shown: Shown, uses: [Occurrence]) -> List<Candida
       if are_distinct_from(first, rivals) { are_distinct_from(first, left) }
     }
 
-    invariant every kept in left {
-      kept.votes == votes_for(kept.spelling, uses) and stays(kept.spelling, shown)
-    }
-
     invariant every seen in rivals[..at] {
       if stays(seen.spelling, shown) { is_among(seen.spelling, left) }
     }

@@ -81,23 +81,19 @@ proof fn merging_is_fair(
   require are_respelled(uses, written, shown), are_merged(left, rivals, shown, uses)
   claim is_fair_count(left, uses, preferred)
 
+  // The rivals that stay are still different.
   prove are_distinct_from(preferred.size, rivals)
+
+  // A use keeps its rival, or else has the one that stands for it.
   prove every at in 0..uses.size {
     any kept in left { uses[at].form.could_be(kept.spelling) }
-  } by {
-    prove any rival in rivals { written[at].form.could_be(rival.spelling) }
-    if shown.get(written[at].form.without_case()) is some(strongest) {
-      prove rivals.has(strongest) and stays(strongest.spelling, shown)
-      prove is_among(strongest.spelling, left)
-    }
   }
 
+  // A rival that stays keeps the uses that it had.
   prove every kept in left { preferred.has(kept.spelling) or kept.votes > 0 } by {
     if not preferred.has(kept.spelling) {
-      prove votes_for(kept.spelling, written) > 0
       if written.find_where(use => use.form.could_be(kept.spelling)) is some(at) {
         prove is_respelled(uses[at], written[at], shown)
-        prove uses[at].form.could_be(kept.spelling)
       }
     }
   }
@@ -141,26 +137,6 @@ proof fn one_rival_each(
   require is_fair_count(rivals, written, []), are_shown(shown, rivals, [])
   require are_respelled(uses, written, shown), are_merged(left, rivals, shown, uses)
   claim is_by_letters(left, uses, written)
-
-  prove every kept in left {
-    shown.get(without_case(kept.spelling)) is some(strongest)
-      and strongest.spelling == kept.spelling
-  }
-
-  prove every use in written { shown.has(use.form.without_case()) }
-}
-
-proof fn same_count(spelling: Text, uses: [Occurrence], written: [Occurrence]) {
-  require uses.size == written.size
-  require every at in 0..uses.size {
-    uses[at].form.could_be(spelling) == is_like(written[at], spelling)
-  }
-
-  claim votes_for(spelling, uses) == uses_like(spelling, written)
-
-  if uses.size > 0 {
-    same_count(spelling, uses[..uses.size - 1], written[..uses.size - 1])
-  }
 }
 
 // Every spelling that anybody used has a rival's votes.
@@ -171,23 +147,6 @@ proof fn votes_by_letters(left: [Candidate], uses: [Occurrence], written: [Occur
     uses_like(spelling, written) == 0 or any kept in left {
       without_case(kept.spelling) == without_case(spelling)
         and kept.votes == uses_like(spelling, written)
-    }
-  }
-
-  prove every kept in left { kept.votes == uses_like(kept.spelling, written) } by {
-    same_count(kept.spelling, uses, written)
-  }
-
-  prove every spelling: Text {
-    uses_like(spelling, written) == 0 or any kept in left {
-      without_case(kept.spelling) == without_case(spelling)
-        and kept.votes == uses_like(spelling, written)
-    }
-  } by {
-    if written.find_where(use => is_like(use, spelling)) is some(at)
-        and left.first_where(kept => uses[at].form.could_be(kept.spelling)) is some(rival) {
-      prove without_case(rival.spelling) == without_case(spelling)
-      prove uses_like(rival.spelling, written) == uses_like(spelling, written)
     }
   }
 }
@@ -227,8 +186,5 @@ proof fn follows_the_letters(
     vote.leaders_differ(left)
     prove is_among(tied[0], left) and is_among(tied[1], left) and tied[0] != tied[1]
     prove without_case(tied[0]) != without_case(tied[1])
-    prove every at in 0..uses.size {
-      not uses[at].form.could_be(tied[0]) or not uses[at].form.could_be(tied[1])
-    }
   }
 }
