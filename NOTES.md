@@ -95,9 +95,8 @@
   those tie, it gets a row of its own, such as "Web or web".
 
 **Ignoring capitals**
-- Spellings that differ only in capitals share a row, which takes in any such as "Web or web". It
-  shows the one that most uses fit, or of several, the last by bytes. So does advice that names it.
-- A tie's advice names those spellings in the order that they'd have without the option.
+- A shared row takes in any such as "Web or web". Advice names it by the spelling that it shows.
+- A tie's advice names its spellings in the order that they'd have without the option.
 - A spelling that differs only in capitals from one that the glossary allows keeps the row that it
   has without the option. So do the two of `prefer: REST, rest`.
 - A phrase whose uses differ only in capitals still takes its words from shorter ones, though it
