@@ -107,6 +107,9 @@ pub spec fn is_largest(row: Row, rows: [Row]) -> Bool {
 
 // `allowed` has the spellings that the glossary allows, and is none if it doesn't know the term.
 pub fn tally(occurrences: [Occurrence], allowed: List<Text>?) -> Group {
+  // All that `tally_among` claims is true of these uses.
+  claim result == tally_among(count_votes(occurrences, allowed else []), occurrences, allowed)
+
   // Authors who could all have meant one spelling get no findings, unless the glossary objects.
   claim every spelling: Text {
     if votes_for(spelling, occurrences) == occurrences.size and (allowed?.has(spelling) else true) {
