@@ -162,6 +162,43 @@ test "abbreviations are followed through the documents in the order given" with 
   )
 }
 
+test "a banned long form isn't advised" with scenarios {
+  page = "Start the master node (MN). Stop the master node (MN).\nCheck the main node (MN).\n"
+  with_files([("glossary.txt", "ban: master node -> main node\n"), ("a.md", page)], () => {
+    expect run_command("-g glossary.txt a.md") == found("""
+      Use "main node" (glossary)
+           1  main node
+           2  master node
+                a.md:1:11: master node
+                a.md:1:38: master node
+
+      MN is spelled out inconsistently. Use "main node" (glossary)
+           1  main node
+           2  master node
+                a.md:1:11: master node
+                a.md:1:38: master node
+      """)
+  })
+}
+
+test "a long form is advised in the glossary's spelling" with scenarios {
+  page = "Use single signon (SSO), single sign-on (SSO) or single sign-on (SSO).\n"
+    + "Never same sign-on (SSO).\n"
+  with_files([("glossary.txt", "prefer: single sign-on\n"), ("a.md", page)], () => {
+    expect run_command("-g glossary.txt a.md") == found("""
+      Use "single sign-on" (glossary)
+           2  single sign-on
+           1  single signon
+                a.md:1:5: single signon
+
+      SSO is spelled out inconsistently. Use "single sign-on" (majority)
+           3  single sign-on
+           1  same sign-on
+                a.md:2:7: same sign-on
+      """)
+  })
+}
+
 test "a long form, a comma and \"or\" spell out an abbreviation of its initials" with scenarios {
   page =
     "SSO is new. Use single sign-on, or SSO, at work. SSO is quick.\n" + "Use the client, or CLI.\n"
