@@ -58,8 +58,26 @@ data Mention { is_second: Bool, kind: Kind, ending: Ending, slot: Slot }
 
 type Rule = prefer | define(Way)
 
+// What the glossary's other lines say of a long form.
+type Ruling = nothing | banned | first_word_banned | replaced | preferred
+
+fn Ruling.line(self, long: Str) -> Text {
+  match self {
+    :nothing => ""
+    :banned => "ban: {long}"
+    :first_word_banned => "ban: {long.split_in(ascii_set(" -"))[0]}"
+    :replaced => "ban: {long} -> other"
+    :preferred => "prefer: {long}"
+  }
+}
+
 // `way` is the same for a long form's variants.
-data LongForm { way: Text, text: Text, place: Text }
+data LongForm { way: Text, variant: Variant, text: Text, place: Text }
+
+fn LongForm.shown(self, ruling: Ruling?) -> Text {
+  if ruling == :preferred and @variant != :plural { @way } else { @text }
+}
+
 data Use { short: Short, text: Text, place: Text, is_shouted: Bool, long: LongForm? }
 
 fn Manual.mention(edit self, short: Short, mention: Mention, official: Str?) -> Use? {
@@ -80,14 +98,14 @@ fn Manual.mention(edit self, short: Short, mention: Mention, official: Str?) -> 
       (outside, inside) = if is_after { (phrase, text) } else { (text, phrase) }
       places = @add(["{outside} (", "{inside})"], slot)
       (long_at, short_at) = if is_after { (0, 1) } else { (1, 0) }
-      long = LongForm { way: short.long_form(way), text: phrase, place: places[long_at] }
+      long = LongForm { way: short.long_form(way), variant, text: phrase, place: places[long_at] }
       Use { short, text, place: places[short_at], is_shouted, long }
     }
     :after_or(way, variant) => {
       phrase = variant.of(short.long_form(way))
       places = @add(["{phrase}, or ", text], slot)
       counts = not beyond_initials.has(short.long_form(way)) or short.long_form(way) == official
-      long = LongForm { way: short.long_form(way), text: phrase, place: places[0] }
+      long = LongForm { way: short.long_form(way), variant, text: phrase, place: places[0] }
       Use { short, text, place: places[1], is_shouted, long: if counts { long } else { none } }
     }
     :in_lower_case => {
@@ -117,23 +135,28 @@ fn order_section(uses: [Use], must_spell_out: Bool) -> Text? {
 fn position(place: Str) -> List<Int> { place.split(':').filter_map(digits => digits.to_int()) }
 
 // Each way is shown as the glossary has it, or else as it was first written.
-fn ways_section(uses: [Use], official: Str?) -> Text? {
+fn ways_section(uses: [Use], official: Str?, rulings: Map<Text, Ruling>) -> Text? {
   rows = uses
     .filter_map(use => use.long)
     .group_by(long => long.way)
-    .map((way, same) => (if way == official { way } else { same[0].text }, same))
-    .sorted_by(((name, same)) => (name != official, -same.size, name))
-  most = try rows.map(row => row.1.size).max()
-  leaders = rows.filter(row => row.1.size == most).map(row => row.0)
+    .map((way, same) => (if way == official { way } else { same[0].shown(rulings.get(way)) }, same))
+    .sorted_by(((name, same)) => (-same.size, name))
+  if rows.size == 1 and official is none { return none }
+
+  allowed = rows.filter(row => rulings.get(row.1[0].way) is none | some(:nothing | :preferred))
+  most = allowed.map(row => row.1.size).max()
+  leaders = allowed.filter(row => row.1.size == most).map(row => row.0)
   (right, advice) = match (official, leaders) {
     (some(long), _) => (copy long, "Use \"{long}\" (glossary)")
+    (none, []) => ("", "Banned by the glossary")
+    (none, [winner]) if allowed.size < rows.size => (winner, "Use \"{winner}\" (glossary)")
     (none, [winner]) => (winner, "Use \"{winner}\" (majority)")
     (none, _) => ("", "No winner: {manuals.in_quotes(leaders, "and")} are tied")
   }
 
   if rows.all(row => row.0 == right) { return none }
   var text = "{uses[0].short.text} is spelled out inconsistently. {advice}\n"
-  for (name, same) in rows {
+  for (name, same) in rows.sorted_by(row => row.0 != right) {
     text.add(count_line(same.size, name))
     if name != right {
       text.add(same.map(long => use_line(long.place, long.text)).join(""))
@@ -146,13 +169,37 @@ fn ways_section(uses: [Use], official: Str?) -> Text? {
 test "what's said about abbreviations agrees with the model" (
   mentions: List<Mention>,
   rule: Rule?,
+  rulings: [Ruling; 3],
 ) {
-  first = each(Short.all)
+  expect_model(each(Short.all), mentions, rule, rulings)
+}
+
+// Rival long forms are scarce among all the other mentions.
+test "long forms under bans and preferences agree with the model" (
+  long_forms: List<(Way, Variant)>,
+  rulings: [Ruling; 3],
+) {
+  slot = Slot { frame: :middle, is_wrapped: false, has_returns: false, starts_document: false }
+  mentions = long_forms.map(((way, variant)) => {
+    Mention { is_second: false, kind: :after_long_form(way, variant), ending: :bare, slot }
+  })
+
+  expect_model(:sso, mentions, each(none, Rule.define(0)), rulings)
+}
+
+fn expect_model(first: Short, mentions: [Mention], rule: Rule?, drawn_rulings: [Ruling; 3]) {
   second: Short = if first == :sso { :db } else { :sso }
   official = if rule is some(:define(way)) { first.long_form(way) } else { none }
-  rules = match official {
+  var rules: Text = match official {
     some(long) => "abbreviation: {first.text} = {long}"
     none => if rule == :prefer { "prefer: {first.text}" } else { "" }
+  }
+
+  var rulings = Map<Text, Ruling>()
+  for at, long in first.ways.split(',').list() {
+    if long == official { continue }
+    rulings[long] = drawn_rulings[at]
+    rules.add("\n{drawn_rulings[at].line(long)}")
   }
 
   var manual = Manual.new(), uses = List<Use>(), ordinary = List<Short>()
@@ -176,7 +223,7 @@ test "what's said about abbreviations agrees with the model" (
     }
 
     sections.push(order_section(history, must_spell_out))
-    sections.push(ways_section(history, if short == first { official } else { none }))
+    sections.push(ways_section(history, if short == first { official } else { none }, rulings))
   }
 
   expected = sections.filter_map(section => section).join("\n")
@@ -187,7 +234,9 @@ test "what's said about abbreviations agrees with the model" (
 // The groups of terms come first, and families.tests checks those.
 fn without_terms(report: Str) -> Text {
   report.split_text("\n\n")
-    .filter(section => not ["Use ", "No winner"].any(advice => section.starts_with(advice)))
+    .filter(
+      section => not ["Use ", "No winner", "Banned"].any(advice => section.starts_with(advice))
+    )
     .filter(section => not section.is_empty())
     .map(section => "{section.trim_end()}\n")
     .join("\n")
