@@ -19,9 +19,11 @@ const rules = [
 
 // One of each makes a long form of MSN.
 const firsts = ["master", "chess master", "main", "Main", "mirrored", "masterful"]
+
 const seconds = [
   "server", "sign-on", "signon", "Sign On", "setup", "set up", "set-ups", "sub-queries",
 ]
+
 const thirds = ["node", "Node", "nodes", "net"]
 
 type First = Int where 0 <= it < firsts.size

@@ -1,14 +1,10 @@
 // Checks when a word with an ending is a use of the term that it would be without one.
 import unicode
-import ./glossary
 import ./manuals { capitalized }
-import ./prose
 import ./summaries
-import ./terms
 
 fn groups(phrases: [Text], rules: Str) -> List<Text> {
-  words = prose.read_words("We like {phrases.join(", ")}.")
-  terms.find_groups(words, glossary.parse(rules)).map(group => summaries.counts(group))
+  summaries.groups_in("We like {phrases.join(", ")}.", rules).map(group => summaries.counts(group))
 }
 
 table Verb | bare: Str | inflected: Str       | is_short: Bool {
@@ -90,7 +86,7 @@ const paradigms = [
 ]
 
 fn listed(page: Str, rules: Str) -> List<Text> {
-  terms.find_groups(prose.read_words(page), glossary.parse(rules))
+  summaries.groups_in(page, rules)
     .flat_map(group => group.rows.flat_map(row => row.listed.map(use => use.text)))
 }
 

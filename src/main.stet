@@ -8,7 +8,7 @@ import ./documents { Document }
 import ./glossary { Glossary }
 import ./prose
 import ./report { Section }
-import ./terms
+import ./terms { Lexicon }
 
 // Finds competing spellings, hyphenations and abbreviations in a set of documents.
 // Exits with 0 if they're consistent, 1 if it finds anything, and 2 if it can't check them.
@@ -41,8 +41,9 @@ pub fn find(set: [Document], style: Glossary, ignore_case: Bool = false) -> List
     words.append(prose.read_words(document.text, number, document.format()))
   }
 
+  lexicon = Lexicon.of(words, style)
   report.sections(
-    terms.find_groups(words, style, ignore_case),
+    terms.find_groups(words, lexicon, ignore_case),
     abbreviations.find_problems(words, style),
     style,
     set.map(document => document.name),

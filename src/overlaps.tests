@@ -3,7 +3,7 @@ import ./glossary
 import ./manuals
 import ./prose { Place }
 import ./tally { Group }
-import ./terms
+import ./terms { Lexicon }
 
 // Two have the same length, so that phrases tie.
 type Tree = oak | elm | pine | birch
@@ -95,7 +95,8 @@ test "the longest phrase takes its words, however the lines are broken" (
   }
 
   style = glossary.parse(rules.map(rule => "ban: {rule}\n").join(""))
-  rows = terms.find_groups(prose.read_words(text), style).flat_map(group => group.rows)
+  words = prose.read_words(text)
+  rows = terms.find_groups(words, Lexicon.of(words, style)).flat_map(group => group.rows)
   expect rows.size == expected.size
   expect Map.of(rows, row => {
     (
@@ -125,8 +126,9 @@ test "ignoring case keeps each phrase's words, and each rival in spacing or hyph
   }
 
   words = prose.read_words(text)
-  before = terms.find_groups(words, glossary.parse("")).map(group => counts_without_capitals(group))
-  after = terms.find_groups(words, glossary.parse(""), ignore_case: true)
+  lexicon = Lexicon.of(words, glossary.parse(""))
+  before = terms.find_groups(words, lexicon).map(group => counts_without_capitals(group))
+  after = terms.find_groups(words, lexicon, ignore_case: true)
   expect after.map(group => counts_without_capitals(group))
     == before.filter(counts => counts.size > 1)
   expect after.all(group => group.rows.size == counts_without_capitals(group).size)

@@ -23,13 +23,14 @@ type Term {
   needs_capitals: Bool = false,  // The glossary has it as IT or US, which "it" and "us" aren't.
   is_acronym: Bool = false,  // Someone wrote it like HTTPS, so its s isn't an ending.
   is_name: Bool = false,  // Someone wrote it like Control Panel, in the middle of a sentence.
-  forms: Agreement = :unseen,  // Could one spelling explain all of its matches so far?
 }
 
+// Could one spelling explain all of a term's matches so far?
 type Agreement = unseen | agreed(Form) | contested
 
-// A term's position in `terms` is its number in `index`.
-type Lexicon {
+// The terms of a glossary and a set of documents. A term's position in `terms` is its number in
+// `index`.
+pub type Lexicon {
   index: Index,
   terms: List<Term>,
   compounds: Set<(Size, Breaks)> = Set(),  // How hyphens have divided terms that have common words.
@@ -43,8 +44,7 @@ fn breaks_of(phrase: [Word]) -> Breaks {
   phrase[..phrase.size - 1].map(word => word.text.char_count())
 }
 
-// Returns the groups that have something to report, in the order of their first uses.
-pub fn find_groups(words: [Word], style: Glossary, ignore_case: Bool = false) -> List<Group> {
+pub fn Lexicon.of(words: [Word], style: Glossary) -> Lexicon {
   var lexicon = Lexicon { index: Index.new(), terms: [] }
   for key, rule in style.rules {
     term = lexicon.add(key)
@@ -58,16 +58,21 @@ pub fn find_groups(words: [Word], style: Glossary, ignore_case: Bool = false) ->
 
   lexicon.add_written_terms(words)
   lexicon.note_bare_uses(words)
+  lexicon
+}
 
+// Returns the groups that have something to report, in the order of their first uses.
+pub fn find_groups(words: [Word], lexicon: Lexicon, ignore_case: Bool = false) -> List<Group> {
   var matches = lexicon.find_matches(words)
   is_in_name = lexicon.words_in_names(words, matches)
+  var agreements = List.filled(lexicon.terms.size, Agreement.unseen)
   for found in matches {
-    lexicon.terms[found.term].note(form_of(found, words, is_in_name))
+    agreements[found.term].note(form_of(found, words, is_in_name))
   }
 
   // A phrase that's always written one way doesn't compete for its words. Otherwise one
   // "Github-hosted" would hide its "Github".
-  matches.retain(found => found.is_in_glossary or lexicon.terms[found.term].forms is :contested)
+  matches.retain(found => found.is_in_glossary or agreements[found.term] is :contested)
 
   lexicon.tally_groups(matches, words, is_in_name, ignore_case)
     .filter(group => group.has_findings())
@@ -498,8 +503,8 @@ fn ends_in_acronym(phrase: [Word]) -> Bool {
     and (phrase.size == 1 or has_lower_case(phrase) or last.text.char_count() == 2)
 }
 
-fn Term.note(edit self, take form: Form) {
-  @forms = match @forms {
+fn Agreement.note(edit self, take form: Form) {
+  self = match self {
     :unseen => :agreed(form)
     :agreed(so_far) => if so_far.common(form) is some(both) { :agreed(both) } else { :contested }
     :contested => :contested

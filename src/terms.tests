@@ -3,7 +3,7 @@ import ./manuals
 import ./summaries
 
 fn groups(text: Str, rules: Str = "") -> List<Text> {
-  find_groups(prose.read_words(text), glossary.parse(rules)).map(group => summaries.counts(group))
+  summaries.groups_in(text, rules).map(group => summaries.counts(group))
 }
 
 test "spacing, hyphens and capitals make variants" {
@@ -229,7 +229,7 @@ test "spaced words are counted just when they're a way to write the term" (
 
   rules = if is_banned { "ban: {phrase.spaced.replace(" ", "")}" } else { "" }
   var counted = Map<Text, Int>()
-  for group in find_groups(prose.read_words(text), glossary.parse(rules)) {
+  for group in summaries.groups_in(text, rules) {
     for row in group.rows {
       counted.get_or_insert(row.spellings[0].lower_ascii(), 0) += row.count
     }
