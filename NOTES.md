@@ -27,6 +27,7 @@
     Those that compete without it, and differ in spacing or hyphens, still compete.
 16. `--ignore-case` never changes which words make up a use, a finding about an abbreviation, or
     which uses are listed under the glossary's advice. Without it, capitals count.
+17. No advice about a term or a long form goes against the glossary.
 
 ## Other rules that a user would notice
 **Groups**
@@ -119,6 +120,11 @@
   KMS)" and "**S**ingle **S**ign-**O**n (SSO)" are reported as never spelled out.
 - A long form has to supply the abbreviation's letters, unless it's the glossary's. Long forms that
   differ only as a term's variants do are one way of spelling it out.
+- A way of spelling out is shown as it was first written, but with the glossary's spellings and its
+  own endings. Of several allowed spellings, it takes the first that it fits, or else the first.
+- A way is banned if a ban finds a use in any of its long forms, read without the words around it.
+  A ban on one spelling of a preferred phrase, as in `ban: signin -> sign-in`, only respells it.
+- If the ways that aren't banned tie, every use is listed, and a baseline calls each a `variant`.
 - If several phrases before a bracket or an "or" could be the long form, it's the one with the most
   initials among the letters, and then the shortest. An "and", or an "of" that comes first, doesn't
   count. A minor word may be left out.

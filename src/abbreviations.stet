@@ -8,6 +8,7 @@ import ./glossary { Glossary, Phrase }
 import ./keys
 import ./prose { Place, Word }
 import ./tally { Group, Occurrence }
+import ./terms { Lexicon }
 
 pub type Problem =
   | used_early(uses: List<Word>, spelled_out_at: Place)
@@ -71,7 +72,7 @@ spec fn follows_glossary(group: Group, official: Phrase?) -> Bool {
 }
 
 // Returns the findings in the order of their abbreviations' first uses.
-pub fn find_problems(words: [Word], style: Glossary) -> List<Finding> {
+pub fn find_problems(words: [Word], style: Glossary, lexicon: Lexicon) -> List<Finding> {
   // Every early use is listed, and nothing untrue is reported.
   claim every at in 0..words.size {
     every short: Text {
@@ -101,7 +102,7 @@ pub fn find_problems(words: [Word], style: Glossary) -> List<Finding> {
       continue
     }
 
-    findings.append(history.findings(abbreviation, words, style))
+    findings.append(history.findings(abbreviation, words, style, lexicon))
   }
 
   findings
@@ -193,7 +194,13 @@ fn definition_at(words: [Word], at: Size, abbreviation: Str, style: Glossary) ->
   Definition { at, from, to }
 }
 
-fn History.findings(self, abbreviation: Str, words: [Word], style: Glossary) -> List<Finding> {
+fn History.findings(
+  self,
+  abbreviation: Str,
+  words: [Word],
+  style: Glossary,
+  lexicon: Lexicon,
+) -> List<Finding> {
   proved require @is_of(abbreviation, words, words.size, style)
   claim every finding in result { is_true(finding.problem, finding.abbreviation, words, style) }
   claim every at in 0..words.size {
@@ -205,7 +212,7 @@ fn History.findings(self, abbreviation: Str, words: [Word], style: Glossary) -> 
   var findings = List<Finding>()
   if @order_problem(words) is some(problem) { findings.push(Finding { abbreviation, problem }) }
 
-  group = compare_long_forms(@definitions, words, style.long_forms.get(abbreviation))
+  group = compare_long_forms(@definitions, words, style.long_forms.get(abbreviation), lexicon)
   if group.has_findings() {
     findings.push(Finding { abbreviation, problem: :spelled_out_differently(group) })
   }
@@ -270,23 +277,36 @@ fn needs_spelling_out(
 
 // Long forms that differ only as a term's variants do are one way of spelling it out. Those
 // differences are reported with the terms.
-fn compare_long_forms(found: [Definition], words: [Word], official: Phrase?) -> Group {
+fn compare_long_forms(
+  found: [Definition],
+  words: [Word],
+  official: Phrase?,
+  lexicon: Lexicon,
+) -> Group {
   claim result.total() == found.size and follows_glossary(result, official)
 
   var ways = Map<Text, Text>()  // From each key to the first long form that had it.
   if official is some(long) { ways[long.key] = long.spelling }
-  occurrences = found.map(definition => {
+  var occurrences = List<Occurrence>(), banned = Set<Text>()
+  for definition in found {
     phrase = words[definition.from..definition.to]
+    way = way_of(edit ways, phrase, lexicon)
+    if lexicon.bans_part_of(phrase) { banned.add(way) }
     text = prose.phrase_text(phrase)
-    Occurrence { form: Form.exact(way_of(edit ways, phrase)), place: phrase[0].place, text }
-  })
+    occurrences.push(Occurrence { form: Form.exact(way), place: phrase[0].place, text })
+  }
 
-  tally.tally(occurrences, if official is some(long) { [long.spelling] } else { none })
+  if official is some(long) { return tally.tally(occurrences, [long.spelling]) }
+
+  // A single way is no inconsistency, even if it's banned.
+  group = tally.tally(occurrences, none)
+  if banned.is_empty() or not group.has_findings() { return group }
+  tally.tally_barring(banned, occurrences)
 }
 
-fn way_of(edit ways: Map<Text, Text>, phrase: [Word]) -> Text {
+fn way_of(edit ways: Map<Text, Text>, phrase: [Word], lexicon: Lexicon) -> Text {
   variants = keys.variants(phrase)
-  way = variants.filter_map(variant => ways.get(variant)).first() else prose.phrase_text(phrase)
+  way = variants.filter_map(variant => ways.get(variant)).first() else lexicon.respelled(phrase)
   for variant in variants { _ = ways.get_or_insert(variant, way) }
   way
 }

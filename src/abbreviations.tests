@@ -1,7 +1,9 @@
 import ./summaries
 
 fn problems(text: Str, rules: Str = "") -> List<Text> {
-  find_problems(prose.read_words(text), glossary.parse(rules)).map(finding => {
+  words = prose.read_words(text)
+  style = glossary.parse(rules)
+  find_problems(words, style, Lexicon.of(words, style)).map(finding => {
     details = match finding.problem {
       :used_early(uses, place) => "on {uses.map(word => word.place.line)} before {place.line}"
       :never_spelled_out(first, count) => "never, {count} from {first.place.line}"
@@ -62,6 +64,29 @@ test "the glossary's long form outranks the majority's" {
   expect problems("a case management system (CMS), case management system (CMS)", rules)
     == ["CMS: case management system 2"]
   expect problems("Content-management systems (CMS)", rules) == []
+}
+
+test "the glossary's long form decides before a ban on one of its words" {
+  page = "a main node (MN), main node (MN), master node (MN)"
+  expect problems(page, "abbreviation: MN = master node\nban: master")
+    == ["MN: master node 1, main node 2"]
+}
+
+test "a longer preferred phrase protects a long form from a ban, but only from inside it" {
+  page = "a chess master node (MN), chess master node (MN), main node (MN)"
+  expect problems(page, "ban: master\nprefer: master node") == ["MN: master node 2, main node 1"]
+  expect problems(page, "ban: master\nprefer: chess master") == ["MN: main node 1, master node 2"]
+}
+
+test "a way of spelling out is banned if any of its variants is" {
+  expect problems("a masternode (MN), master node (MN), main node (MN)", "ban: master")
+    == ["MN: main node 1, masternode 2"]
+}
+
+test "a long form takes each preferred spelling in it, and keeps its endings" {
+  page = "an Emailed set up sub-queries (ESSQ), easy soft sales quota (ESSQ)"
+  expect problems(page, "prefer: e-mail, setup, set up\nban: sub-query -> subquery")
+    == ["ESSQ: e-mailed set up subqueries 1, easy soft sales quota 1"]
 }
 
 test "the glossary can give an abbreviation that the letters wouldn't" {

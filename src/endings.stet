@@ -41,6 +41,15 @@ pub fn Ending.base_of(self, word: Str) -> Text? {
   "{stem}{if is_shouted { @restored.upper_ascii() } else { copy @restored }}"
 }
 
+// Puts the ending back on a base that it came off, which may since have been given other capitals.
+pub fn Ending.added_to(self, base: Str) -> Text {
+  last = base.last_bytes(1)
+  if self is :doubled_ed | :doubled_ing { return "{base}{last.lower_ascii()}{@suffix}" }
+  stem = base[..base.size - @restored.size]
+  replaces_capital = not @restored.is_empty() and prose.has_capital(last)
+  "{stem}{if replaces_capital { @suffix.upper_ascii() } else { copy @suffix }}"
+}
+
 pub fn Ending.makes_verb(self) -> Bool { @suffix is "ed" | "ied" | "ing" }
 
 const vowels = ascii_set("aeiouy")

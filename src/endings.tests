@@ -1,6 +1,6 @@
 fn bases(word: Str) -> List<Text> { Ending.all.filter_map(ending => ending.base_of(word)) }
 
-test "each ending comes off" {
+test "each ending comes off, and goes back on" {
   for (word, base) in [
     ("user's", "user"),
     ("logins", "login"),
@@ -17,7 +17,7 @@ test "each ending comes off" {
     ("RETRIES", "RETRY"),
     ("cafés", "café"),
   ] {
-    expect bases(word).has(base)
+    expect Ending.all.first_where(ending => ending.base_of(word) == base)?.added_to(base) == word
   }
 }
 

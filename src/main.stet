@@ -44,7 +44,7 @@ pub fn find(set: [Document], style: Glossary, ignore_case: Bool = false) -> List
   lexicon = Lexicon.of(words, style)
   report.sections(
     terms.find_groups(words, lexicon, ignore_case),
-    abbreviations.find_problems(words, style),
+    abbreviations.find_problems(words, style, lexicon),
     style,
     set.map(document => document.name),
   )

@@ -93,13 +93,14 @@ test "advice keeps the glossary's final dot" with scenarios {
 }
 
 // Each way for the glossary to give advice. "$" and "%" are where it may write a final dot.
-table Advice  | rules: Str                            | page: Str                | line: Str {
-  preferred   | "prefer: e.g$"                        | "See E.G. or e.g. this." | `Use "e.g$" (glossary)`
-  either      | "prefer: Ph.D$, ph.d%"                | "A PH.D. or a Ph.D."     | `Use "Ph.D$" or "ph.d%" (glossary)`
-  replacement | "ban: et cetera% -> etc$"             | "Oil, etc., et cetera."  | `Use "etc$" (glossary)`
-  respelled   | "ban: Etc% -> etc$"                   | "Oil, Etc."              | `Use "etc$" (glossary)`
-  short_form  | "abbreviation: U.S$ = United States%" | "The u.s."               | `Use "U.S$" (glossary)`
-  long_form   | "abbreviation: AI% = Acme Inc$"       | "An idea (AI)."          | `AI is spelled out inconsistently. Use "Acme Inc$" (glossary)`
+table Advice  | rules: Str                            | page: Str                                     | line: Str {
+  preferred   | "prefer: e.g$"                        | "See E.G. or e.g. this."                      | `Use "e.g$" (glossary)`
+  either      | "prefer: Ph.D$, ph.d%"                | "A PH.D. or a Ph.D."                          | `Use "Ph.D$" or "ph.d%" (glossary)`
+  replacement | "ban: et cetera% -> etc$"             | "Oil, etc., et cetera."                       | `Use "etc$" (glossary)`
+  respelled   | "ban: Etc% -> etc$"                   | "Oil, Etc."                                   | `Use "etc$" (glossary)`
+  short_form  | "abbreviation: U.S$ = United States%" | "The u.s."                                    | `Use "U.S$" (glossary)`
+  long_form   | "abbreviation: AI% = Acme Inc$"       | "An idea (AI)."                               | `AI is spelled out inconsistently. Use "Acme Inc$" (glossary)`
+  majority    | "prefer: Acme Inc$"                   | "Acme Inc (AI), Acme Inc (AI), an idea (AI)." | `AI is spelled out inconsistently. Use "Acme Inc$" (majority)`
 }
 
 test "advice is written as the glossary has it, and a final dot changes nothing else" {

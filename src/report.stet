@@ -76,17 +76,14 @@ fn finding_section(finding: Finding, style: Glossary, names: [Text]) -> Section 
 fn advice(verdict: Verdict, style: Glossary) -> Text {
   match verdict {
     :glossary([]) => "Banned by the glossary"
-    :glossary(allowed) => {
-      written = allowed.map(spelling => style.as_written(spelling))
-      "Use {quoted(written, " or ")} (glossary)"
-    }
-    :majority(winner) => "Use \"{winner}\" (majority)"
-    :tie(tied) => "No winner: {quoted(tied, " and ")} are tied"
+    :glossary(allowed) => "Use {quoted(allowed, " or ", style)} (glossary)"
+    :majority(winner) => "Use \"{style.as_written(winner)}\" (majority)"
+    :tie(tied) => "No winner: {quoted(tied, " and ", style)} are tied"
   }
 }
 
-fn quoted(spellings: [Text], conjunction: Str) -> Text {
-  spellings.map(spelling => "\"{spelling}\"").join(conjunction)
+fn quoted(spellings: [Text], conjunction: Str, style: Glossary) -> Text {
+  spellings.map(spelling => "\"{style.as_written(spelling)}\"").join(conjunction)
 }
 
 fn use_line(kind: Kind, place: Place, text: Str, names: [Text]) -> Line {

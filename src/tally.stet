@@ -12,7 +12,7 @@ pub data Occurrence { form: Form, place: Place, text: Text }
 // `listed` has the uses that may need to change.
 pub data Row { spellings: List<Text>, count: Int, listed: List<Occurrence> }
 
-// Only `tally_among` makes one. Claims can also refer to its uses, and to the spellings that
+// Only this module makes one. Claims can also refer to its uses, and to the spellings that
 // competed.
 pub type Group {
   pub readonly verdict: Verdict,
@@ -171,12 +171,41 @@ pub fn tally_among(
   verdict = vote.decide(allowed, candidates)
 
   var rows = count_rows(occurrences, verdict, candidates, preferred)
-  rows.sort_by(
-    row => (not row.spellings.any(s => preferred.has(s)), -row.count, row.spellings.join("/"))
-  )
+  rows.sort_by(row => row.rank(preferred))
   proof listed_just_if_wrong(rows, occurrences, verdict, candidates, preferred)
   proof counts_back_the_verdict(rows, occurrences, verdict, candidates)
   Group { verdict, rows, uses: proof_only(occurrences), rivals: proof_only(candidates) }
+}
+
+// Holds a vote that the `banned` spellings can't win or tie. They keep their rows.
+pub fn tally_barring(banned: Set<Text>, occurrences: [Occurrence]) -> Group {
+  claim result.total() == occurrences.size and is_fair_count(result.rivals, occurrences, [])
+
+  // The advice never names a banned spelling.
+  claim result.verdict is :glossary(named) | :tie(named)
+    and every spelling in named { not banned.has(spelling) }
+
+  // It names those of the others that have the most votes, and is the glossary's unless they tie.
+  claim result.verdict is :glossary(named) | :tie(named)
+    and named == vote.leaders(result.rivals.filter(rival => not banned.has(rival.spelling)))
+    and (result.verdict is :tie(_)) == (named.size >= 2)
+
+  claim every use in occurrences { result.lists(use) == not obeys(use.form, result.verdict) }
+
+  candidates = count_votes(occurrences, [])
+  leaders = vote.leading_spellings(candidates.filter(rival => not banned.has(rival.spelling)))
+  verdict: Verdict = if leaders.size >= 2 { :tie(leaders) } else { :glossary(leaders) }
+  preferred = if verdict is :glossary(allowed) { allowed } else { [] }
+
+  var rows = count_rows(occurrences, verdict, candidates, preferred)
+  rows.sort_by(row => row.rank(preferred))
+  proof listed_just_if_wrong(rows, occurrences, verdict, candidates, preferred)
+  Group { verdict, rows, uses: proof_only(occurrences), rivals: proof_only(candidates) }
+}
+
+// The glossary's rows come first, and then the largest.
+fn Row.rank(self, preferred: [Text]) -> (Bool, Int, Text) {
+  (not @spellings.any(spelling => preferred.has(spelling)), -@count, @spellings.join("/"))
 }
 
 // A use votes for each spelling that it fits. So one that starts a sentence helps "sign-in" to beat

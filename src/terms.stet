@@ -78,6 +78,31 @@ pub fn find_groups(words: [Word], lexicon: Lexicon, ignore_case: Bool = false) -
     .filter(group => group.has_findings())
 }
 
+pub fn Lexicon.bans_part_of(self, phrase: [Word]) -> Bool {
+  @glossary_matches(phrase).any(found => @terms[found.term].rule is some(:ban | :replace(_)))
+}
+
+// Writes `phrase` with the glossary's spelling of each preferred phrase in it. Endings stay on.
+pub fn Lexicon.respelled(self, phrase: [Word]) -> Text {
+  var words = copy phrase
+  for _, found in reverse @glossary_matches(phrase) {
+    some(:prefer(allowed)) = @terms[found.term].rule else continue
+    form = Form.of(phrase[found.from..found.to], found.ending)
+    spelling = allowed.first_where(one => form.fits(one)) else allowed[0]
+    words[found.from].text = found.ending?.added_to(spelling) else spelling
+    words.remove_range(found.from + 1, found.to)
+  }
+
+  prose.phrase_text(words)
+}
+
+// Returns the glossary's phrases in `phrase`, in order. The words around it have no say, since an
+// author who's advised to write it won't have those.
+fn Lexicon.glossary_matches(self, phrase: [Word]) -> List<Match> {
+  matches = @find_matches(phrase).filter(found => found.is_in_glossary)
+  longest.choose(matches, phrase.size).sorted_by(found => found.from)
+}
+
 // Returns every group, even those with nothing to report.
 fn Lexicon.tally_groups(
   self,

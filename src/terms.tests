@@ -287,5 +287,7 @@ test "authors who agree get no findings, whichever words start their sentences" 
 
   rules = each("", "prefer: sign-in, éclair, macOS, iPhone, iOS, Control Panel")
   expect groups(text, rules) == []
-  expect abbreviations.find_problems(prose.read_words(text), glossary.parse(rules)).is_empty()
+  words = prose.read_words(text)
+  style = glossary.parse(rules)
+  expect abbreviations.find_problems(words, style, Lexicon.of(words, style)).is_empty()
 }
