@@ -103,6 +103,11 @@ test "the majority's longer phrase can't hide a banned word" {
   expect groups("a master-node, master node, master node", "ban: master") == ["master 3"]
 }
 
+test "a word keeps its ending if the glossary objects to what would be left" {
+  page = "a warning, warnings, warnings, Warnings"
+  expect groups(page, "ban: warn") == ["warn 1", "warnings 2, Warnings 1"]
+}
+
 test "the glossary can allow two spellings, or a word that looks like a plural" {
   expect groups("a setup, set up, set-up", "prefer: setup, set up")
     == ["set up 1, setup 1, set-up 1"]
