@@ -15,6 +15,8 @@ const rules = [
   "prefer: setup, set up",
   "ban: Sub-Query -> subquery",
   "prefer: Node",
+  "ban: nest",
+  "prefer: net",
 ]
 
 // One of each makes a long form of MSN.
@@ -24,7 +26,9 @@ const seconds = [
   "server", "sign-on", "signon", "Sign On", "setup", "set up", "set-ups", "sub-queries",
 ]
 
-const thirds = ["node", "Node", "nodes", "net"]
+const thirds = [
+  "node", "Node", "nodes", "nesting", "nestings", "Nestings", "netting", "Nettings", "net-tings",
+]
 
 type First = Int where 0 <= it < firsts.size
 type Second = Int where 0 <= it < seconds.size
