@@ -60,6 +60,8 @@
   appears too.
 - There's no dictionary, so "caring" is taken for "car" if nobody wrote "care".
 - A word loses only one ending, so "sub-settings" isn't counted with "subset".
+- A term keeps its endings if the glossary would only object to it without one. So under `ban: warn`
+  the advice is "warnings", and not "warning".
 - A rule on a phrase with an ending doesn't cover the bare phrase. A ban on "whitelists" misses
   "whitelist", and "web service (WS)" differs from the glossary's "web services".
 - The S of a short acronym, such as HTTPS, isn't an ending. A word like that is an acronym unless it

@@ -74,8 +74,32 @@ pub fn find_groups(words: [Word], lexicon: Lexicon, ignore_case: Bool = false) -
   // "Github-hosted" would hide its "Github".
   matches.retain(found => found.is_in_glossary or agreements[found.term] is :contested)
 
+  lexicon.keep_endings(edit matches, words)
   lexicon.tally_groups(matches, words, is_in_name, ignore_case)
     .filter(group => group.has_findings())
+}
+
+// Advice leaves out endings. So "warnings" is a term of its own under a ban on "warn", which passes
+// it but finds "warning".
+fn Lexicon.keep_endings(self, edit matches: List<Match>, words: [Word]) {
+  unfit = Set.of(matches.filter(found => @needs_ending(found, words)).map(found => found.term))
+  if unfit.is_empty() { return }
+  matches = matches.filter_map(found => {
+    if not unfit.has(found.term) { return found }
+    whole = try @index.number_after(Cursor {}, keys.key_of(words[found.from..found.to]))
+    Match { ..found, term: whole, ending: none }
+  })
+}
+
+// Returns true if the glossary finds nothing in a phrase, but objects to it without its ending.
+fn Lexicon.needs_ending(self, found: Match, words: [Word]) -> Bool {
+  if found.is_in_glossary { return false }
+  base = found.ending?.base_of(words[found.to - 1].text) else return false
+  var bare = copy words[found.from..found.to]
+  bare[bare.size - 1].text = base
+  not @glossary_matches(bare).is_empty()
+    and (@bans_part_of(bare) or @respelled(bare) != prose.phrase_text(bare))
+    and @glossary_matches(words[found.from..found.to]).is_empty()
 }
 
 pub fn Lexicon.bans_part_of(self, phrase: [Word]) -> Bool {
