@@ -126,6 +126,20 @@ test "a glossary that's missing or wrong stops the check" with scenarios {
   })
 }
 
+test "a second glossary is refused" with scenarios {
+  with_files(
+    [
+      ("company.txt", "ban: whitelist\n"),
+      ("team.txt", "ban: simply\n"),
+      ("a.md", "Edit the whitelist.\n"),
+    ],
+    () => {
+      result = run_command("-g company.txt -g team.txt a.md")
+      expect result.exit_code == 2 and result.stdout == "" and result.stderr.contains("--glossary")
+    },
+  )
+}
+
 test "a line that isn't a rule is refused with its reason" with scenarios {
   (line, reason) = each(
     ("sign-in", `expected "prefer: A", "ban: A", "ban: A -> B" or "abbreviation: A = B"`),
