@@ -121,7 +121,7 @@ fn print_report(findings: Str) -> u8 {
 }
 
 fn main() -> u8 {
-  options = cli.read<Options>("terms") catch e { return cli.report(e) }
+  options = cli.read<Options>("terms", reject_repeats: true) catch e { return cli.report(e) }
   run(options) catch e {
     match e {
       io.Error(reason) => io.report(2, "terms: {reason}")

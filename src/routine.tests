@@ -286,6 +286,27 @@ test "accepting and pruning need a baseline, and can't be combined" with scenari
   })
 }
 
+test "a second baseline or glossary is refused, and nothing is written" with scenarios {
+  (options, name) = each(
+    ("-b base -b new", "--baseline"),
+    ("--baseline=new -b base", "--baseline"),
+    ("-b base -g rules --glossary rules", "--glossary"),
+  )
+
+  with_files([("a.md", "a Web, web, web"), ("base", "\n"), ("rules", "")], () => {
+    expect run_command("{options} {each("", "--accept", "--prune")} a.md")
+      == refused("{name} was given twice (see --help)")
+    expect read_file("base") == "\n" and read_file("new") is none
+  })
+}
+
+test "a flag may be given twice" with scenarios {
+  with_files([("a.md", "a Web, web, web")], () => {
+    expect run_command("-i -i -b base --accept --accept a.md")
+      == passed("0 accepted, 0 no longer found")
+  })
+}
+
 test "a document or a glossary that can't be read leaves the baseline as it was" with scenarios {
   with_files([("a.md", "a Web, web, web"), ("base", "1 undefined \"API\"")], () => {
     expect run_command("-b base {each("--accept", "--prune")} a.md {each("x", "-g x")}")
