@@ -405,6 +405,20 @@ test "a banned word is found in a tab, but not in TOML front matter or code" wit
   })
 }
 
+test "a fence's marks in <pre> or a comment hide nothing after it" with scenarios {
+  page = "<pre>\nx = a + b;\n    ~~~^~~\nwhitelist\n</pre>\n\nEdit the whitelist.\n\n"
+    + "<!--\n```\n-->\n\nSave the whitelist.\n\n```\n<pre>\n<!--\n```\n\nRead the whitelist.\n"
+  with_files([("glossary.txt", "ban: whitelist\n"), ("a.md", page)], () => {
+    expect run_command("-g glossary.txt a.md") == found("""
+      Banned by the glossary
+           3  whitelist
+                a.md:7:10: whitelist
+                a.md:13:10: whitelist
+                a.md:20:10: whitelist
+      """)
+  })
+}
+
 test "a phrase runs on from a bold line" with scenarios {
   with_files(
     [("rules", "prefer: single sign-on\n"), ("a.md", "**Use single**\nsign on here.\n")],
