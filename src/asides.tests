@@ -1,0 +1,87 @@
+// Fills comments and code elements with what looks like Markdown, and checks that a page reads just
+// as it does when they're empty.
+import ./markup { Format }
+import ./prose
+
+table Kind | opener: Str                    | closer: Str {
+  comment  | "<!--"                         | "-->"
+  pre      | "<pre>"                        | "</pre>"
+  nested   | "<div><PRE class=\"a\"><code>" | "</code></PRE></div>"
+  code     | "<code>"                       | "</code>"
+  script   | "<script>"                     | "</script>"
+  style    | "<style>"                      | "</style>"
+}
+
+table Inner   | text: Str {
+  word        | "hidden"
+  blank       | ""
+  backticks   | "```"
+  labeled     | "```hidden"
+  tildes      | "~~~~"
+  underline   | "    ~~~^~~"
+  tick        | "` hidden"
+  indented    | "    hidden"
+  item        | "- hidden"
+  quotation   | "> hidden"
+  heading     | "# hidden"
+  callout     | "!!! hidden"
+  script      | "import hidden"
+  definition  | "[hidden]: hidden"
+  rule        | "***"
+  placeholder | "<prefix> <codec>"
+}
+
+// What a line has before an opener.
+table Lead | text: Str {
+  nothing  | ""
+  sentence | "prose "
+  wrapped  | "prose\nprose "
+  code     | "`<pre> <!--` "
+}
+
+// What comes after a closer. Whether each word is read depends on all that came before it.
+table Tail  | text: Str {
+  nothing   | ""
+  same_line | " word"
+  next_line | "\nword"
+  tick      | " ` word"
+  indented  | "\n\n    word"
+  wrapped   | "\n    word"
+  fence     | "\n\n```\n<pre> <!-- hidden\n```"
+  tildes    | "\n\n~~~\nword\n~~~\nword"
+  script    | "\nimport word"
+}
+
+table Container | lead: Str        | margin: Str {
+  page          | ""               | ""
+  quotation     | "> "             | "> "
+  item          | "- "             | "  "
+  callout       | "!!! note\n    " | "    "
+  outdented     | "!!! note\n    " | ""
+}
+
+data Aside { container: Container, lead: Lead, kind: Kind, lines: List<Inner>, tail: Tail }
+
+// The closer shares the last line.
+fn Aside.text(self, is_empty: Bool) -> Text {
+  inside = if is_empty { "" } else { @lines.map(line => "\n{line.text}").join("") }
+  body = "{@lead.text}{@kind.opener}{inside}{@kind.closer}{@tail.text}"
+  "{@container.lead}{body.replace("\n", "\n{@container.margin}")}\n\nprose\n\n"
+}
+
+test "nothing in a comment or a code element changes how the text after it is read" (
+  asides: List<Aside>,
+  format: Format,
+  has_returns: Bool,
+) {
+  [full, empty] = [false, true].map(is_empty => {
+    page = asides.map(aside => aside.text(is_empty)).join("")
+    prose.read_words(if has_returns { page.replace("\n", "\r\n") } else { page }, format: format)
+      .map(word => (word.text, word.joint, word.starts_sentence))
+  }) else panic("two pages")
+
+  expect full == empty
+  expect full.count(word => word.0 == "prose")
+    == asides.sum(aside => aside.text(is_empty: true).count("prose"))
+  expect not full.any(word => word.0 == "hidden")
+}
