@@ -28,6 +28,7 @@
 16. `--ignore-case` never changes which words make up a use, a finding about an abbreviation, or
     which uses are listed under the glossary's advice. Without it, capitals count.
 17. No advice about a term or a long form goes against the glossary.
+18. Nothing inside code or a comment changes how the text after its end is read.
 
 ## Other rules that a user would notice
 **Groups**
@@ -164,6 +165,12 @@
 **What isn't prose**
 - Text in angle brackets is skipped if it could be a tag or a placeholder, as `<your name>` could.
   It's prose if it has punctuation among its names, or is more like `a<b and c>d`.
+- A comment, or a `<code>`, `<pre>`, `<script>` or `<style>` element, is skipped through any number
+  of blocks, and the text after it goes on with the block where it opened. Its opener hides nothing
+  if there's no closer before the next such opener.
+- Nor does an opener that follows prose on its line, if its closer is in a fence that opens after it
+  and is then closed, by marks that don't follow a blank line. That can't be told from a comment
+  that has a lone fence's marks in it, which bends rule 18.
 - A line that begins with `[label]:` is skipped only if it has just one address, and perhaps a
   title.
 - Front matter after `---` has to begin with a setting, and is prose if it begins with a comment.

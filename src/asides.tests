@@ -1,6 +1,5 @@
 // Fills comments and code elements with what looks like Markdown, and checks that a page reads just
 // as it does when they're empty.
-import ./markup { Format }
 import ./prose
 
 table Kind | opener: Str                    | closer: Str {
@@ -60,28 +59,28 @@ table Container | lead: Str        | margin: Str {
   outdented     | "!!! note\n    " | ""
 }
 
-data Aside { container: Container, lead: Lead, kind: Kind, lines: List<Inner>, tail: Tail }
+data Sample { container: Container, lead: Lead, kind: Kind, lines: List<Inner>, tail: Tail }
 
 // The closer shares the last line.
-fn Aside.text(self, is_empty: Bool) -> Text {
+fn Sample.text(self, is_empty: Bool) -> Text {
   inside = if is_empty { "" } else { @lines.map(line => "\n{line.text}").join("") }
   body = "{@lead.text}{@kind.opener}{inside}{@kind.closer}{@tail.text}"
   "{@container.lead}{body.replace("\n", "\n{@container.margin}")}\n\nprose\n\n"
 }
 
 test "nothing in a comment or a code element changes how the text after it is read" (
-  asides: List<Aside>,
+  samples: List<Sample>,
   format: Format,
   has_returns: Bool,
 ) {
   [full, empty] = [false, true].map(is_empty => {
-    page = asides.map(aside => aside.text(is_empty)).join("")
+    page = samples.map(sample => sample.text(is_empty)).join("")
     prose.read_words(if has_returns { page.replace("\n", "\r\n") } else { page }, format: format)
       .map(word => (word.text, word.joint, word.starts_sentence))
   }) else panic("two pages")
 
   expect full == empty
   expect full.count(word => word.0 == "prose")
-    == asides.sum(aside => aside.text(is_empty: true).count("prose"))
+    == samples.sum(sample => sample.text(is_empty: true).count("prose"))
   expect not full.any(word => word.0 == "hidden")
 }

@@ -1,19 +1,29 @@
 // The markup inside a block: code, links, emphasis, HTML and addresses.
 part of markup
 
-fn Page.mark_inline(edit self) {
-  var at = 0
-  while at < @bytes.size {
-    if @roles[at] == :prose and @markup_at(at) is some((to, role)) {
+type Stop = in_aside | outside_asides
+
+// Marks the markup that starts from `at` until `until`, and leaves `at` after it.
+fn Page.mark_inline(edit self, edit at: Int, until: Int) -> Stop {
+  while at < until {
+    if @roles[at] != :prose {
+      at += 1
+    } else if @aside_at(at) is some((to, role)) {
       @mark(at, to, role)
       at = to
-    } else if @roles[at] == :prose and @is_escape(at) {
+      if to > until { return :in_aside }
+    } else if @markup_at(at) is some((to, role)) {
+      @mark(at, to, role)
+      at = to
+    } else if @is_escape(at) {
       @roles[at] = :invisible
       at += 2
     } else {
       at += 1
     }
   }
+
+  :outside_asides
 }
 
 const punctuation = ascii_set_where(c => c is '!'..='~' and not c.is_letter() and not c.is_digit())
@@ -24,9 +34,9 @@ fn Page.is_escape(self, at: Int) -> Bool {
 }
 
 // This comes after the other inline markup, so that a ** in code isn't taken for bold.
-fn Page.mark_bold_lines(edit self, text: Str) {
+fn Page.mark_bold_lines(edit self) {
   var from = 0
-  for line in text.split_inclusive('\n') {
+  for line in @text.split_inclusive('\n') {
     break_at = from + line.trim_suffix("\n").trim_suffix("\r").size
     to = from + line.size
     if @roles[to - 1] == :prose and @is_all_bold(from, break_at) {
@@ -80,7 +90,7 @@ fn Page.markup_at(self, at: Int) -> (Int, Role)? {
   match rest[0] {
     '`' => @code_span(at)
     '<' => {
-      (size, role) = try @html(at)
+      (size, role) = try @tag(at)
       (at + size, role)
     }
     '&' => {
@@ -158,12 +168,10 @@ fn link_target_size(rest: [u8]) -> Int {
 
 const angle_brackets = ascii_set("<>")
 
-// Measures the comment, tag or code element that starts here.
-fn Page.html(self, at: Int) -> (Int, Role)? {
+// Measures the tag that starts here.
+fn Page.tag(self, at: Int) -> (Int, Role)? {
   rest = @bytes[at..]
-  if rest.starts_with("<!--") { return (try size_through(rest, "<!--", "-->"), :boundary) }
-  is_closing = rest.starts_with("</")
-  name_from = if is_closing { 2 } else { 1 }
+  name_from = if rest.starts_with("</") { 2 } else { 1 }
   if not (try rest.get(name_from)).is_letter() { return none }
   size = (try @next_angle_bracket(at)) + 1 - at
 
@@ -173,10 +181,7 @@ fn Page.html(self, at: Int) -> (Int, Role)? {
 
   name = tag[name_from..tag.skip(name_from, tag_name)].utf8_lossy().lower_ascii()
   match name {
-    "code" | "pre" | "script" | "style" => {
-      end = if is_closing { size } else { size_through(rest, "<{name}", "</{name}>") else size }
-      (end, if name == "code" { :opaque } else { :boundary })
-    }
+    "code" => (size, :opaque)
     "a" | "abbr" | "b" | "em" | "i" | "span" | "strong" | "u" => (size, :invisible)
     else => (size, :boundary)
   }
@@ -209,30 +214,14 @@ fn is_html_name(name: [u8]) -> Bool {
 fn Page.next_angle_bracket(self, after: Int) -> Int? {
   for at in after + 1..@bytes.size {
     if not angle_brackets.has(@bytes[at]) or @roles[at] == :invisible { continue }
-    return if @roles[at] == :boundary and @is_quoted(after) { none } else { at }
+    return if @roles[after..=at].has(:boundary) and @is_quoted(after) { none } else { at }
   }
 
   none
 }
 
 fn Page.is_quoted(self, at: Int) -> Bool {
-  line_start = if @bytes[..at].find_last('\n') is some(line_break) { line_break + 1 } else { 0 }
-  Line.of(@bytes[line_start..at].utf8_lossy(), :plain).quote_depth() > 0
-}
-
-// An opener with no closer of its own hides nothing, or prose that mentions <style> would go
-// unread.
-fn size_through(rest: [u8], opener: Str, closer: Str) -> Int? {
-  for at in 1..rest.size {
-    if starts_with_any_case(rest[at..], closer) { return at + closer.size }
-    if starts_with_any_case(rest[at..], opener) { return none }
-  }
-
-  none
-}
-
-fn starts_with_any_case(text: [u8], start: Str) -> Bool {
-  text.first_items(start.size).equals_no_case_ascii(start)
+  Line.of(@text[@line_start(at)..at], :plain).quote_depth() > 0
 }
 
 const token_edges = ascii_set(" \t\r\n<>()[]\"*`|")

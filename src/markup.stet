@@ -3,7 +3,7 @@
 import ./callouts
 import ./containers
 
-part inline_markup
+part asides, inline_markup
 
 // The placeholders are Unicode noncharacters, which are set aside for this kind of use.
 pub const invisible: Char = '\u{fdd0}'      // A phrase reads straight through it.
@@ -18,13 +18,12 @@ pub type Format = markdown | mdx | plain
 type Role = prose | space | dash | invisible | opaque | boundary | bold_line_end
 
 // There's a role for each byte of the text.
-type Page { bytes: [u8], roles: List<Role> }
+type Page { text: Str, bytes: [u8], format: Format, roles: List<Role> }
 
 pub fn mask(text: Str, format: Format) -> Text {
-  var page = Page { bytes: text.bytes, roles: List.filled(text.size, Role.prose) }
-  page.mark_blocks(text, format)
-  page.mark_inline()
-  page.mark_bold_lines(text)
+  var page = Page { text, bytes: text.bytes, format, roles: List.filled(text.size, Role.prose) }
+  page.mark_blocks()
+  page.mark_bold_lines()
 
   var masked = "", at = 0
   for c in text.chars {
@@ -74,13 +73,35 @@ type Context {
   list_quote_depth: Int? = none,
 }
 
-fn Page.mark_blocks(edit self, text: Str, format: Format) {
-  var from = front_matter_size(text, format), context = Context {}
+// A block's inline markup is read as soon as a line seems to end it. If that finds an aside that's
+// still open, the line was only part of the aside, and the block goes on after the closer.
+fn Page.mark_blocks(edit self) {
+  var from = front_matter_size(@text, @format), context = Context {}
   @mark(0, from, :boundary)
-  for line in text[from..].split_inclusive('\n') {
-    @mark_line(line, from, format, edit context)
-    from += line.size
+
+  var inline_end = from
+  while from < @text.size {
+    to = @line_end(from)
+    var next = context
+    ends_block = @mark_line(from, to, edit next)
+    if ends_block and @mark_inline(edit inline_end, from) == :in_aside {
+      from = @line_end(inline_end)
+      @mark(inline_end, from, :prose)
+    } else {
+      context = next
+      from = to
+    }
   }
+
+  _ = @mark_inline(edit inline_end, from)
+}
+
+fn Page.line_start(self, at: Int) -> Int {
+  if @bytes[..at].find_last('\n') is some(line_break) { line_break + 1 } else { 0 }
+}
+
+fn Page.line_end(self, at: Int) -> Int {
+  if @bytes[at..].find('\n') is some(size) { at + size + 1 } else { @bytes.size }
 }
 
 // After "---", front matter begins with a setting. Otherwise that's just a rule across the page.
@@ -138,16 +159,16 @@ fn Line.is_heading(self) -> Bool {
 
 fn Line.quote_depth(self) -> Int { @lead.count(">") }
 
-fn Page.mark_line(edit self, text: Str, from: Int, format: Format, edit context: Context) {
-  line = Line.of(text, format)
-  to = from + text.size
+// Returns true unless the line goes on with a paragraph.
+fn Page.mark_line(edit self, from: Int, to: Int, edit context: Context) -> Bool {
+  line = Line.of(@text[from..to], @format)
   if not context.is_in_paragraph { context.end_quoted_list(line) }
 
   // A fence that's left open inside something mustn't hide the rest of the page.
   ends_callout = not line.is_blank() and context.open_callouts.end_at(line.margin)
   if ends_callout { context.cut_fence_short() } else { context.follow_fence(line) }
   context.follow_component(line)
-  is_code = context.closes_cut_fence(line) or context.read_code(line, format)
+  is_code = context.closes_cut_fence(line) or context.read_code(line, @format)
   context.follows_blank_line = line.is_blank()
 
   if is_code or line.has_no_prose() {
@@ -157,7 +178,7 @@ fn Page.mark_line(edit self, text: Str, from: Int, format: Format, edit context:
     }
 
     context.is_in_paragraph = false
-    return
+    return true
   }
 
   // The line may have no margin, so the break before it is a boundary too.
@@ -169,11 +190,12 @@ fn Page.mark_line(edit self, text: Str, from: Int, format: Format, edit context:
   if line.is_heading() { @roles[lead_end] = :boundary }
   if line.callout is some(opener) { @mark(from, lead_end + opener.size, :boundary) }
   is_title = line.is_heading() or line.callout?.style.has_title == true
-  if is_title and text.ends_with("\n") { @roles[to - 1] = :boundary }
+  if is_title and line.text.ends_with("\n") { @roles[to - 1] = :boundary }
 
   if starts_block { _ = context.start_block(line) }
   context.quote_depth = line.quote_depth()
   context.is_in_paragraph = not line.is_heading()
+  starts_block
 }
 
 fn Context.continues_paragraph(self, line: Line) -> Bool {
@@ -257,10 +279,9 @@ fn Context.read_code(edit self, line: Line, format: Format) -> Bool {
   if format == :mdx and @read_script(line) { return true }
   if format == :markdown and line.is_indented() and @allows_indented_code() { return true }
 
-  marks = line.fence_marks()
-  opens = (marks.starts_with("~~~") and format != :plain)
-    or (marks.starts_with("```") and not line.body[marks.size..].has('`'))
+  opens = line.opens_fence(format)
   if opens {
+    marks = line.fence_marks()
     indent = @start_block(line)
     is_in_component = format == :mdx and indent > 0
     @fence = Fence { marks, indent, quote_depth: line.quote_depth(), is_in_component }
@@ -286,13 +307,22 @@ fn Context.read_script(edit self, line: Line) -> Bool {
 // except in a component.
 fn Context.closes(self, fence: Fence, line: Line) -> Bool {
   margin = if fence.indent < 4 { 0 } else { fence.indent }
-  line.body == line.fence_marks()
-    and line.body.starts_with(fence.marks)
+  line.could_close(fence.marks)
     and @open_containers.indent_of(line.lead) is some(indent)
     and (indent < margin + 4 or fence.is_in_component)
 }
 
 fn Line.fence_marks(self) -> Str { @body[..@body.bytes.skip(0, fence_marks)] }
+
+fn Line.opens_fence(self, format: Format) -> Bool {
+  marks = @fence_marks()
+  (marks.starts_with("~~~") and format != :plain)
+    or (marks.starts_with("```") and not @body[marks.size..].has('`'))
+}
+
+fn Line.could_close(self, marks: Str) -> Bool {
+  @body == @fence_marks() and @body.starts_with(marks)
+}
 
 const fence_marks = ascii_set("`~")
 const rule_marks = ascii_set("-=*_~|:+ \t")

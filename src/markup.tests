@@ -172,6 +172,21 @@ test "an element that's never closed hides nothing" {
   expect read("a <style> b <!-- c") == "/a/b/c"
 }
 
+test "an opener in a sentence hides nothing if its closer is in fenced code" {
+  (opener, closer) = each(("<!--", "-->"), ("<pre>", "</pre>"))
+  gap = each("\n", "\n\n")
+  expect read("a {opener} b{gap}```html\nc {closer}\nd\n```{gap}e") == "/a/b/e"
+}
+
+test "an opener that begins its line hides a fence's marks, whatever comes after" {
+  expect read("{each("", "- ", "<td>")}<!--\n```\n-->\na\n```\nb\n```\nc") == "/a/c"
+}
+
+test "an opener in code, or after a backslash, leaves a fence alone" {
+  opener = each("`<pre>`", "`a\n<pre>`", "    <pre>", "\\<pre>", "<!-- <pre> -->")
+  expect read("{opener}\n\n```\n</pre>\n```\n\nb").ends_with("/b")
+}
+
 test "a sign isn't a tag" { expect read("a < b and c<d\n\ne > f") == "/a,b and c,d/e,f" }
 
 test "the words between two comparisons aren't a tag" {
@@ -182,6 +197,7 @@ test "the words between two comparisons aren't a tag" {
 test "a quotation's mark doesn't close a tag" {
   expect read("> [!TIP] a<b c\n> d") == "/a,b c d"
   expect read("- > [!TIP] a<b c\n  >\n  > d") == "/a,b c/d"
+  expect read("> a<b c=d\n- e\n> f") == "/a,b c,d/e/f"
   expect read("> a <em\n> class=b>c") == "/a c"
   expect read("<p><img\n  alt=a\n>\nb") == "/b"
 }

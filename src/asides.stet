@@ -1,0 +1,79 @@
+// Comments and the elements that hold code. These may run through any number of blocks, and nothing
+// in them is Markdown.
+part of markup
+
+table Aside | opener: Str | closer: Str | is_element: Bool | role: Role {
+  comment   | "<!--"      | "-->"       | false            | :boundary
+  code      | "<code"     | "</code>"   | true             | :opaque
+  pre       | "<pre"      | "</pre>"    | true             | :boundary
+  script    | "<script"   | "</script>" | true             | :boundary
+  style     | "<style"    | "</style>"  | true             | :boundary
+}
+
+fn Aside.opens(self, text: [u8]) -> Bool {
+  starts_with_any_case(text, @opener)
+    and not (@is_element and text.get(@opener.size) is some(next) and tag_name.has(next))
+}
+
+fn starts_with_any_case(text: [u8], start: Str) -> Bool {
+  text.first_items(start.size).equals_no_case_ascii(start)
+}
+
+fn Page.opener_at(self, at: Int) -> Aside? {
+  if @bytes[at] != '<' { return none }
+  Aside.all.first_where(aside => aside.opens(@bytes[at..]))
+}
+
+// If an aside starts here, returns where it ends and how to read it. An opener with no closer of
+// its own hides nothing, or prose that mentions <style> would go unread.
+fn Page.aside_at(self, from: Int) -> (Int, Role)? {
+  aside = try @opener_at(from)
+  if aside.is_element and @tag(from) is none { return none }
+  for at in from + 1..@bytes.size {
+    if aside.opens(@bytes[at..]) { break }
+    if starts_with_any_case(@bytes[at..], aside.closer) {
+      to = at + aside.closer.size
+      return if @is_only_mentioned(from, to) { none } else { (to, aside.role) }
+    }
+  }
+
+  none
+}
+
+// A sentence may mention an opener, and a fenced example have its closer. If that were an aside,
+// the example's closing marks would open a fence.
+fn Page.is_only_mentioned(self, from: Int, to: Int) -> Bool {
+  marks = fence_left_open(@text[from..to], @format) else return false
+  if not @follows_prose(from) { return false }
+
+  var at = to, follows_blank_line = false
+  while at < @bytes.size and @opener_at(at) is none {
+    if @bytes[at - 1] == '\n' {
+      line = Line.of(@text[at..].cut('\n').0, @format)
+      if line.opens_fence(@format) { return line.could_close(marks) and not follows_blank_line }
+      follows_blank_line = line.is_blank()
+    }
+
+    at += 1
+  }
+
+  false
+}
+
+fn fence_left_open(text: Str, format: Format) -> Text? {
+  var open: Text? = none
+  for source in text.split('\n') {
+    line = Line.of(source, format)
+    if open is some(marks) {
+      if line.could_close(marks) { open = none }
+    } else if line.opens_fence(format) {
+      open = copy line.fence_marks()
+    }
+  }
+
+  open
+}
+
+fn Page.follows_prose(self, at: Int) -> Bool {
+  any before in @line_start(at)..at { @roles[before] == :prose and not @bytes[before].is_space() }
+}
