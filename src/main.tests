@@ -357,6 +357,21 @@ test "a sentence starts in a callout's body, and under a bold line" with scenari
   with_files([("a.md", page)], () => { expect run_command("a.md") == CommandResult {} })
 }
 
+test "a capital is excused after a closing brace, and under a picture" with scenarios {
+  page =
+    "![The main screen](a.png)\nWidgets appear here.\n\n* `parts` \{Array} Widgets to show.\n\n"
+      + ":::\{note}\nWidgets work.\n:::\n\n\{% note %}\nWidgets move.\n\{% endnote %}\n\n"
+      + "Add widgets, or remove widgets.\nSort the Widgets.\n"
+  with_files([("a.md", page)], () => {
+    expect run_command("a.md") == found("""
+      Use "widgets" (majority)
+           6  widgets
+           1  Widgets
+                a.md:15:10: Widgets
+      """)
+  })
+}
+
 test "a callout's title and the capitals inside its sentences are checked" with scenarios {
   page = "!!! note \"Whitelist rules\"\n    Widgets rust, so oil the Widgets.\n\n"
     + "Keep the widgets with other widgets.\n"
