@@ -92,3 +92,55 @@ test "each item of a list starts one sentence, whatever marks it" (
     .map(word => word.text)
   expect starts == List<Text>.filled(items.size, "First")
 }
+
+table Item  | text: Str                                | is_picture: Bool {
+  picture   | "![the screen](a.png)"                   | true
+  titled    | "![the screen](a.png \"a (b)\")"         | true
+  by_label  | "![the screen][a]"                       | true
+  brackets  | "![the [main] `x]` screen](a.png)"       | true
+  badge     | "[![a build](a.svg)](https://a.example)" | true
+  word      | "see"                                    | false
+  link      | "[the screen](a.png)"                    | false
+  code      | "`![a](a.png)`"                          | false
+  commented | "<!-- ![a -->see"                        | false
+}
+
+type Items = List<Item> where 1 <= it.size <= 3
+
+test "a capital is excused under a line just when that has only pictures" (
+  items: Items,
+  is_first_line: Bool,
+) {
+  margin = each("", "> ")
+  line_break = "{each("\n", " \r\n")}{margin}"
+  above = if is_first_line and items[0] != :code { "" } else { "oil them{line_break}" }
+  line = items.map(item => item.text).join(" ")
+  starts = sentence_starts("{margin}{above}{line}{line_break}Widgets Like{line_break}Gadgets")
+  expect starts.has("Widgets") == items.all(item => item.is_picture)
+  expect not starts.has("Like") and not starts.has("Gadgets")
+}
+
+table Braces | text: Str           | is_in_prose: Bool {
+  type_name  | "\{Array}"          | true
+  tag        | "\{% note %}"       | true
+  variable   | "\{\{ site.name }}" | true
+  escaped    | "\\\{a\\}"          | true
+  link       | "[\{a}](b)"         | true
+  address    | "/users/\{id}"      | true
+  in_code    | "`\{a}`"            | false
+  in_element | "<code>\{a}</code>" | false
+  in_target  | "[a](\{b})"         | false
+  unclosed   | "\{a"               | false
+}
+
+test "a capital is excused just when it's the first word after a closing brace" (
+  uses: List<(Braces, Bool)>,
+) {
+  gap = each(" ", "\n", ", ", " `a` ", " **")
+  text =
+    uses.map(use => " {use.0.text}{gap}Widgets{if use.1 { "\n" } else { " " }}Gadgets").join("")
+  words = read_words("we like{text}", format: each(Format.all))
+  expect words.filter(word => word.text == "Widgets").map(word => word.starts_sentence)
+    == uses.map(use => use.0.is_in_prose)
+  expect not words.any(word => word.text == "Gadgets" and word.starts_sentence)
+}
