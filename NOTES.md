@@ -1,9 +1,9 @@
 # Notes
 
 ## Open questions about the spec
-- Should `--ignore-case` also let off capitals that go against the glossary, such as "Github" under
-  `prefer: GitHub`? Its ticket doesn't mention the glossary, so rules 1 and 10 stand, and they're
-  still listed in rows of their own. A glossary finding's other rows are merged, as the ticket says.
+- Should a ban on a capital alone, such as `ban: Internet -> internet`, list "Internet" after a
+  closing brace or under a picture? The capital is excused there as a sentence's is, so the use is
+  counted but isn't listed. That puts rule 5 before rule 10.
 
 ## Rules that must always hold
 1. The glossary outranks the majority, however many authors disagree with it.
@@ -87,6 +87,8 @@
   of the next sentence.
 - Bold is `**`, `__`, `<b>` or `<strong>`. A first line isn't all bold if its bold goes on into the
   next line.
+- A closing brace starts a sentence even at the end of an address, but not in code, a tag or a link's
+  target. A line of only pictures may have them in links, but each has to be whole on that line.
 - A capital is also excused in a title-case heading, in a block that's all capitals, and (unless the
   glossary has the word) inside a name such as "Control Panel", which is compared as a whole.
 - A paragraph's first line is a heading if it's in title case and the next begins with a capital,

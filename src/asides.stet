@@ -75,5 +75,5 @@ fn fence_left_open(text: Str, format: Format) -> Text? {
 }
 
 fn Page.follows_prose(self, at: Int) -> Bool {
-  any before in @line_start(at)..at { @roles[before] == :prose and not @bytes[before].is_space() }
+  any before in @line_start(at)..at { @is_visible(before) }
 }

@@ -34,17 +34,40 @@ fn Page.is_escape(self, at: Int) -> Bool {
 }
 
 // This comes after the other inline markup, so that a ** in code isn't taken for bold.
-fn Page.mark_bold_lines(edit self) {
+fn Page.mark_line_ends(edit self) {
   var from = 0
   for line in @text.split_inclusive('\n') {
     break_at = from + line.trim_suffix("\n").trim_suffix("\r").size
     to = from + line.size
-    if @roles[to - 1] == :prose and @is_all_bold(from, break_at) {
+    if @roles[to - 1] == :prose and @has_only_pictures(from, break_at) {
+      @mark(break_at, to, :picture_line_end)
+    } else if @roles[to - 1] == :prose and @is_all_bold(from, break_at) {
       @mark(break_at, to, :bold_line_end)
     }
 
     from = to
   }
+}
+
+fn Page.has_only_pictures(self, from: Int, to: Int) -> Bool {
+  var depth = 0, has_picture = false  // `depth` counts the brackets that are open in a picture.
+  for at in from..to {
+    match (@roles[at], @bytes[at]) {
+      (:picture_start, '[') => {
+        depth += 1
+        has_picture = true
+      }
+      (:invisible, '[') if depth > 0 => depth += 1
+      (:invisible, ']') if depth > 0 => depth -= 1
+      else => if depth == 0 and @is_visible(at) { return false }
+    }
+  }
+
+  has_picture and depth == 0
+}
+
+fn Page.is_visible(self, at: Int) -> Bool {
+  @roles[at] is :prose | :opaque | :dash and not @bytes[at].is_space()
 }
 
 table Bold    | opener: Str | closer: Str {
@@ -61,7 +84,7 @@ fn Page.is_all_bold(self, from: Int, to: Int) -> Bool {
     if Bold.all.first_where(kind => @has_marks(at, kind.opener)) is some(bold) {
       at = @end_of_marks(at + bold.opener.size, to, bold.closer) else return false
       has_bold = true
-    } else if @roles[at] is :prose | :opaque | :dash and not @bytes[at].is_space() {
+    } else if @is_visible(at) {
       return false
     } else {
       at += 1
@@ -100,7 +123,7 @@ fn Page.markup_at(self, at: Int) -> (Int, Role)? {
     }
     ']' => (at + 1 + link_target_size(rest[1..]), :invisible)
     '[' if footnote_size(rest) is some(size) => (at + size, :opaque)
-    '!' if rest.starts_with("![") and footnote_size(rest[1..]) is none => (at + 2, :boundary)
+    '!' if rest.starts_with("![") and footnote_size(rest[1..]) is none => (at + 2, :picture_start)
     '|' => (at + 1, :boundary)
     '_'
       if at > 0
@@ -234,7 +257,10 @@ fn Page.address_end(self, at: Int) -> Int? {
   var end = at
   while not starts_with_edge(@bytes[end..]) { end += 1 }
   while last_mark_size(@bytes[at..end]) is some(mark) { end -= mark }
-  if is_address(@bytes[at..end].trim_start_chars(ascii_set("'_"))) { end } else { none }
+  if not is_address(@bytes[at..end].trim_start_chars(ascii_set("'_"))) { return none }
+
+  // A closing brace is left to excuse the next word's capital.
+  if @bytes[end - 1] == '}' { end - 1 } else { end }
 }
 
 fn starts_with_edge(text: [u8]) -> Bool {

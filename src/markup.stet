@@ -6,16 +6,26 @@ import ./containers
 part asides, inline_markup
 
 // The placeholders are Unicode noncharacters, which are set aside for this kind of use.
-pub const invisible: Char = '\u{fdd0}'      // A phrase reads straight through it.
-pub const opaque: Char = '\u{fdd1}'         // It ends a phrase, but not a sentence.
-pub const boundary: Char = '\u{fdd2}'       // It ends a block, such as a heading or a list item.
-pub const bold_line_end: Char = '\u{fdd3}'  // It's invisible, and ends a line that's all bold.
+pub const invisible: Char = '\u{fdd0}'         // A phrase reads straight through it.
+pub const opaque: Char = '\u{fdd1}'            // It ends a phrase, but not a sentence.
+pub const boundary: Char = '\u{fdd2}'          // It ends a block, such as a heading or a list item.
+pub const bold_line_end: Char = '\u{fdd3}'     // It's invisible, and ends a line that's all bold.
+pub const picture_line_end: Char = '\u{fdd4}'  // It's invisible, and ends a line of only pictures.
 
 // MDX is Markdown with no indented code. Plain text has none either, and there a line of tildes is
 // an underline and not a fence.
 pub type Format = markdown | mdx | plain
 
-type Role = prose | space | dash | invisible | opaque | boundary | bold_line_end
+type Role =
+  | prose
+  | space
+  | dash
+  | invisible
+  | opaque
+  | boundary
+  | picture_start
+  | bold_line_end
+  | picture_line_end
 
 // There's a role for each byte of the text.
 type Page { text: Str, bytes: [u8], format: Format, roles: List<Role> }
@@ -23,7 +33,7 @@ type Page { text: Str, bytes: [u8], format: Format, roles: List<Role> }
 pub fn mask(text: Str, format: Format) -> Text {
   var page = Page { text, bytes: text.bytes, format, roles: List.filled(text.size, Role.prose) }
   page.mark_blocks()
-  page.mark_bold_lines()
+  page.mark_line_ends()
 
   var masked = "", at = 0
   for c in text.chars {
@@ -33,8 +43,9 @@ pub fn mask(text: Str, format: Format) -> Text {
       :dash => '—'
       :invisible => invisible
       :opaque => opaque
-      :boundary => boundary
+      :boundary | :picture_start => boundary
       :bold_line_end => bold_line_end
+      :picture_line_end => picture_line_end
     })
 
     if c == '\n' and page.roles[at] != :prose { masked.push('\n') }

@@ -161,6 +161,11 @@ test "cells, pictures and HTML blocks start sentences" {
     == "/a b/c/d/e/h/k"
 }
 
+test "a phrase runs on from a line of pictures" {
+  words = prose.read_words("![a sign](b.png)\nin")
+  expect words[2].starts_sentence and words[2].joint == :space
+}
+
 test "a code element is skipped, however its tags are capitalized" {
   name = each("code", "pre", "script", "style")
   opener = each(name, name.upper_ascii())

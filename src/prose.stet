@@ -48,7 +48,7 @@ type Reader {
   words: List<Word> = [],
   gap: Text? = none,
   block_start: Size = 0,
-  follows_bold_first_line: Bool = false,
+  is_sentence_next: Bool = false,
 }
 
 pub fn read_words(text: Str, document: Int = 0, format: Format = :markdown) -> List<Word> {
@@ -75,16 +75,16 @@ fn Reader.read_line(edit self, chars: [Char], document: Int, line: Int) {
   }
 
   @add_to_gap('\n')
-  if chars.last() == markup.bold_line_end and @words.get(@block_start)?.place.line == line {
-    @follows_bold_first_line = true
-  }
+  is_bold_first_line =
+    chars.last() == markup.bold_line_end and @words.get(@block_start)?.place.line == line
+  if is_bold_first_line or chars.last() == markup.picture_line_end { @is_sentence_next = true }
 }
 
 fn Reader.add_to_gap(edit self, c: Char) {
   if c == markup.boundary { return @end_block() }
   edit gap = @gap else return
   match c {
-    _ if c == markup.invisible or c == markup.bold_line_end => {}
+    _ if c == markup.invisible or c == markup.bold_line_end or c == markup.picture_line_end => {}
     '\n' if gap.ends_with("\\") => {
       // Markdown has two ways to write a hard break, and a gap has just this one.
       _ = gap.pop()
@@ -100,7 +100,7 @@ fn Reader.add_word(edit self, take text: Text, place: Place) {
   var word = Word { text, place, joint: :stop, starts_sentence: true }
   if @gap is some(gap) and @words.last() is some(previous) {
     word.joint = joint_of(gap)
-    word.starts_sentence = @follows_bold_first_line
+    word.starts_sentence = @is_sentence_next
       or opens_sentence(gap)
       or (previous.starts_sentence and is_label(previous.text, gap))
       or (gap.starts_with(")") and @follows_item_letter())
@@ -114,7 +114,7 @@ fn Reader.add_word(edit self, take text: Text, place: Place) {
 
   @words.push(word)
   @gap = ""
-  @follows_bold_first_line = false
+  @is_sentence_next = false
 }
 
 // The last word begins its line, and could mark a list's item, as "b" or "iv" could.
@@ -194,6 +194,7 @@ fn opens_sentence(gap: Str) -> Bool {
   is_dash
     or is_hard_break
     or ends_with_bullet(gap)
+    or gap.has('}')
     or gap.chars.any(c => c is '.' | '!' | '?' | ':' | '…' | '—' | '–' | '•' | '¿' | '¡')
     or gap.chars.any(c => c is '。' | '！' | '？' | '：')
     or ["\"", "'", "“", "‘", "„", "‚", "«", "« ", "‹", "("].any(opener => gap.ends_with(opener))
