@@ -534,6 +534,21 @@ test "a rule covers its phrase with an ending" with scenarios {
   })
 }
 
+test "a ban finds a longer word in -eed" with scenarios {
+  page = "Delivery is guaranteed.\nMemory is freed. Read the feed.\n"
+  with_files([("glossary.txt", "ban: guarantee, free, fee\n"), ("a.md", page)], () => {
+    expect run_command("-g glossary.txt a.md") == found("""
+      Banned by the glossary
+           1  guarantee
+                a.md:1:13: guaranteed
+
+      Banned by the glossary
+           1  free
+                a.md:2:11: freed
+      """)
+  })
+}
+
 table Piece   | text: Str {
   sign        | "sign"
   word_in     | "in"
