@@ -1,5 +1,8 @@
 // Checks when a word with an ending is a use of the term that it would be without one.
 import unicode
+import ./documents { Document }
+import ./glossary { Glossary }
+import ./main
 import ./manuals { capitalized }
 import ./summaries
 
@@ -15,6 +18,7 @@ table Verb | bare: Str | inflected: Str       | is_short: Bool {
   cache    | "cache"   | "cached caching"     | true
   e_mail   | "e-mail"  | "e-mailed e-mailing" | true
   eclat    | "éclat"   | "éclated"            | true
+  agree    | "agree"   | "agreed agreeing"    | true
   search   | "search"  | "searched searching" | false
 }
 
@@ -74,6 +78,7 @@ const paradigms = [
   "bug,bugs,bug's,bugged,bugging",
   "sync,syncs,synced,syncing",
   "type,types,typed,typing",
+  "free,frees,freed,freeing",
   "try,tries,tried,trying",
   "bus,buses,bused",
   "buzz,buzzes",
@@ -131,6 +136,22 @@ test "a ban covers any acronym with a small ending" (
   acronym = ([first, second] + rest).map(letter => letter.name.upper_ascii()).join("")
   use = "{acronym}{each("'s", "ed", "ing")}"
   expect listed("We like {use}.", "ban: {acronym}") == [use]
+}
+
+test "a word in -eed loses its d just if it has five letters, whatever word comes before it" (
+  letters: List<Letter>,
+  case: Case,
+) {
+  base = "{each("f", "é")}{letters.first_items(3).map(letter => letter.name).join("")}ee"
+  phrase = "{each("", "data ", "data-")}{base}"
+  use = case.of("{phrase}d")
+  loses_d = base.char_count() >= 4
+  expect listed("We like {use}.", "ban: {phrase}").has(use) == loses_d
+
+  // Long forms are compared by the same rule.
+  short = unicode.upper("d{base.first_chars(1)}")
+  page = "We like data {base} ({short}), and data {base}d ({short})."
+  expect main.check([Document { name: "a.md", text: page }], Glossary.empty()).is_empty() == loses_d
 }
 
 test "a rule covers its word with an ending in capitals too, unless that looks like an acronym" {
