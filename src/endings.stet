@@ -52,11 +52,19 @@ pub fn Ending.added_to(self, base: Str) -> Text {
 
 pub fn Ending.makes_verb(self) -> Bool { @suffix is "ed" | "ied" | "ing" }
 
+// A shorter word that ends in "eed" has no ending.
+pub const fewest_letters_in_eed = 5
+
 const vowels = ascii_set("aeiouy")
 
 fn Ending.can_follow(self, stem: Str) -> Bool {
-  // This keeps "thing" from "the", and "seed" from "see".
-  is_verb = stem.bytes.find_in(vowels) is not none and not (@suffix == "ed" and stem.ends_with("e"))
+  // "freed" is "free" with an ending, but "feed" isn't "fee".
+  if @suffix == "ed" and stem.ends_with("e") {
+    return self == :ed_for_e and stem.char_count() + @suffix.size >= fewest_letters_in_eed
+  }
+
+  // This keeps "thing" from "the".
+  is_verb = stem.bytes.find_in(vowels) is not none
   match self {
     :possessive | :ies | :ied => true
     :s => not stem.ends_with("s") and not stem.ends_with("'")

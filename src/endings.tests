@@ -8,6 +8,7 @@ test "each ending comes off, and goes back on" {
     ("retries", "retry"),
     ("retried", "retry"),
     ("cached", "cache"),
+    ("freed", "free"),
     ("emailed", "email"),
     ("blogged", "blog"),
     ("caching", "cache"),
@@ -24,4 +25,5 @@ test "each ending comes off, and goes back on" {
 test "letters that only look like an ending stay on" {
   expect bases(each("", "s", "as", "class", "thing", "seed", "red", "é")) == []
   expect not bases("notes").has("not")
+  expect bases("freed") == ["free"]
 }
