@@ -515,6 +515,20 @@ test "a ban in small letters finds a capital S, and one in capitals doesn't" wit
   })
 }
 
+test "a ban that ends in an acronym passes a longer acronym" with scenarios {
+  rules = "ban: plain HTTP\nprefer: HTTP, HTTPS\n"
+  with_files(
+    [("glossary.txt", rules), ("a.md", "Use plain HTTPS, and never plain HTTP.\n")],
+    () => {
+      expect run_command("-g glossary.txt a.md") == found("""
+        Banned by the glossary
+             1  plain HTTP
+                  a.md:1:28: plain HTTP
+        """)
+    },
+  )
+}
+
 test "a rule covers its phrase with an ending" with scenarios {
   page = "# EMAILS\n\nIt synced, and then crashes.\n"
   with_files([("g.txt", "ban: sync, crash\nprefer: e-mail\n"), ("a.md", page)], () => {

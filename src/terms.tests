@@ -58,7 +58,7 @@ test "an acronym keeps its S" {
 }
 
 test "an acronym keeps its S at the end of a phrase, but a shouted phrase doesn't" {
-  rules = each("ban: PLAIN HTTP", "prefer: plain HTTP")
+  rules = each("ban: PLAIN HTTP", "ban: plain HTTP", "prefer: plain HTTP")
   expect groups("use plain{each(" ", "-")}HTTPS", rules) == []
   expect groups("the WHITE LISTS, WHITE-LISTS or whitelists", "ban: whitelist")
     == ["WHITE LIST 1, WHITE-LIST 1, whitelist 1"]
@@ -76,9 +76,9 @@ test "a banned phrase is found however it's written, and counted with its replac
   expect groups("many BUGS, bugs, debug", "ban: bug") == ["BUG 1, bug 1"]
 }
 
-test "a ban with any small letter finds an acronym's S, unless the glossary has that acronym" {
+test "a ban whose last word has a small letter finds an acronym's S, unless the glossary has that acronym" {
   expect groups("use HTTPS", "ban: http") == ["HTTP 1"]
-  expect groups("use plain HTTPS", "ban: plain HTTP") == ["plain HTTP 1"]
+  expect groups("see open BUGS", "ban: open bug") == ["open BUG 1"]
   rules =
     each("ban: http -> HTTPS", "ban: http\nprefer: HTTPS", "ban: http\nabbreviation: HTTPS = a")
   expect groups("use HTTPS", rules) == []
