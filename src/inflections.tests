@@ -106,12 +106,13 @@ test "a rule covers its phrase with each simple ending" {
   expect listed("We like {use}.", rules) == [use]
 }
 
-test "a ban that has a small letter finds each form, whichever of its letters are capitals" (
+test "a ban whose last word has a small letter finds each form, whatever its capitals" (
   is_capital: [Bool; 12],
   is_shouted: Bool,
 ) {
   forms = each(paradigms).split(',').list()
-  banned = each(copy forms[0], capitalized(forms[0]))
+  small = forms[0].lower_ascii()
+  banned = each(copy small, capitalized(small))
   rules = each(
     "ban: {banned}",
     "ban: {banned.upper_ascii()} -> other\nban: {banned} -> other",
@@ -124,6 +125,24 @@ test "a ban that has a small letter finds each form, whichever of its letters ar
   }
 
   expect listed("{if is_shouted { "#" } else { "We like" }} {use}", rules) == [use]
+}
+
+test "a short word only loses a capital S to a ban that has a small letter in its last word" (
+  bans: List<(Case, Case)>,
+  first_case: Case,
+) {
+  (first, last) = each(("plain", "http"), ("open", "bug"), ("plan", "b"))
+  joint = each(" ", "-")
+  lines = bans.first_items(2).map(((a, b)) => (a.of(first), b.of(last)))
+  use = "{first_case.of(first)}{joint}{last.upper_ascii()}S"
+
+  // A ban that's all capitals can't show an acronym, so it finds a shouted phrase's plural.
+  is_found = lines.any(((a, b)) => {
+    b != b.upper_ascii() or (a == a.upper_ascii() and first_case == :capitals and b.size > 1)
+  })
+
+  rules = lines.map(((a, b)) => "ban: {a}{joint}{b}\n").join("")
+  expect listed("We like {use}.", rules).has(use) == is_found
 }
 
 type Letter = c | d | e | p | s
