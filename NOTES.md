@@ -67,8 +67,8 @@
   "whitelist", and "web service (WS)" differs from the glossary's "web services".
 - The S of a short acronym, such as HTTPS, isn't an ending. A word like that is an acronym unless it
   ends a phrase that's all capitals, as in "WHITE LISTS".
-- A ban with a small letter anywhere in its phrase takes that S off too. So one on "plain HTTP"
-  finds "plain HTTPS", unless the glossary has that whole phrase.
+- A ban whose only small letters come before its last word never takes that S off. So one on "plain
+  HTTP" passes "PLAIN HTTPS", though one on "PLAIN HTTP" finds it.
 - If a term has five letters or fewer, and the documents and the glossary only write its bare form
   in capitals, a word loses -ed or -ing to become it only if it has those capitals too, or if some
   spelling of the term is banned. So "added" isn't a use of "AD". A digit counts as a letter.
@@ -76,7 +76,7 @@
   as in "SSHed".
 - A common word only loses an ending to become another: "does" is a use of "do", but "has" isn't
   one of "HA". A single letter only loses 's, or an s if it's a capital, as in "plan Bs". It
-  only loses a capital S to a ban that has a small letter.
+  only loses a capital S to a ban that has it as a small letter.
 
 **Capitals**
 - A colon, a dash, an opening quote or bracket, a list item and a table cell each start a sentence.

@@ -6,8 +6,9 @@ import ./prose { Word }
 // `replace` holds the key of the preferred phrase to use instead.
 pub type Rule = prefer(List<Text>) | replace(Text) | ban
 
-// A phrase is banned in capitals unless some ban on it has a small letter.
-pub type Ban = in_capitals | with_small_letter
+// How a ban is written: "plain HTTP", "WHITE LIST" or "open bug". Each kind takes a capital S off
+// more phrases than the one before, so the later one stands if a phrase is banned twice.
+pub type Ban = ends_in_acronym | in_capitals | ends_in_small_word
 
 // There's one rule for each key, so it covers all the ways to write that phrase.
 pub type Glossary {
@@ -52,9 +53,7 @@ pub fn Glossary.is_in_capitals(self, key: Str) -> Bool {
     and not prose.has_lower_case(phrase.spelling)
 }
 
-pub fn Glossary.has_small_letters(self, key: Str) -> Bool {
-  @in_small_letters.has(key) or @bans.get(key) == :with_small_letter
-}
+pub fn Glossary.has_small_letters(self, key: Str) -> Bool { @in_small_letters.has(key) }
 
 pub fn Glossary.prefers_or_bans(self, spelling: Str) -> Bool { @named.has(spelling) }
 
@@ -186,8 +185,9 @@ fn Glossary.abbreviate(edit self, short: Phrase, long: Phrase) {
 }
 
 fn Glossary.ban(edit self, phrase: Phrase, replacement: Phrase?) {
-  edit ban = @bans.get_or_insert(phrase.key, :in_capitals)
-  if prose.has_lower_case(phrase.spelling) { ban = :with_small_letter }
+  kind = kind_of_ban(phrase.spelling)
+  edit ban = @bans.get_or_insert(phrase.key, kind)
+  if Int(kind) > Int(ban) { ban = kind }
 
   rule: Rule = if replacement is some(better) { :replace(better.key) } else { :ban }
   match @rules.get(phrase.key) {
@@ -201,6 +201,12 @@ fn Glossary.ban(edit self, phrase: Phrase, replacement: Phrase?) {
     }
     some(earlier) => if earlier != rule { fail @conflict(phrase) }
   }
+}
+
+fn kind_of_ban(spelling: Str) -> Ban {
+  if not prose.has_lower_case(spelling) { return :in_capitals }
+  words = spelling.split_in(ascii_set(" -/"))
+  if prose.has_lower_case(words[words.size - 1]) { :ends_in_small_word } else { :ends_in_acronym }
 }
 
 fn Glossary.add(edit self, phrase: Phrase, rule: Rule) {

@@ -523,8 +523,7 @@ fn Lexicon.term_spelled(self, cursor: Cursor, phrase: [Word]) -> (Size, Ending?)
     term = @index.number_after(cursor, base) else continue
     if @terms[term].is_guess { continue }
 
-    // A ban on "bug" finds "BUGS", but one on HTTP passes HTTPS.
-    if ends_in_acronym(phrase) and @terms[term].ban != :with_small_letter { continue }
+    if @terms[term].leaves_capital_s(phrase) { continue }
 
     // "added" isn't a use of AD, though "SSHed" is one of SSH.
     if ending.makes_verb()
@@ -542,6 +541,15 @@ fn Lexicon.term_spelled(self, cursor: Cursor, phrase: [Word]) -> (Size, Ending?)
 // A ban is left out, since it has to find its phrase whatever the capitals are.
 fn Term.is_short_in_capitals(self, letters: Int) -> Bool {
   letters <= 5 and not @has_small_letters and @ban is none
+}
+
+// A ban on "bug" finds "BUGS". One on "plain HTTP" passes "plain HTTPS", even if that's shouted.
+fn Term.leaves_capital_s(self, phrase: [Word]) -> Bool {
+  match @ban {
+    some(:ends_in_small_word) => false
+    some(:ends_in_acronym) => endings.is_acronym_in_s(phrase[phrase.size - 1].text)
+    some(:in_capitals) | none => ends_in_acronym(phrase)
+  }
 }
 
 // "plain HTTPS" ends in an acronym, but "WHITE LISTS" is just shouted. A word of two letters is
