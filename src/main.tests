@@ -406,6 +406,17 @@ test "a banned word is found in an MDX component, but not in imports or fenced c
   )
 }
 
+test "an MDX comment isn't prose" with scenarios {
+  page = "\{/* Edit the\nwhitelist. */}\n\nSave the \{/* whitelist */} whitelist.\n"
+  with_files([("glossary.txt", "ban: whitelist\n"), ("a.mdx", page)], () => {
+    expect run_command("-g glossary.txt a.mdx") == found("""
+      Banned by the glossary
+           1  whitelist
+                a.mdx:4:28: whitelist
+      """)
+  })
+}
+
 test "a banned word is found in a tab, but not in TOML front matter or code" with scenarios {
   page = "+++\nslug = \"whitelist\"\n+++\n\n"
     + "=== \"Linux\"\n\n    Edit the whitelist.\n\n    ```\n    whitelist add\n    ```\n\n"
