@@ -84,3 +84,40 @@ test "nothing in a comment or a code element changes how the text after it is re
     == samples.sum(sample => sample.text(is_empty: true).count("prose"))
   expect not full.any(word => word.0 == "hidden")
 }
+
+// What may touch a comment on either side.
+table Neighbor | text: Str {
+  word         | "prose"
+  capital      | "Prose"
+  address      | "https://a.example/b"
+  space        | " "
+  stop         | "."
+  line_break   | "\n"
+  paragraph    | "\n\n"
+  item         | "\n- "
+  bold         | "**"
+  code         | "`\{/*`"
+  fence        | "\n\n```\n\{/*\n```\n"
+}
+
+test "an MDX comment is read just as an HTML comment is" (
+  comments: List<(List<Neighbor>, List<Inner>)>,
+) {
+  [mdx, html] = [("\{/*", "*/}"), ("<!--", "-->")].map(((opener, closer)) => {
+    var page = ""
+    for (neighbors, lines) in comments {
+      page.add(neighbors.map(neighbor => neighbor.text).join(""))
+      page.add("{opener}{lines.map(line => line.text).join("\n")}{closer}")
+    }
+
+    prose.read_words(page, format: :mdx).map(word => (word.text, word.joint, word.starts_sentence))
+  }) else panic("two pages")
+
+  expect mdx == html
+}
+
+test "an MDX comment is prose in other files, and so is one that's never closed" {
+  (page, format) =
+    each(("\{/* a */} b", Format.markdown), ("\{/* a */} b", :plain), ("\{/* a\n\nb", :mdx))
+  expect prose.read_words(page, format: format).map(word => word.text) == ["a", "b"]
+}
