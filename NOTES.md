@@ -189,6 +189,7 @@
   new fence.
 - An MDX import or export has to begin its line, and not go on from the line before, as it would
   from a paragraph, a tag or a callout's title. Otherwise it's prose.
+- An MDX comment has no space between its braces and its `/*` or `*/`.
 - In a .mdx file, an indented fence closes at marks with any indent. If it's left open, it ends at a
   closing tag, so long as that's its first line that's less indented.
 - Indented lines are code only in .md and .markdown files, and `~~~` fences only in those and .mdx

@@ -2,12 +2,13 @@
 // in them is Markdown.
 part of markup
 
-table Aside | opener: Str | closer: Str | is_element: Bool | role: Role {
-  comment   | "<!--"      | "-->"       | false            | :boundary
-  code      | "<code"     | "</code>"   | true             | :opaque
-  pre       | "<pre"      | "</pre>"    | true             | :boundary
-  script    | "<script"   | "</script>" | true             | :boundary
-  style     | "<style"    | "</style>"  | true             | :boundary
+table Aside   | opener: Str | closer: Str | is_element: Bool | role: Role {
+  comment     | "<!--"      | "-->"       | false            | :boundary
+  mdx_comment | "\{/*"      | "*/}"       | false            | :boundary
+  code        | "<code"     | "</code>"   | true             | :opaque
+  pre         | "<pre"      | "</pre>"    | true             | :boundary
+  script      | "<script"   | "</script>" | true             | :boundary
+  style       | "<style"    | "</style>"  | true             | :boundary
 }
 
 fn Aside.opens(self, text: [u8]) -> Bool {
@@ -20,7 +21,8 @@ fn starts_with_any_case(text: [u8], start: Str) -> Bool {
 }
 
 fn Page.opener_at(self, at: Int) -> Aside? {
-  if @bytes[at] != '<' { return none }
+  could_open = @bytes[at] == '<' or (@bytes[at] == '{' and @format == :mdx)
+  if not could_open { return none }
   Aside.all.first_where(aside => aside.opens(@bytes[at..]))
 }
 

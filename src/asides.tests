@@ -107,7 +107,9 @@ test "an MDX comment is read just as an HTML comment is" (
     var page = ""
     for (neighbors, lines) in comments {
       page.add(neighbors.map(neighbor => neighbor.text).join(""))
-      page.add("{opener}{lines.map(line => line.text).join("\n")}{closer}")
+
+      // Without the space, a quotation's mark would make "<!-->", which is a whole comment.
+      page.add("{opener} {lines.map(line => line.text).join("\n")}{closer}")
     }
 
     prose.read_words(page, format: :mdx).map(word => (word.text, word.joint, word.starts_sentence))

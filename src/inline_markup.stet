@@ -253,14 +253,18 @@ const trailing_punctuation = ascii_set(".,;:!?'_~")
 
 // URLs, e-mail addresses, paths and options are spelled for a machine, whatever the house style is.
 fn Page.address_end(self, at: Int) -> Int? {
-  if not ends_with_edge(@bytes[..at]) { return none }
+  if not ends_with_edge(@bytes[..at]) and not @follows_mdx_comment(at) { return none }
   var end = at
-  while not starts_with_edge(@bytes[end..]) { end += 1 }
+  while not starts_with_edge(@bytes[end..]) and @opener_at(end) is none { end += 1 }
   while last_mark_size(@bytes[at..end]) is some(mark) { end -= mark }
   if not is_address(@bytes[at..end].trim_start_chars(ascii_set("'_"))) { return none }
 
   // A closing brace is left to excuse the next word's capital.
   if @bytes[end - 1] == '}' { end - 1 } else { end }
+}
+
+fn Page.follows_mdx_comment(self, at: Int) -> Bool {
+  @bytes[at - 1] == '}' and @roles[at - 1] == :boundary
 }
 
 fn starts_with_edge(text: [u8]) -> Bool {
