@@ -115,6 +115,14 @@ test "the glossary can allow two spellings, or a word that looks like a plural" 
   expect groups("use HTTP or HTTPS", "ban: HTTP -> HTTPS") == ["HTTPS 1, HTTP 1"]
 }
 
+test "README.md's lines keep Windows from window, and news from new" {
+  page = "use Windows, Windows, a window, two windows, the News page, new news"
+  expect groups(page) == ["Window 2, window 2", "new 2, New 1"]
+  rules = "prefer: Windows, windows\nprefer: news, News"
+  expect groups(page, rules) == []
+  expect groups(page, "{rules}\nban: new") == ["new 1"]
+}
+
 test "a title's capitals make no variants, but its hyphens do" {
   expect groups("# Using the Sign-In Page\n\nSIGN-IN PAGE\n\nOpen the sign-in page.") == []
   expect groups("# Sign In\n\nA sign-in is a sign-in.") == ["sign-in 2, sign in 1"]
