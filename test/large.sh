@@ -43,3 +43,26 @@ test "$code" = 1
   seq 200000 | sed 's|.*|          manual/capitals.md:&:43: Sign In|'
 } > expected
 diff expected out
+
+# One paragraph of 6 MB, with a long form before each of its comments, and a fence's marks in each.
+echo 'ban: master' > rules
+awk 'BEGIN {
+  for (line = 0; line < 150000; line++) print "Use the master node (MN). <!--\n```\n-->"
+  print "Use the main node (MN)."
+}' > comments.md
+
+code=0
+"$PROGRAM" -g rules comments.md > out || code=$?
+test "$code" = 1
+
+{
+  echo 'Banned by the glossary'
+  echo '150000  master'
+  seq 1 3 450000 | sed 's|.*|          comments.md:&:9: master|'
+  echo
+  echo 'MN is spelled out inconsistently. Use "main node" (glossary)'
+  echo '     1  main node'
+  echo '150000  master node'
+  seq 1 3 450000 | sed 's|.*|          comments.md:&:9: master node|'
+} > expected
+diff expected out
