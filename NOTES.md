@@ -4,6 +4,8 @@
 - Should a ban on a capital alone, such as `ban: Internet -> internet`, list "Internet" after a
   closing brace or under a picture? The capital is excused there as a sentence's is, so the use is
   counted but isn't listed. That puts rule 5 before rule 10.
+- Should `ban: PLAIN HTTP` pass a shouted "PLAIN HTTPS", as `ban: plain HTTP` does? It's still
+  listed, since it can't be told from "WHITE LISTS" under `ban: WHITE LIST`, which rule 10 keeps.
 
 ## Rules that must always hold
 1. The glossary outranks the majority, however many authors disagree with it.
@@ -87,8 +89,8 @@
   of the next sentence.
 - Bold is `**`, `__`, `<b>` or `<strong>`. A first line isn't all bold if its bold goes on into the
   next line.
-- A closing brace starts a sentence even at the end of an address, but not in code, a tag or a link's
-  target. A line of only pictures may have them in links, but each has to be whole on that line.
+- A closing brace starts a sentence even at the end of an address, but not in code, a tag or a
+  link's target. A line of only pictures may have them in links, but each has to be whole on it.
 - A capital is also excused in a title-case heading, in a block that's all capitals, and (unless the
   glossary has the word) inside a name such as "Control Panel", which is compared as a whole.
 - A paragraph's first line is a heading if it's in title case and the next begins with a capital,
