@@ -141,10 +141,12 @@ fn merged(rivals: [Candidate], shown: Shown, uses: [Occurrence]) -> List<Candida
       any seen in rivals[..at] { seen.spelling == kept.spelling }
     }
 
+    // No spelling is kept twice, unless it was there twice.
     invariant every first: Size {
       if are_distinct_from(first, rivals) { are_distinct_from(first, left) }
     }
 
+    // Each rival that stands for itself is kept.
     invariant every seen in rivals[..at] {
       if stays(seen.spelling, shown) { is_among(seen.spelling, left) }
     }
