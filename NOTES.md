@@ -69,8 +69,9 @@
   "whitelist", and "web service (WS)" differs from the glossary's "web services".
 - The S of a short acronym, such as HTTPS, isn't an ending. A word like that is an acronym unless it
   ends a phrase that's all capitals, as in "WHITE LISTS".
-- A ban whose only small letters come before its last word never takes that S off. So one on "plain
-  HTTP" passes "PLAIN HTTPS", though one on "PLAIN HTTP" finds it.
+- A ban whose only small letters come before its last word leaves that S on there too, unless
+  it's a possessive's. So `ban: plain HTTP` passes "PLAIN HTTPS", but `ban: plan B` finds
+  "PLAN B'S".
 - If a term has five letters or fewer, and the documents and the glossary only write its bare form
   in capitals, a word loses -ed or -ing to become it only if it has those capitals too, or if some
   spelling of the term is banned. So "added" isn't a use of "AD". A digit counts as a letter.

@@ -543,12 +543,14 @@ fn Term.is_short_in_capitals(self, letters: Int) -> Bool {
   letters <= 5 and not @has_small_letters and @ban is none
 }
 
-// A ban on "bug" finds "BUGS". One on "plain HTTP" passes "plain HTTPS", even if that's shouted.
+// A ban on "bug" finds "BUGS". One on "plain HTTP" passes "plain HTTPS", even if that's shouted,
+// but one on "vitamin D" finds "VITAMIN D'S".
 fn Term.leaves_capital_s(self, phrase: [Word]) -> Bool {
+  last = phrase[phrase.size - 1].text
   match @ban {
     some(:ends_in_small_word) => false
-    some(:ends_in_acronym) => endings.is_acronym_in_s(phrase[phrase.size - 1].text)
-    some(:in_capitals) | none => ends_in_acronym(phrase)
+    some(:ends_in_acronym) if not last.ends_with("'S") => endings.is_acronym_in_s(last)
+    else => ends_in_acronym(phrase)
   }
 }
 

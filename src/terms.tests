@@ -86,6 +86,7 @@ test "a ban whose last word has a small letter finds an acronym's S, unless the 
 
 test "a banned phrase that ends in one letter is found with an ending" {
   expect groups("take plan B's route, or two plan Bs", "ban: plan B") == ["plan B 2"]
+  expect groups("PLAN B'S ROUTE", "ban: plan B") == ["PLAN B 1"]
   expect groups("TWO PLAN BS", each("ban: PLAN B", "prefer: plan-B")) == []
   expect groups(each("we plan as we go", "We Plan As We Go"), "ban: plan A") == []
 }
