@@ -90,16 +90,20 @@ fn Page.mark_blocks(edit self) {
   var from = front_matter_size(@text, @format), context = Context {}
   @mark(0, from, :boundary)
 
-  var inline_end = from
+  var inline_end = from, has_opener = false
   while from < @text.size {
     to = @line_end(from)
-    var next = context
-    ends_block = @mark_line(from, to, edit next)
+
+    // Most blocks have no opener, and needn't pay for a copy at each line.
+    before: Context? = if has_opener { copy context } else { none }
+    ends_block = @mark_line(from, to, edit context)
     if ends_block and @mark_inline(edit inline_end, from) == :in_aside {
+      context = before else panic("an aside has an opener")
       from = @line_end(inline_end)
       @mark(inline_end, from, :prose)
     } else {
-      context = next
+      if ends_block { has_opener = false }
+      has_opener = has_opener or any at in from..to { @opener_at(at) is not none }
       from = to
     }
   }
