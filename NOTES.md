@@ -1,14 +1,8 @@
 # Notes
 
-## Open questions about the spec
-- Should a ban on a capital alone, such as `ban: Internet -> internet`, list "Internet" after a
-  closing brace or under a picture? The capital is excused there as a sentence's is, so the use is
-  counted but isn't listed. That puts rule 5 before rule 10.
-- Should `ban: PLAIN HTTP` pass a shouted "PLAIN HTTPS", as `ban: plain HTTP` does? It's still
-  listed, since it can't be told from "WHITE LISTS" under `ban: WHITE LIST`, which rule 10 keeps.
-
 ## Rules that must always hold
-1. The glossary outranks the majority, however many authors disagree with it.
+1. The glossary outranks the majority, however many authors disagree with it. No advice about a term
+   or a long form goes against it.
 2. A tie names no winner, and a winner has more uses than any other spelling.
 3. The longest matching phrase wins, and a line break inside it changes nothing.
 4. Each occurrence is counted once.
@@ -16,21 +10,18 @@
 6. Every minority use is listed, at the place where it's written, unless a baseline accepts it.
 7. An abbreviation is reported if it's used before it's spelled out, or is spelled out in two ways,
    unless a baseline accepts those uses.
-8. A sentence in a tab, a callout or an MDX component gets the same findings as it would in a
+8. A glossary rule finds its phrase with any spacing, common words or not.
+9. A sentence in a tab, a callout or an MDX component gets the same findings as it would in a
    paragraph of its own, at the place where it's written. Fenced code there is still skipped.
-9. A glossary rule finds its phrase with any spacing, common words or not.
-10. Whatever a ban found in prose before a change, it still finds.
-11. A baseline never hides more uses of a kind and text in a file than it accepts, and pruning never
-    makes it accept more.
-12. A baseline never changes a count or a piece of advice.
-13. Straight after `--accept`, the same check passes, whatever the files are called.
-14. A baseline is written whole or not at all, and no other file changes.
-15. With `--ignore-case`, spellings that differ only in capitals are one spelling for rules 2 and 6.
-    Those that compete without it, and differ in spacing or hyphens, still compete.
-16. `--ignore-case` never changes which words make up a use, a finding about an abbreviation, or
-    which uses are listed under the glossary's advice. Without it, capitals count.
-17. No advice about a term or a long form goes against the glossary.
-18. Nothing inside code or a comment changes how the text after its end is read.
+10. Nothing inside code or a comment changes how the text after its end is read.
+11. A baseline never changes a count or a piece of advice, or hides more uses of a kind and text in
+    a file than it accepts. Pruning never makes it accept more.
+12. Straight after `--accept`, the same check passes, whatever the files are called.
+13. A baseline is written whole or not at all, and no other file changes.
+14. With `--ignore-case`, and only with it, spellings that differ only in capitals are one spelling
+    for rules 2 and 6. Rivals that differ in spacing or hyphens still compete. The option never
+    changes which words make up a use, a finding about an abbreviation, or which uses are listed
+    under the glossary's advice.
 
 ## Other rules that a user would notice
 **Groups**
@@ -72,6 +63,8 @@
 - A ban whose only small letters come before its last word leaves that S on there too, unless
   it's a possessive's. So `ban: plain HTTP` passes "PLAIN HTTPS", but `ban: plan B` finds
   "PLAN B'S".
+- `ban: PLAIN HTTP` lists a shouted "PLAIN HTTPS", which can't be told from "WHITE LISTS" under
+  `ban: WHITE LIST`.
 - If a term has five letters or fewer, and the documents and the glossary only write its bare form
   in capitals, a word loses -ed or -ing to become it only if it has those capitals too, or if some
   spelling of the term is banned. So "added" isn't a use of "AD". A digit counts as a letter.
@@ -92,6 +85,8 @@
   next line.
 - A closing brace starts a sentence even at the end of an address, but not in code, a tag or a
   link's target. A line of only pictures may have them in links, but each has to be whole on it.
+- A ban on a capital alone, such as `ban: Internet -> internet`, lets it off after a closing brace
+  or under a picture, as it does at any sentence's start. The use is counted, but isn't listed.
 - A capital is also excused in a title-case heading, in a block that's all capitals, and (unless the
   glossary has the word) inside a name such as "Control Panel", which is compared as a whole.
 - A paragraph's first line is a heading if it's in title case and the next begins with a capital,
@@ -175,7 +170,7 @@
   if there's no closer before the next such opener.
 - Nor does an opener that follows prose on its line, if its closer is in a fence that opens after it
   and is then closed, by marks that don't follow a blank line. That can't be told from a comment
-  that has a lone fence's marks in it, which bends rule 18.
+  that has a lone fence's marks in it, which bends rule 10.
 - A line that begins with `[label]:` is skipped only if it has just one address, and perhaps a
   title.
 - Front matter after `---` has to begin with a setting, and is prose if it begins with a comment.
