@@ -1,4 +1,4 @@
-import ./summaries
+import ./helpers/summaries
 
 fn problems(text: Str, rules: Str = "") -> List<Text> {
   words = prose.read_words(text)

@@ -1,7 +1,7 @@
 // Edits a manual, and compares each run with a model of the baseline. The model works from the text
 // of the report that the program prints without one.
 import server/scenarios { CommandResult, read_file, run_command, write_file }
-import ./main
+import ./helpers/commands { with_files }
 
 table Sentence | text: Str {
   hyphenated   | "We sign-in, and sign-in."
@@ -140,7 +140,7 @@ test "checking, accepting and pruning agree with a model, as a manual changes" (
   rounds: Rounds,
 ) with scenarios {
   set_time_limit(120s)
-  scenarios.run(main.main, autostart: false, files: [("rules", "")], () => {
+  with_files([("rules", "")], () => {
     var pages = [List<Sentence>(), List<Sentence>()], accepted = List<Use>()
     pages[0].append(start.0)
     pages[1].append(start.1)

@@ -1,11 +1,5 @@
 // Writes pages with callouts and MDX components, and checks that they change nothing that's found.
-import ./documents { Document }
-import ./glossary
-import ./main
-
-fn report_on(text: Str, rules: Str, name: Str = "a.md") -> Text {
-  main.check([Document { name, text }], glossary.parse(rules))
-}
+import ./helpers/reports { report_on }
 
 // `opener` is all that comes before the body's first line, and `margin` begins each later one.
 table Container | opener: Str                | margin: Str | closer: Str {

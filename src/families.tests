@@ -1,7 +1,7 @@
 // Writes manuals about three terms at a time, and works out their whole reports from the spec, with
 // and without --ignore-case.
 import unicode
-import ./manuals { Excuse, Manual, Slot, capitalized }
+import ./helpers/manuals { Excuse, Manual, Slot, capitalized }
 
 // Between them, these have every ending. `last` lists the forms of the second word, bare one first.
 table Family | first: Str | last: Str {

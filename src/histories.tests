@@ -1,5 +1,5 @@
 // Writes manuals that use abbreviations and spell them out, and works out what's said about them.
-import ./manuals { Manual, Slot, count_line, use_line }
+import ./helpers/manuals { Manual, Slot, count_line, use_line }
 
 // `ways` has different long forms. `is_plain` is true for two to five capitals that aren't a
 // numeral.

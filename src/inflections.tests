@@ -1,10 +1,8 @@
 // Checks when a word with an ending is a use of the term that it would be without one.
 import unicode
-import ./documents { Document }
-import ./glossary { Glossary }
-import ./main
-import ./manuals { capitalized }
-import ./summaries
+import ./helpers/reports { report_on }
+import ./helpers/manuals { capitalized }
+import ./helpers/summaries
 
 fn groups(phrases: [Text], rules: Str) -> List<Text> {
   summaries.groups_in("We like {phrases.join(", ")}.", rules).map(group => summaries.counts(group))
@@ -170,7 +168,7 @@ test "a word in -eed loses its d just if it has five letters, whatever word come
   // Long forms are compared by the same rule.
   short = unicode.upper("d{base.first_chars(1)}")
   page = "We like data {base} ({short}), and data {base}d ({short})."
-  expect main.check([Document { name: "a.md", text: page }], Glossary.empty()).is_empty() == loses_d
+  expect report_on(page).is_empty() == loses_d
 }
 
 test "a rule covers its word with an ending in capitals too, unless that looks like an acronym" {

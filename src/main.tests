@@ -1,15 +1,7 @@
 // These tests run the real main on a simulated machine.
 import server/scenarios { CommandResult, run_command }
-
-fn with_files(files: [(Str, [u8])], scene: fn()) {
-  scenarios.run(main, autostart: false, files: files, scene)
-}
-
-fn found(findings: Str) -> CommandResult { CommandResult { exit_code: 1, stdout: "{findings}\n" } }
-
-fn refused(message: Str) -> CommandResult {
-  CommandResult { exit_code: 2, stderr: "terms: {message}\n" }
-}
+import ./helpers/commands { found, refused, with_files }
+import ./helpers/reports { report_on }
 
 test "each group has its counts, and the place of each minority use" with scenarios {
   with_files(
@@ -114,8 +106,7 @@ test "advice is written as the glossary has it, and a final dot changes nothing 
 fn with_dots(text: Str, dots: (Str, Str)) -> Text { text.replace("$", dots.0).replace("%", dots.1) }
 
 fn report_with(advice: Advice, dots: (Str, Str)) -> Text {
-  style = glossary.parse(with_dots(advice.rules, dots))
-  check([Document { name: "a.md", text: advice.page }], style)
+  report_on(advice.page, with_dots(advice.rules, dots))
 }
 
 test "a glossary that's missing or wrong stops the check" with scenarios {
@@ -611,8 +602,7 @@ test "whatever the markup, each listed place has the word that's reported there"
   pieces: List<Piece>,
 ) {
   text = pieces.map(piece => piece.text).join("")
-  findings =
-    check([Document { name: "a.md", text }], glossary.parse("prefer: sign-in\nban: sign, in, é, 1"))
+  findings = report_on(text, "prefer: sign-in\nban: sign, in, é, 1")
   for line in findings.lines() {
     listing = line.trim().strip_prefix("a.md:") else continue
     [row, column, phrase] = listing.split_n(':', 3) else panic("a place and a phrase")
@@ -624,6 +614,6 @@ test "whatever the markup, each listed place has the word that's reported there"
 }
 
 test "any text can be checked, and any glossary is read or refused" (text: Text) {
-  _ = check([Document { name: each("a.md", "a.txt"), text }], Glossary.empty())
+  _ = report_on(text, name: each("a.md", "a.txt"))
   _ = glossary.parse("{each("", "prefer:", "ban:", "abbreviation: A =")}{text}") catch _ { return }
 }

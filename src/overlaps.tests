@@ -1,6 +1,6 @@
 // Runs a few words together in every way, so that phrases overlap, and checks which are counted.
 import ./glossary
-import ./manuals
+import ./helpers/manuals
 import ./prose { Place }
 import ./tally { Group }
 import ./terms { Lexicon }

@@ -4,21 +4,7 @@ import server/scenarios {
   run_command, write_file,
 }
 import shlex
-import ./main
-
-fn with_files(files: [(Str, [u8])], scene: fn()) {
-  scenarios.run(main.main, autostart: false, files: files, scene)
-}
-
-fn passed(summary: Str) -> CommandResult { CommandResult { stderr: "terms: {summary}\n" } }
-
-fn found(findings: Str, summary: Str) -> CommandResult {
-  CommandResult { exit_code: 1, stdout: "{findings}\n", stderr: "terms: {summary}\n" }
-}
-
-fn refused(message: Str) -> CommandResult {
-  CommandResult { exit_code: 2, stderr: "terms: {message}\n" }
-}
+import ./helpers/commands { found, passed, refused, with_files }
 
 test "uses beyond a line's count are all listed, and accepted ones still count" with scenarios {
   base =

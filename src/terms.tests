@@ -1,6 +1,6 @@
 import ./abbreviations
-import ./manuals
-import ./summaries
+import ./helpers/manuals
+import ./helpers/summaries
 
 fn groups(text: Str, rules: Str = "") -> List<Text> {
   summaries.groups_in(text, rules).map(group => summaries.counts(group))

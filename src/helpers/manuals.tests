@@ -1,8 +1,8 @@
 // Writes manuals for the models, and keeps track of where each phrase was put.
 import unicode
-import ./documents { Document }
-import ./glossary
-import ./main
+import ../documents { Document }
+import ../glossary
+import ../main
 
 // Which of a phrase's capitals its position explains, from the fewest to the most.
 pub type Excuse = nothing | first_letter | each_word | everything

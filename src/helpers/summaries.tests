@@ -1,8 +1,8 @@
 // Lets a test compare groups as one line of text each.
-import ./glossary
-import ./prose
-import ./tally { Group }
-import ./terms { Lexicon }
+import ../glossary
+import ../prose
+import ../tally { Group }
+import ../terms { Lexicon }
 
 pub fn groups_in(text: Str, rules: Str) -> List<Group> {
   words = prose.read_words(text)
