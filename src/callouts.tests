@@ -1,4 +1,4 @@
-// Writes pages with callouts and MDX components, and checks that they change nothing that's found.
+// Checks that the prose in callouts, tabs and MDX components is read as it would be outside them.
 import ./helpers/reports { report_on }
 
 // `opener` is all that comes before the body's first line, and `margin` begins each later one.

@@ -1,7 +1,8 @@
 #!/bin/sh
-# Checks a manual of about 12 MB in 100 files, and compares the exact counts.
+# Runs the built program on three large inputs, and compares each whole report.
 set -eu
 
+# A manual of about 12 MB, in 100 files.
 mkdir manual
 awk 'BEGIN {
   for (file = 0; file < 100; file++) {

@@ -1,4 +1,5 @@
-// Writes manuals whose every use of a term is known, and compares the report with the spec's rules.
+// Writes manuals about "sign-in" and "single sign-in", which nobody may have shown to be terms, and
+// works out from the spec which uses are counted and listed.
 import ./documents { Document }
 import ./glossary
 import ./main

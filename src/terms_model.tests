@@ -211,7 +211,8 @@ fn printed(
 }
 
 // Spaced words are only a term, and only lose an ending, if someone has shown what the term is. So
-// unless a rule or a use does that, this adds a use. model.tests has manuals where nobody does.
+// unless a rule or a use does that, this adds a use. nested_terms_model.tests has manuals where
+// nobody does.
 fn with_terms_shown(uses: [Use], topics: [Topic]) -> List<Use> {
   var all = copy uses
   for role in Role.all {

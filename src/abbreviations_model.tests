@@ -231,7 +231,7 @@ fn expect_model(first: Short, mentions: [Mention], rule: Rule?, drawn_rulings: [
   expect without_terms(manual.report(rules, ignore_case: true)) == expected
 }
 
-// The groups of terms come first, and families.tests checks those.
+// The groups of terms come first, and terms_model.tests checks those.
 fn without_terms(report: Str) -> Text {
   report.split_text("\n\n")
     .filter(
