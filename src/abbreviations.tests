@@ -1,3 +1,5 @@
+import server/scenarios { run_command }
+import ./helpers/commands { found, with_files }
 import ./helpers/summaries
 
 fn problems(text: Str, rules: Str = "") -> List<Text> {
@@ -102,4 +104,80 @@ test "the glossary's abbreviation takes an ending, however few capitals it has" 
 
 test "an abbreviation that the glossary prefers needn't be spelled out" {
   expect problems("an API", "prefer: API") == []
+}
+
+test "abbreviations are followed through the documents in the order given" with scenarios {
+  with_files(
+    [
+      ("a", "The CMS has an API."),
+      ("b", "A content management system (CMS)\nisn't a CMS (case management system)."),
+    ],
+    () => {
+      expect run_command("a b") == found("""
+        CMS is used before it's spelled out, at b:1:3
+                  a:1:5: CMS
+
+        CMS is spelled out inconsistently. No winner: "case management system" and "content management system" are tied
+             1  case management system
+                  b:2:14: case management system
+             1  content management system
+                  b:1:3: content management system
+
+        API is never spelled out (1 use)
+                  a:1:16: API
+        """)
+      expect not run_command("b a").stdout.contains("used before")
+    },
+  )
+}
+
+test "a banned long form isn't advised" with scenarios {
+  page = "Start the master node (MN). Stop the master node (MN).\nCheck the main node (MN).\n"
+  with_files([("glossary.txt", "ban: master node -> main node\n"), ("a.md", page)], () => {
+    expect run_command("-g glossary.txt a.md") == found("""
+      Use "main node" (glossary)
+           1  main node
+           2  master node
+                a.md:1:11: master node
+                a.md:1:38: master node
+
+      MN is spelled out inconsistently. Use "main node" (glossary)
+           1  main node
+           2  master node
+                a.md:1:11: master node
+                a.md:1:38: master node
+      """)
+  })
+}
+
+test "a long form is advised in the glossary's spelling" with scenarios {
+  page = "Use single signon (SSO), single sign-on (SSO) or single sign-on (SSO).\n"
+    + "Never same sign-on (SSO).\n"
+  with_files([("glossary.txt", "prefer: single sign-on\n"), ("a.md", page)], () => {
+    expect run_command("-g glossary.txt a.md") == found("""
+      Use "single sign-on" (glossary)
+           2  single sign-on
+           1  single signon
+                a.md:1:5: single signon
+
+      SSO is spelled out inconsistently. Use "single sign-on" (majority)
+           3  single sign-on
+           1  same sign-on
+                a.md:2:7: same sign-on
+      """)
+  })
+}
+
+test "a long form, a comma and \"or\" spell out an abbreviation of its initials" with scenarios {
+  page =
+    "SSO is new. Use single sign-on, or SSO, at work. SSO is quick.\n" + "Use the client, or CLI.\n"
+  with_files([("a.md", page)], () => {
+    expect run_command("a.md") == found("""
+      SSO is used before it's spelled out, at a.md:1:17
+                a.md:1:1: SSO
+
+      CLI is never spelled out (1 use)
+                a.md:2:20: CLI
+      """)
+  })
 }

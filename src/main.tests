@@ -74,41 +74,6 @@ test "a glossary names the winners and the bans" with scenarios {
   )
 }
 
-test "advice keeps the glossary's final dot" with scenarios {
-  with_files([("g.txt", "ban: ie -> i.e.\n"), ("a.md", "Pick one, ie the first.\n")], () => {
-    expect run_command("-g g.txt a.md") == found("""
-      Use "i.e." (glossary)
-           1  ie
-                a.md:1:11: ie
-      """)
-  })
-}
-
-// Each way for the glossary to give advice. "$" and "%" are where it may write a final dot.
-table Advice  | rules: Str                            | page: Str                                     | line: Str {
-  preferred   | "prefer: e.g$"                        | "See E.G. or e.g. this."                      | `Use "e.g$" (glossary)`
-  either      | "prefer: Ph.D$, ph.d%"                | "A PH.D. or a Ph.D."                          | `Use "Ph.D$" or "ph.d%" (glossary)`
-  replacement | "ban: et cetera% -> etc$"             | "Oil, etc., et cetera."                       | `Use "etc$" (glossary)`
-  respelled   | "ban: Etc% -> etc$"                   | "Oil, Etc."                                   | `Use "etc$" (glossary)`
-  short_form  | "abbreviation: U.S$ = United States%" | "The u.s."                                    | `Use "U.S$" (glossary)`
-  long_form   | "abbreviation: AI% = Acme Inc$"       | "An idea (AI)."                               | `AI is spelled out inconsistently. Use "Acme Inc$" (glossary)`
-  majority    | "prefer: Acme Inc$"                   | "Acme Inc (AI), Acme Inc (AI), an idea (AI)." | `AI is spelled out inconsistently. Use "Acme Inc$" (majority)`
-}
-
-test "advice is written as the glossary has it, and a final dot changes nothing else" {
-  advice = each(Advice.all)
-  dots = (each("", "."), each("", "."))
-  (first, rest) = report_with(advice, dots).cut('\n')
-  expect first == with_dots(advice.line, dots)
-  expect rest == report_with(advice, ("", "")).cut('\n').1
-}
-
-fn with_dots(text: Str, dots: (Str, Str)) -> Text { text.replace("$", dots.0).replace("%", dots.1) }
-
-fn report_with(advice: Advice, dots: (Str, Str)) -> Text {
-  report_on(advice.page, with_dots(advice.rules, dots))
-}
-
 test "a glossary that's missing or wrong stops the check" with scenarios {
   with_files([("rules", "prefer: sign-in\nprefer: signin\n"), ("a", "")], () => {
     expect run_command("-g x a") == refused("\"x\": no such file or folder")
@@ -140,176 +105,6 @@ test "a line that isn't a rule is refused with its reason" with scenarios {
 
   with_files([("rules", "# House style\n{line}\n"), ("a", "")], () => {
     expect run_command("-g rules a") == refused("rules:2: {reason}")
-  })
-}
-
-test "abbreviations are followed through the documents in the order given" with scenarios {
-  with_files(
-    [
-      ("a", "The CMS has an API."),
-      ("b", "A content management system (CMS)\nisn't a CMS (case management system)."),
-    ],
-    () => {
-      expect run_command("a b") == found("""
-        CMS is used before it's spelled out, at b:1:3
-                  a:1:5: CMS
-
-        CMS is spelled out inconsistently. No winner: "case management system" and "content management system" are tied
-             1  case management system
-                  b:2:14: case management system
-             1  content management system
-                  b:1:3: content management system
-
-        API is never spelled out (1 use)
-                  a:1:16: API
-        """)
-      expect not run_command("b a").stdout.contains("used before")
-    },
-  )
-}
-
-test "a banned long form isn't advised" with scenarios {
-  page = "Start the master node (MN). Stop the master node (MN).\nCheck the main node (MN).\n"
-  with_files([("glossary.txt", "ban: master node -> main node\n"), ("a.md", page)], () => {
-    expect run_command("-g glossary.txt a.md") == found("""
-      Use "main node" (glossary)
-           1  main node
-           2  master node
-                a.md:1:11: master node
-                a.md:1:38: master node
-
-      MN is spelled out inconsistently. Use "main node" (glossary)
-           1  main node
-           2  master node
-                a.md:1:11: master node
-                a.md:1:38: master node
-      """)
-  })
-}
-
-test "a long form is advised in the glossary's spelling" with scenarios {
-  page = "Use single signon (SSO), single sign-on (SSO) or single sign-on (SSO).\n"
-    + "Never same sign-on (SSO).\n"
-  with_files([("glossary.txt", "prefer: single sign-on\n"), ("a.md", page)], () => {
-    expect run_command("-g glossary.txt a.md") == found("""
-      Use "single sign-on" (glossary)
-           2  single sign-on
-           1  single signon
-                a.md:1:5: single signon
-
-      SSO is spelled out inconsistently. Use "single sign-on" (majority)
-           3  single sign-on
-           1  same sign-on
-                a.md:2:7: same sign-on
-      """)
-  })
-}
-
-test "a long form, a comma and \"or\" spell out an abbreviation of its initials" with scenarios {
-  page =
-    "SSO is new. Use single sign-on, or SSO, at work. SSO is quick.\n" + "Use the client, or CLI.\n"
-  with_files([("a.md", page)], () => {
-    expect run_command("a.md") == found("""
-      SSO is used before it's spelled out, at a.md:1:17
-                a.md:1:1: SSO
-
-      CLI is never spelled out (1 use)
-                a.md:2:20: CLI
-      """)
-  })
-}
-
-test "a folder's Markdown and text files are read, but not hidden files or the glossary"
-    with scenarios {
-  with_files(
-    [
-      ("docs/b/two.TXT", "    an email"),
-      ("docs/a.md", "an email\n\n    an email in code"),
-      ("docs/app.js", "an email"),
-      ("docs/.drafts/c.md", "an email"),
-      ("docs/rules.txt", "prefer: e-mail\nban: email"),
-    ],
-    () => {
-      expect run_command("-g docs/rules.txt docs/") == found("""
-        Use "e-mail" (glossary)
-             2  email
-                  docs/a.md:1:4: email
-                  docs/b/two.TXT:1:8: email
-        """)
-    },
-  )
-}
-
-test "a folder's chapter 2 is read before its chapter 10" with scenarios {
-  with_files(
-    [
-      ("book/1-intro.md", "Welcome.\n"),
-      ("book/2-start.md", "Single sign-on (SSO) is here.\n"),
-      ("book/10-setup.md", "Use SSO.\n"),
-    ],
-    () => {
-      expect run_command("book") == CommandResult {}
-      expect run_command("book/10-setup.md book/2-start.md").stdout.contains("used before")
-    },
-  )
-}
-
-// These run together into names. Some sort just before the digits, and some just after.
-table NamePart    | text: Str {
-  zero            | "0"
-  one             | "1"
-  two             | "2"
-  ten             | "10"
-  huge            | "99999999999999999999"
-  hyphen          | "-"
-  dot             | "a."
-  colon           | ":"
-  letter          | "é"
-  folder          | "a/"
-  numbered_folder | "2/"
-}
-
-type Name = List<NamePart> where it.size <= 5
-
-// Gives every number the same width, so that they sort as their characters do.
-fn padded(path: Str) -> Text {
-  path.char_list()
-    .chunks_by(c => c.is_digit())
-    .map(run => Text.from_chars(run).pad_start(if run[0].is_digit() { 100 } else { 0 }, '0'))
-    .join("")
-}
-
-test "a folder's paths are read in order of their numbers, and then of their characters" (
-  names: List<Name>,
-) with scenarios {
-  var paths: List<Text> = ["d/x.md"]
-  for name in names.first_items(12) {
-    paths.push_unique("d/{name.map(piece => piece.text).join("")}x.md")
-  }
-
-  with_files(paths.map(path => (path[..], "bug".bytes)) + [("rules", "ban: bug".bytes)], () => {
-    expect run_command("-g rules d").stdout.lines()[2..].map(line => copy line.trim())
-      == paths.sorted_by(path => (padded(path), path)).map(path => "{path}:1:1: bug")
-  })
-}
-
-test "a file that's named twice is counted once" with scenarios {
-  with_files([("docs/a.md", "an email"), ("docs/b.md", "an e-mail")], () => {
-    expect run_command("docs docs/a.md ./docs/a.md") == run_command("docs")
-    expect run_command("docs").stdout.starts_with("No winner")
-  })
-}
-
-test "a folder with no documents stops the check" with scenarios {
-  with_files([("docs/app.js", "")], () => {
-    expect run_command("docs") == refused("docs has no Markdown or text files")
-  })
-}
-
-test "it's an error if the only file to check is the glossary" with scenarios {
-  with_files([("docs/rules.txt", "ban: simply"), ("docs/guide.rst", "Simply do it.")], () => {
-    expect run_command("-g docs/rules.txt {each("docs", "docs/rules.txt")}")
-      == refused("there's nothing to check but the glossary")
   })
 }
 

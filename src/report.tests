@@ -1,5 +1,8 @@
+import server/scenarios { run_command }
 import ./documents { Document }
 import ./glossary
+import ./helpers/commands { found, with_files }
+import ./helpers/reports { report_on }
 import ./main
 
 // Gives the kind, text and file of each use that's listed.
@@ -36,4 +39,39 @@ test "an early use has its own text, and an undefined one has its abbreviation a
 
 test "a file has the name that's listed, less a leading dot and slash" {
   expect keys_in("A bug.", "ban: bug", "./d/a\nb.md") == ["glossary|bug|d/a\u{fffd}b.md"]
+}
+
+test "advice keeps the glossary's final dot" with scenarios {
+  with_files([("g.txt", "ban: ie -> i.e.\n"), ("a.md", "Pick one, ie the first.\n")], () => {
+    expect run_command("-g g.txt a.md") == found("""
+      Use "i.e." (glossary)
+           1  ie
+                a.md:1:11: ie
+      """)
+  })
+}
+
+// Each way for the glossary to give advice. "$" and "%" are where it may write a final dot.
+table Advice  | rules: Str                            | page: Str                                     | line: Str {
+  preferred   | "prefer: e.g$"                        | "See E.G. or e.g. this."                      | `Use "e.g$" (glossary)`
+  either      | "prefer: Ph.D$, ph.d%"                | "A PH.D. or a Ph.D."                          | `Use "Ph.D$" or "ph.d%" (glossary)`
+  replacement | "ban: et cetera% -> etc$"             | "Oil, etc., et cetera."                       | `Use "etc$" (glossary)`
+  respelled   | "ban: Etc% -> etc$"                   | "Oil, Etc."                                   | `Use "etc$" (glossary)`
+  short_form  | "abbreviation: U.S$ = United States%" | "The u.s."                                    | `Use "U.S$" (glossary)`
+  long_form   | "abbreviation: AI% = Acme Inc$"       | "An idea (AI)."                               | `AI is spelled out inconsistently. Use "Acme Inc$" (glossary)`
+  majority    | "prefer: Acme Inc$"                   | "Acme Inc (AI), Acme Inc (AI), an idea (AI)." | `AI is spelled out inconsistently. Use "Acme Inc$" (majority)`
+}
+
+test "advice is written as the glossary has it, and a final dot changes nothing else" {
+  advice = each(Advice.all)
+  dots = (each("", "."), each("", "."))
+  (first, rest) = report_with(advice, dots).cut('\n')
+  expect first == with_dots(advice.line, dots)
+  expect rest == report_with(advice, ("", "")).cut('\n').1
+}
+
+fn with_dots(text: Str, dots: (Str, Str)) -> Text { text.replace("$", dots.0).replace("%", dots.1) }
+
+fn report_with(advice: Advice, dots: (Str, Str)) -> Text {
+  report_on(advice.page, with_dots(advice.rules, dots))
 }
