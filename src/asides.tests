@@ -1,5 +1,7 @@
-// Fills comments and code elements with what looks like Markdown, and checks that a page reads just
-// as it does when they're empty.
+// Checks that comments and code elements are skipped, and that nothing in them changes how the rest
+// of a page is read.
+import server/scenarios { run_command }
+import ./helpers/commands { found, with_files }
 import ./prose
 
 table Kind | opener: Str                    | closer: Str {
@@ -122,4 +124,29 @@ test "an MDX comment is prose in other files, and so is one that's never closed"
   (page, format) =
     each(("\{/* a */} b", Format.markdown), ("\{/* a */} b", :plain), ("\{/* a\n\nb", :mdx))
   expect prose.read_words(page, format: format).map(word => word.text) == ["a", "b"]
+}
+
+test "an MDX comment isn't prose" with scenarios {
+  page = "\{/* Edit the\nwhitelist. */}\n\nSave the \{/* whitelist */} whitelist.\n"
+  with_files([("glossary.txt", "ban: whitelist\n"), ("a.mdx", page)], () => {
+    expect run_command("-g glossary.txt a.mdx") == found("""
+      Banned by the glossary
+           1  whitelist
+                a.mdx:4:28: whitelist
+      """)
+  })
+}
+
+test "a fence's marks in <pre> or a comment hide nothing after it" with scenarios {
+  page = "<pre>\nx = a + b;\n    ~~~^~~\nwhitelist\n</pre>\n\nEdit the whitelist.\n\n"
+    + "<!--\n```\n-->\n\nSave the whitelist.\n\n```\n<pre>\n<!--\n```\n\nRead the whitelist.\n"
+  with_files([("glossary.txt", "ban: whitelist\n"), ("a.md", page)], () => {
+    expect run_command("-g glossary.txt a.md") == found("""
+      Banned by the glossary
+           3  whitelist
+                a.md:7:10: whitelist
+                a.md:13:10: whitelist
+                a.md:20:10: whitelist
+      """)
+  })
 }

@@ -1,5 +1,90 @@
 // Checks that the prose in callouts, tabs and MDX components is read as it would be outside them.
+import server/scenarios { CommandResult, run_command }
+import ./helpers/commands { found, with_files }
 import ./helpers/reports { report_on }
+
+const whitelist_rule = "ban: whitelist -> allowlist\n"
+
+test "a banned word is found in a callout's body, but not in code" with scenarios {
+  with_files(
+    [
+      ("rules", whitelist_rule),
+      ("a.md", "!!! warning\n\n    Edit the whitelist first.\n\n    Then save the whitelist.\n"),
+      (
+        "b.md",
+        "??? note\n\n    Edit the whitelist.\n\n    ```\n    whitelist add\n    ```\n\n"
+          + "Run this.\n\n    whitelist add\n",
+      ),
+    ],
+    () => {
+      expect run_command("-g rules a.md") == found("""
+        Use "allowlist" (glossary)
+             2  whitelist
+                  a.md:3:14: whitelist
+                  a.md:5:19: whitelist
+        """)
+      expect run_command("-g rules b.md") == found("""
+        Use "allowlist" (glossary)
+             1  whitelist
+                  b.md:3:14: whitelist
+        """)
+    },
+  )
+}
+
+test "a sentence starts in a callout's body, and under a bold line" with scenarios {
+  page = "!!! note\n    Widgets work.\n\n:::tip\nWidgets last.\n:::\n\n> [!TIP] Widgets bend.\n\n"
+    + "**Before you start**\nWidgets need oil.\n\nThe widgets have a blue tip.\n"
+  with_files([("a.md", page)], () => { expect run_command("a.md") == CommandResult {} })
+}
+
+test "a callout's title and the capitals inside its sentences are checked" with scenarios {
+  page = "!!! note \"Whitelist rules\"\n    Widgets rust, so oil the Widgets.\n\n"
+    + "Keep the widgets with other widgets.\n"
+  with_files([("rules", whitelist_rule), ("a.md", page)], () => {
+    expect run_command("-g rules a.md") == found("""
+      Use "allowlist" (glossary)
+           1  whitelist
+                a.md:1:11: Whitelist
+
+      Use "widgets" (majority)
+           3  widgets
+           1  Widgets
+                a.md:2:30: Widgets
+      """)
+  })
+}
+
+test "a banned word is found in an MDX component, but not in imports or fenced code"
+    with scenarios {
+  page = "import Tabs from \"@theme/Tabs\";\nimport Whitelist from \"./parts\";\n\n"
+    + "<Tabs>\n\n    Open the tabs and edit the whitelist.\n\n"
+    + "    ```\n    whitelist add\n    ```\n\n</Tabs>\n"
+  with_files(
+    [("g.txt", "ban: whitelist\n"), ("a.mdx", page), ("b.md", "Run it.\n\n    whitelist show\n")],
+    () => {
+      expect run_command("-g g.txt a.mdx b.md") == found("""
+        Banned by the glossary
+             1  whitelist
+                  a.mdx:6:32: whitelist
+        """)
+    },
+  )
+}
+
+test "a banned word is found in a tab, but not in TOML front matter or code" with scenarios {
+  page = "+++\nslug = \"whitelist\"\n+++\n\n"
+    + "=== \"Linux\"\n\n    Edit the whitelist.\n\n    ```\n    whitelist add\n    ```\n\n"
+    + "??? \"More\"\n\n    Widgets need a whitelist.\n\nThe widgets work.\n\n    whitelist show\n"
+  with_files([("g.txt", whitelist_rule), ("a.md", page)], () => {
+    expect run_command("-g g.txt a.md") == found("""
+      Use "allowlist" (glossary)
+           2  whitelist
+                a.md:7:14: whitelist
+                a.md:15:20: whitelist
+      """)
+  })
+}
 
 // `opener` is all that comes before the body's first line, and `margin` begins each later one.
 table Container | opener: Str                | margin: Str | closer: Str {

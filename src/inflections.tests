@@ -1,8 +1,85 @@
 // Checks when a word with an ending is a use of the term that it would be without one.
 import unicode
-import ./helpers/reports { report_on }
+import server/scenarios { run_command }
+import ./helpers/commands { found, with_files }
 import ./helpers/manuals { capitalized }
+import ./helpers/reports { report_on }
 import ./helpers/summaries
+
+test "an ordinary word isn't a short term in capitals with -ed or -ing" with scenarios {
+  page = "Active Directory (AD) holds users. We added one to AD, and are adding more.\n"
+    + "A personal identification number (PIN) is pinned. Keep it pinned.\nIt was killed.\n"
+  with_files([("g.txt", "ban: KILL\n"), ("a.md", page)], () => {
+    expect run_command("-g g.txt a.md") == found("""
+      Banned by the glossary
+           1  kill
+                a.md:3:8: killed
+      """)
+  })
+}
+
+test "a ban in small letters finds a capital S, and one in capitals doesn't" with scenarios {
+  page = "# KNOWN BUGS\n\nNo bugs are left. Use HTTPS.\n"
+  with_files([("g.txt", "ban: bug, HTTP\n"), ("a.md", page)], () => {
+    expect run_command("-g g.txt a.md") == found("""
+      Banned by the glossary
+           2  bug
+                a.md:1:9: BUGS
+                a.md:3:4: bugs
+
+      HTTPS is never spelled out (1 use)
+                a.md:3:23: HTTPS
+      """)
+  })
+}
+
+test "a ban that ends in an acronym passes a longer acronym" with scenarios {
+  rules = "ban: plain HTTP\nprefer: HTTP, HTTPS\n"
+  with_files(
+    [("glossary.txt", rules), ("a.md", "Use plain HTTPS, and never plain HTTP.\n")],
+    () => {
+      expect run_command("-g glossary.txt a.md") == found("""
+        Banned by the glossary
+             1  plain HTTP
+                  a.md:1:28: plain HTTP
+        """)
+    },
+  )
+}
+
+test "a rule covers its phrase with an ending" with scenarios {
+  page = "# EMAILS\n\nIt synced, and then crashes.\n"
+  with_files([("g.txt", "ban: sync, crash\nprefer: e-mail\n"), ("a.md", page)], () => {
+    expect run_command("-g g.txt a.md") == found("""
+      Use "e-mail" (glossary)
+           1  email
+                a.md:1:3: EMAILS
+
+      Banned by the glossary
+           1  sync
+                a.md:3:4: synced
+
+      Banned by the glossary
+           1  crash
+                a.md:3:21: crashes
+      """)
+  })
+}
+
+test "a ban finds a longer word in -eed" with scenarios {
+  page = "Delivery is guaranteed.\nMemory is freed. Read the feed.\n"
+  with_files([("glossary.txt", "ban: guarantee, free, fee\n"), ("a.md", page)], () => {
+    expect run_command("-g glossary.txt a.md") == found("""
+      Banned by the glossary
+           1  guarantee
+                a.md:1:13: guaranteed
+
+      Banned by the glossary
+           1  free
+                a.md:2:11: freed
+      """)
+  })
+}
 
 fn groups(phrases: [Text], rules: Str) -> List<Text> {
   summaries.groups_in("We like {phrases.join(", ")}.", rules).map(group => summaries.counts(group))

@@ -1,3 +1,6 @@
+import server/scenarios { run_command }
+import ./helpers/commands { found, with_files }
+
 fn texts(text: Str) -> List<Text> { read_words(text).map(word => word.text) }
 
 fn second_joint(text: Str) -> Joint { read_words(text)[1].joint }
@@ -143,4 +146,32 @@ test "a capital is excused just when it's the first word after a closing brace" 
   expect words.filter(word => word.text == "Widgets").map(word => word.starts_sentence)
     == uses.map(use => use.0.is_in_prose)
   expect not words.any(word => word.text == "Gadgets" and word.starts_sentence)
+}
+
+test "a capital is excused after a closing brace, and under a picture" with scenarios {
+  page =
+    "![The main screen](a.png)\nWidgets appear here.\n\n* `parts` \{Array} Widgets to show.\n\n"
+      + ":::\{note}\nWidgets work.\n:::\n\n\{% note %}\nWidgets move.\n\{% endnote %}\n\n"
+      + "Add widgets, or remove widgets.\nSort the Widgets.\n"
+  with_files([("a.md", page)], () => {
+    expect run_command("a.md") == found("""
+      Use "widgets" (majority)
+           6  widgets
+           1  Widgets
+                a.md:15:10: Widgets
+      """)
+  })
+}
+
+test "a phrase runs on from a bold line" with scenarios {
+  with_files(
+    [("rules", "prefer: single sign-on\n"), ("a.md", "**Use single**\nsign on here.\n")],
+    () => {
+      expect run_command("-g rules a.md") == found("""
+        Use "single sign-on" (glossary)
+             1  single sign on
+                  a.md:1:7: single sign on
+        """)
+    },
+  )
 }
