@@ -1,5 +1,6 @@
 import server/scenarios { run_command }
 import ./helpers/commands { found, with_files }
+import ./helpers/reports { report_on }
 import ./helpers/summaries
 
 fn problems(text: Str, rules: Str = "") -> List<Text> {
@@ -180,4 +181,32 @@ test "a long form, a comma and \"or\" spell out an abbreviation of its initials"
                 a.md:2:20: CLI
       """)
   })
+}
+
+test "long forms may tie above a banned one, and a short word in -eed makes another way" {
+  page =
+    "Use the master node (MN), the master node (MN), the main node (MN) or the major node (MN).\n"
+      + "Read the data feed (DF), and pay the data fee (DF).\n"
+  expect report_on(page, "ban: master\n") == """
+    Banned by the glossary
+         2  master
+              a.md:1:9: master
+              a.md:1:31: master
+
+    MN is spelled out inconsistently. No winner: "main node" and "major node" are tied
+         2  master node
+              a.md:1:9: master node
+              a.md:1:31: master node
+         1  main node
+              a.md:1:53: main node
+         1  major node
+              a.md:1:75: major node
+
+    DF is spelled out inconsistently. No winner: "data fee" and "data feed" are tied
+         1  data fee
+              a.md:2:38: data fee
+         1  data feed
+              a.md:2:10: data feed
+
+    """
 }

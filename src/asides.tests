@@ -2,6 +2,7 @@
 // of a page is read.
 import server/scenarios { run_command }
 import ./helpers/commands { found, with_files }
+import ./helpers/reports { report_on }
 import ./prose
 
 table Kind | opener: Str                    | closer: Str {
@@ -149,4 +150,17 @@ test "a fence's marks in <pre> or a comment hide nothing after it" with scenario
                 a.md:20:10: whitelist
       """)
   })
+}
+
+test "an opener that a sentence mentions leaves the rest of the sentence to be read" {
+  page = "Wrap the whitelist in <pre> and save the whitelist.\n\n```html\nwhitelist </pre>\n"
+    + "whitelist\n```\n\nEdit the whitelist.\n"
+  expect report_on(page, "ban: whitelist\n") == """
+    Banned by the glossary
+         3  whitelist
+              a.md:1:10: whitelist
+              a.md:1:42: whitelist
+              a.md:8:10: whitelist
+
+    """
 }

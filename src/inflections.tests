@@ -255,3 +255,21 @@ test "a rule covers its word with an ending in capitals too, unless that looks l
   is_acronym = use.ends_with("S") and use.size <= 5 and use != forms[0].upper_ascii()
   expect listed("# {use}", rules).has(use) == not is_acronym
 }
+
+test "a shouted phrase keeps its S if its ban ends in an acronym, unless it's a possessive" {
+  page = "# WHITE LISTS\n\n# PLAIN HTTPS\n\n# VITAMIN D'S USES\n\n# OPEN FTPS\n"
+  expect report_on(page, "ban: WHITE LIST, plain HTTP, vitamin D\nban: OPEN FTP\n") == """
+    Banned by the glossary
+         1  WHITE LIST
+              a.md:1:3: WHITE LISTS
+
+    Banned by the glossary
+         1  VITAMIN D
+              a.md:5:3: VITAMIN D'S
+
+    Banned by the glossary
+         1  OPEN FTP
+              a.md:7:3: OPEN FTPS
+
+    """
+}

@@ -1,5 +1,4 @@
-// Checks the command as a whole: its input, its report and its refusals, and that no text breaks
-// it.
+// Checks the whole command: its input, its report and its refusals, and that no text breaks it.
 import server/scenarios { CommandResult, run_command }
 import ./helpers/commands { found, refused, with_files }
 import ./helpers/reports { report_on }

@@ -1,3 +1,4 @@
+import ./helpers/reports { report_on }
 import ./prose
 
 // Returns the words that are read, with "/" where a sentence starts and "," where a phrase ends.
@@ -229,4 +230,17 @@ test "a file's name is skipped, but not a product's" {
 test "the words after inline markup keep their columns" {
   places = prose.read_words("`é\né` [b](c) d").map(word => (word.place.line, word.place.column))
   expect places == [(2, 5), (2, 11)]
+}
+
+test "the prose after an open fence is read, once its quotation, item or callout ends" {
+  page = "> ```\n> whitelist\n\nEdit the whitelist.\n\n1. Run this.\n   ```\n   whitelist\n"
+    + "2. Save the whitelist.\n\n!!! note\n\t```\n\twhitelist\n\nRead the whitelist.\n"
+  expect report_on(page, "ban: whitelist\n") == """
+    Banned by the glossary
+         3  whitelist
+              a.md:4:10: whitelist
+              a.md:9:13: whitelist
+              a.md:15:10: whitelist
+
+    """
 }

@@ -1,5 +1,6 @@
 import server/scenarios { run_command }
 import ./helpers/commands { found, with_files }
+import ./helpers/reports { report_on }
 
 fn texts(text: Str) -> List<Text> { read_words(text).map(word => word.text) }
 
@@ -174,4 +175,15 @@ test "a phrase runs on from a bold line" with scenarios {
         """)
     },
   )
+}
+
+test "a ban on a capital alone lets it off after a closing brace" {
+  page = "Use the \{name} Internet link.\nJoin the Internet.\n"
+  expect report_on(page, "ban: Internet -> internet\n") == """
+    Use "internet" (glossary)
+         1  internet
+         1  Internet
+              a.md:2:10: Internet
+
+    """
 }

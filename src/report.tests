@@ -75,3 +75,16 @@ fn with_dots(text: Str, dots: (Str, Str)) -> Text { text.replace("$", dots.0).re
 fn report_with(advice: Advice, dots: (Str, Str)) -> Text {
   report_on(advice.page, with_dots(advice.rules, dots))
 }
+
+test "a use that could be either of two tied spellings has its own row, and isn't listed" {
+  page = "Widgets work.\nAdd the Widgets, or add the widgets.\n"
+  expect report_on(page) == """
+    No winner: "Widgets" and "widgets" are tied
+         1  Widgets
+              a.md:2:9: Widgets
+         1  Widgets or widgets
+         1  widgets
+              a.md:2:29: widgets
+
+    """
+}

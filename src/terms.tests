@@ -1,5 +1,6 @@
 import ./abbreviations
 import ./helpers/manuals
+import ./helpers/reports { report_on }
 import ./helpers/summaries
 
 fn groups(text: Str, rules: Str = "") -> List<Text> {
@@ -304,4 +305,37 @@ test "authors who agree get no findings, whichever words start their sentences" 
   words = prose.read_words(text)
   style = glossary.parse(rules)
   expect abbreviations.find_problems(words, style, Lexicon.of(words, style)).is_empty()
+}
+
+test "a name is listed as a whole, with or without a common word or an ending" {
+  page = "Open the Control Panel, then the Control Panel, then the control panel. "
+    + "Each panel is a panel.\n"
+    + "Open My Account, then My Accounts, then my account. An account is free.\n"
+  expect report_on(page) == """
+    Use "Control Panel" (majority)
+         2  Control Panel
+         1  control panel
+              a.md:1:58: control panel
+
+    Use "My Account" (majority)
+         2  My Account
+         1  my account
+              a.md:2:41: my account
+
+    """
+}
+
+test "a word that keeps its ending is advised beside the ban that it escapes" {
+  page = "Read the warning.\nSort the warnings, count the warnings and clear the Warnings.\n"
+  expect report_on(page, "ban: warn\n") == """
+    Banned by the glossary
+         1  warn
+              a.md:1:10: warning
+
+    Use "warnings" (majority)
+         2  warnings
+         1  Warnings
+              a.md:2:53: Warnings
+
+    """
 }
