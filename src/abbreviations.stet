@@ -1,14 +1,15 @@
 // Finds abbreviations that are used before they're spelled out, or are spelled out in two ways.
 // The documents are read as one, in order.
 import unicode
+import ./advice
 import ./definitions
 import ./english
 import ./forms { Form }
 import ./glossary { Glossary, Phrase }
 import ./keys
+import ./lexicon { Lexicon }
 import ./prose { Place, Word }
 import ./tally { Group, Occurrence }
-import ./terms { Lexicon }
 
 pub type Problem =
   | used_early(uses: List<Word>, spelled_out_at: Place)
@@ -291,7 +292,7 @@ fn compare_long_forms(
   for definition in found {
     phrase = words[definition.from..definition.to]
     way = way_of(edit ways, phrase, lexicon)
-    if lexicon.bans_part_of(phrase) { banned.add(way) }
+    if advice.bans_part_of(phrase, lexicon) { banned.add(way) }
     text = prose.phrase_text(phrase)
     occurrences.push(Occurrence { form: Form.exact(way), place: phrase[0].place, text })
   }
@@ -306,7 +307,8 @@ fn compare_long_forms(
 
 fn way_of(edit ways: Map<Text, Text>, phrase: [Word], lexicon: Lexicon) -> Text {
   variants = keys.variants(phrase)
-  way = variants.filter_map(variant => ways.get(variant)).first() else lexicon.respelled(phrase)
+  way = variants.filter_map(variant => ways.get(variant)).first()
+    else advice.respelled(phrase, lexicon)
   for variant in variants { _ = ways.get_or_insert(variant, way) }
   way
 }

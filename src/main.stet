@@ -6,9 +6,10 @@ import ./baseline { Baseline }
 import ./comparison
 import ./documents { Document }
 import ./glossary { Glossary }
+import ./lexicon { Lexicon }
 import ./prose
 import ./report { Section }
-import ./terms { Lexicon }
+import ./terms
 
 // Finds competing spellings, hyphenations and abbreviations in a set of documents.
 // Exits with 0 if they're consistent, 1 if it finds anything, and 2 if it can't check them.

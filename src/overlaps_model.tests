@@ -1,9 +1,10 @@
 // Runs a few words together in every way, so that phrases overlap, and checks which are counted.
 import ./glossary
 import ./helpers/manuals
+import ./lexicon { Lexicon }
 import ./prose { Place }
 import ./tally { Group }
-import ./terms { Lexicon }
+import ./terms
 
 // Two have the same length, so that phrases tie.
 type Tree = oak | elm | pine | birch

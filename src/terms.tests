@@ -2,6 +2,7 @@ import ./abbreviations
 import ./helpers/manuals
 import ./helpers/reports { report_on }
 import ./helpers/summaries
+import ./glossary
 
 fn groups(text: Str, rules: Str = "") -> List<Text> {
   summaries.groups_in(text, rules).map(group => summaries.counts(group))

@@ -1,8 +1,9 @@
 // Lets a test compare groups as one line of text each.
 import ../glossary
+import ../lexicon { Lexicon }
 import ../prose
 import ../tally { Group }
-import ../terms { Lexicon }
+import ../terms
 
 pub fn groups_in(text: Str, rules: Str) -> List<Group> {
   words = prose.read_words(text)

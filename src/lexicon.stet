@@ -1,0 +1,304 @@
+// Collects the terms of a glossary and a set of documents, and finds the phrases that use them.
+//
+// Each glossary phrase, word, hyphenated compound and capitalized name is a term. Any words that
+// have a term's key are a use of it, so "sign in" is noticed once there's a "signin".
+import ./endings { Ending }
+import ./english
+import ./glossary { Ban, Glossary, Rule }
+import ./keys { Cursor, Index }
+import ./longest { Match }
+import ./prose { Word }
+
+type Term {
+  rule: Rule? = none,
+  ban: Ban? = none,
+  has_small_letters: Bool = false,  // Someone wrote it with one, and with no ending.
+  is_guess: Bool = false,  // It's a term less an ending, and hasn't been seen without one.
+  needs_capitals: Bool = false,  // The glossary has it as IT or US, which "it" and "us" aren't.
+  is_acronym: Bool = false,  // Someone wrote it like HTTPS, so its s isn't an ending.
+  is_name: Bool = false,  // Someone wrote it like Control Panel, in the middle of a sentence.
+}
+
+// A term's position in `terms` is its number in `index`.
+pub type Lexicon {
+  index: Index,
+  terms: List<Term>,
+  compounds: Set<(Size, Breaks)> = Set(),  // How hyphens have divided terms that have common words.
+  spaced_names: Map<Size, Size> = Map(),   // From the term for MyAccount to the one for My Account.
+}
+
+// The length of each word but the last, which tells "no table" from "not able".
+type Breaks = List<Int>
+
+fn breaks_of(phrase: [Word]) -> Breaks {
+  phrase[..phrase.size - 1].map(word => word.text.char_count())
+}
+
+pub fn Lexicon.of(words: [Word], style: Glossary) -> Lexicon {
+  var lexicon = Lexicon { index: Index.new(), terms: [] }
+  for key, rule in style.rules {
+    term = lexicon.add(key)
+    lexicon.terms[term] = Term {
+      rule,
+      ban: style.bans.get(key),
+      has_small_letters: style.has_small_letters(key),
+      needs_capitals: english.is_common(key) and style.is_in_capitals(key),
+    }
+  }
+
+  lexicon.add_written_terms(words)
+  lexicon.note_bare_uses(words)
+  lexicon
+}
+
+pub fn Lexicon.term_count(self) -> Size { @terms.size }
+
+pub fn Lexicon.rule_for(self, term: Size) -> read Rule? { @terms[term].rule }
+
+pub fn Lexicon.term_with_key(self, key: Str) -> Size? { @index.number_after(Cursor {}, key) }
+
+// A banned phrase is counted in the group of its replacement.
+pub fn Lexicon.group_of(self, term: Size) -> Size {
+  some(:replace(key)) = @terms[term].rule else return term
+  @term_with_key(key) else panic("each replacement is in the glossary")
+}
+
+// Returns the spellings that the glossary allows, or none if it doesn't know the term.
+pub fn Lexicon.allowed(self, term: Size) -> List<Text>? {
+  match try @terms[term].rule {
+    :prefer(spellings) => spellings
+    :replace(_) | :ban => []
+  }
+}
+
+fn Lexicon.add(edit self, key: Str, is_guess: Bool = false) -> Size {
+  number = @index.add(key)
+  if number == @terms.size { @terms.push(Term { is_guess: true }) }
+  if is_guess or not @terms[number].is_guess { return number }
+
+  @terms[number].is_guess = false
+  for base in Ending.all.filter_map(ending => ending.base_of(key)) {
+    if can_have_variants(base) { _ = @add(base, is_guess: true) }
+  }
+
+  number
+}
+
+// Notes how each term is written with no ending. "sign-ins" suggests a term "signin", which is real
+// if someone wrote it, even just as "sign in".
+fn Lexicon.note_bare_uses(edit self, words: [Word]) {
+  var terms = copy @terms
+  for from in 0..words.size {
+    @each_phrase(words, from, (last, cursor) => {
+      term = @index.number_after(cursor, words[last].text) else return
+      phrase = words[from..last + 1]
+      edit noted = terms[term]
+      if (noted.is_guess or not noted.has_small_letters) and @term_used(term, phrase) is not none {
+        noted.is_guess = false
+        if has_lower_case(phrase) { noted.has_small_letters = true }
+      }
+    })
+  }
+
+  @terms = terms
+}
+
+fn has_lower_case(phrase: [Word]) -> Bool { phrase.any(word => prose.has_lower_case(word.text)) }
+
+fn Lexicon.add_written_terms(edit self, words: [Word]) {
+  for at, word in words {
+    if not prose.has_letter(word.text) or not can_have_variants(word.text) { continue }
+    term = @add(keys.key_of(words[at..at + 1]))
+    if endings.is_acronym_in_s(word.text) { @terms[term].is_acronym = true }
+  }
+
+  for (from, to) in runs(words, at => words[at].joint == :hyphen) {
+    if words[from..to].any(word => prose.has_letter(word.text)) { _ = @add_phrase(words[from..to]) }
+  }
+
+  for (from, to) in runs(words, at => {
+    words[at].joint is :space | :hyphen and is_name_part(words[at - 1]) and is_name_part(words[at])
+  }) {
+    term = @add_phrase(words[from..to])
+    @terms[term].is_name = true
+    if @spaced_names.get(term) is some(spaced) { @terms[spaced].is_name = true }
+  }
+}
+
+// "IT" isn't a variant of "it", nor the A of "Appendix A" of "a", nor "X's" of "x's".
+fn can_have_variants(word: Str) -> Bool {
+  bare = word.strip_suffix("'s") else word.trim_suffix("'S")
+  bare.char_count() > 1 and not english.is_common(word)
+}
+
+// Adds a hyphenated compound or a name. Either shows that its words are more than plain English.
+fn Lexicon.add_phrase(edit self, phrase: [Word]) -> Size {
+  term = @add(keys.key_of(phrase))
+  if not phrase.any(word => english.stands_alone(word.text)) { return term }
+
+  for key in keys.variants(phrase) {
+    variant = @term_with_key(key) else continue
+    if is_plain_english(phrase) {
+      spaced = @add(" {key}")  // No phrase's own key has a space.
+      @spaced_names[variant] = spaced
+    } else {
+      @compounds.add((variant, breaks_of(phrase)))
+    }
+  }
+
+  term
+}
+
+fn is_name_part(word: Word) -> Bool {
+  is_capitalized(word)
+    and prose.has_lower_case(word.text)
+    and not word.starts_sentence
+    and word.casing == :sentence
+}
+
+fn is_capitalized(word: Word) -> Bool { prose.has_capital(word.text.first_chars(1)) }
+
+// Says for each word whether it's part of a name that has all its capitals.
+pub fn Lexicon.words_in_names(self, words: [Word], matches: [Match]) -> List<Bool> {
+  var is_in_name = List.filled(words.size, false)
+  for found in matches {
+    phrase = words[found.from..found.to]
+    if @terms[found.term].is_name and phrase.size > 1 and phrase.all(word => is_capitalized(word)) {
+      for at in found.from..found.to { is_in_name[at] = true }
+    }
+  }
+
+  is_in_name
+}
+
+// Returns each longest stretch of two or more words in which all but the first continue it.
+fn runs(words: [Word], continues: fn(Int) -> Bool) -> List<(Int, Int)> {
+  var found = List<(Int, Int)>(), from = 0
+  for at in 1..=words.size {
+    if at < words.size and continues(at) { continue }
+    if at - from > 1 { found.push((from, at)) }
+    from = at
+  }
+
+  found
+}
+
+// Visits the last word of each phrase that starts at `from` and could be a term. The cursor has
+// passed the words before that one.
+fn Lexicon.each_phrase(self, words: [Word], from: Size, visit: fn(Size, Cursor)) {
+  var cursor = Cursor {}
+  for last in from..words.size {
+    if last > from {
+      if not words[last].joint.is_in_phrase { return }
+      cursor = @index.advance(cursor, keys.link(words[last - 1], words[last])) else return
+    }
+
+    visit(last, cursor)
+    cursor = @index.advance(cursor, words[last].text) else return
+  }
+}
+
+// Returns every phrase that spells a term, in order of where it starts. They may overlap.
+pub fn Lexicon.find_matches(self, words: [Word]) -> List<Match> {
+  var matches = List<Match>()
+  for from in 0..words.size {
+    @each_phrase(words, from, (last, cursor) => {
+      phrase = words[from..last + 1]
+      (spelled, ending) = @term_spelled(cursor, phrase) else return
+      term = @term_used(spelled, phrase) else return
+      letters = cursor.letters + words[last].text.char_count()
+      is_in_glossary = @is_in_glossary(term)
+      matches.push(Match { from, to: last + 1, term, ending, letters, is_in_glossary })
+    })
+  }
+
+  matches
+}
+
+// `phrase` has the key of `term`. Returns the term that it's really a use of, if any.
+fn Lexicon.term_used(self, term: Size, phrase: [Word]) -> Size? {
+  if @terms[term].is_lookalike(phrase) { return none }
+  is_use = @is_in_glossary(term)
+    or not is_plain_english(phrase)
+    or @compounds.has((term, breaks_of(phrase)))
+  if is_use { term } else { try @spaced_names.get(term) }
+}
+
+// Returns true if only spaces join some common word to the rest of the phrase, as in "process or".
+fn is_plain_english(phrase: [Word]) -> Bool {
+  if phrase.size == 1 { return false }
+  for at, word in phrase {
+    is_spaced =
+      (at == 0 or word.joint == :space) and phrase.get(at + 1)?.joint is none | some(:space)
+    if is_spaced and english.stands_alone(word.text) {
+      return not prose.phrase_text(phrase).equals_no_case_ascii("can not")
+    }
+  }
+
+  false
+}
+
+// Returns true for ordinary English that only happens to have this term's key.
+fn Term.is_lookalike(self, phrase: [Word]) -> Bool {
+  match phrase {
+    [word] => @needs_capitals and prose.has_lower_case(word.text)
+    [first, second, ..] =>
+      @rule is none and second.joint == :space and english.is_chance_pair(first.text, second.text)
+    [] => false
+  }
+}
+
+fn Lexicon.is_in_glossary(self, term: Size) -> Bool { @terms[term].rule is not none }
+
+// Returns the term that `phrase` spells, and the ending that it has to lose for that. The cursor
+// has passed all but its last word.
+fn Lexicon.term_spelled(self, cursor: Cursor, phrase: [Word]) -> (Size, Ending?)? {
+  word = phrase[phrase.size - 1]
+  whole = @index.number_after(cursor, word.text)
+  if whole is some(term) and @is_in_glossary(term) { return (term, none) }
+
+  // One author's "BUGS" mustn't hide everyone's "bugs" from a rule about "bug".
+  is_acronym = whole is some(term) and @terms[term].is_acronym
+  for ending in Ending.all {
+    base = ending.base_of(word.text) else continue
+    term = @index.number_after(cursor, base) else continue
+    if @terms[term].is_guess { continue }
+
+    if @terms[term].leaves_capital_s(phrase) { continue }
+
+    // "added" isn't a use of AD, though "SSHed" is one of SSH.
+    if ending.makes_verb()
+        and @terms[term].is_short_in_capitals(cursor.letters + base.char_count())
+        and (prose.has_lower_case(base) or has_lower_case(phrase[..phrase.size - 1])) {
+      continue
+    }
+
+    if not is_acronym or @is_in_glossary(term) { return (term, ending) }
+  }
+
+  (try whole, none)
+}
+
+// A ban is left out, since it has to find its phrase whatever the capitals are.
+fn Term.is_short_in_capitals(self, letters: Int) -> Bool {
+  letters <= 5 and not @has_small_letters and @ban is none
+}
+
+// A ban on "bug" finds "BUGS". One on "plain HTTP" passes "plain HTTPS", even if that's shouted,
+// but one on "vitamin D" finds "VITAMIN D'S".
+fn Term.leaves_capital_s(self, phrase: [Word]) -> Bool {
+  last = phrase[phrase.size - 1].text
+  match @ban {
+    some(:ends_in_small_word) => false
+    some(:ends_in_acronym) if not last.ends_with("'S") => endings.is_acronym_in_s(last)
+    else => ends_in_acronym(phrase)
+  }
+}
+
+// "plain HTTPS" ends in an acronym, but "WHITE LISTS" is just shouted. A word of two letters is
+// an acronym even then.
+fn ends_in_acronym(phrase: [Word]) -> Bool {
+  last = phrase[phrase.size - 1]
+  endings.is_acronym_in_s(last.text)
+    and (phrase.size == 1 or has_lower_case(phrase) or last.text.char_count() == 2)
+}
