@@ -4,7 +4,7 @@ import server/scenarios { run_command }
 import ./helpers/commands { found, with_files }
 import ./helpers/manuals { capitalized }
 import ./helpers/reports { report_on }
-import ./helpers/summaries
+import ./helpers/summaries { groups }
 
 test "an ordinary word isn't a short term in capitals with -ed or -ing" with scenarios {
   page = "Active Directory (AD) holds users. We added one to AD, and are adding more.\n"
@@ -81,8 +81,8 @@ test "a ban finds a longer word in -eed" with scenarios {
   })
 }
 
-fn groups(phrases: [Text], rules: Str) -> List<Text> {
-  summaries.groups_in("We like {phrases.join(", ")}.", rules).map(group => summaries.counts(group))
+fn groups_among(phrases: [Text], rules: Str) -> List<Text> {
+  groups("We like {phrases.join(", ")}.", rules)
 }
 
 table Verb | bare: Str | inflected: Str       | is_short: Bool {
@@ -140,7 +140,7 @@ test "a short term in capitals only takes -ed or -ing with those capitals, or if
   // A word that's a use counts just as the bare term would, and any other changes nothing.
   word = inflected_case.of(each(verb.inflected.words().list()))
   same: List<Text> = if is_use { [inflected_case.of(verb.bare)] } else { [] }
-  expect groups([word] + written, rules) == groups(same + written, rules)
+  expect groups_among([word] + written, rules) == groups_among(same + written, rules)
 }
 
 // Each phrase comes first, and then its forms. Between them they have each vowel as a verb's only

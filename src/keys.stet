@@ -31,17 +31,17 @@ pub fn link(left: Word, right: Word) -> Str {
   if is_between_digits { "-" } else { "" }
 }
 
-// A trie, which numbers its keys from 0. A phrase can be looked up a word at a time, and given up
+// A trie, which has a number for each key. A phrase can be looked up a word at a time, and given up
 // as soon as no key begins that way.
-pub type Index { edges: Map<(Size, Char), Size>, nodes: List<Size?>, key_count: Size }
+pub type Index { edges: Map<(Size, Char), Size>, nodes: List<Size?> }
 
 // How far a lookup has got.
 pub data Cursor { node: Size = 0, letters: Size = 0 }
 
-pub fn Index.new() -> Index { Index { edges: Map(), nodes: [none], key_count: 0 } }
+pub fn Index.new() -> Index { Index { edges: Map(), nodes: [none] } }
 
-// Returns the key's number, which is the next one if the key is new.
-pub fn Index.add(edit self, key: Str) -> Size {
+// Returns the key's number, which is `next` if the key is new.
+pub fn Index.add(edit self, key: Str, next: Size) -> Size {
   var node: Size = 0
   for c in key.chars {
     node = @edges.get_or_insert((node, c), @nodes.size)
@@ -49,9 +49,8 @@ pub fn Index.add(edit self, key: Str) -> Size {
   }
 
   if @nodes[node] is some(number) { return number }
-  @nodes[node] = @key_count
-  @key_count += 1
-  @key_count - 1
+  @nodes[node] = next
+  next
 }
 
 // Ignores the case of `text`.

@@ -7,6 +7,7 @@ import ./english
 import ./glossary { Ban, Glossary, Rule }
 import ./keys { Cursor, Index }
 import ./longest { Match }
+import ./plain_english { Exceptions }
 import ./prose { Word }
 
 type Term {
@@ -19,23 +20,11 @@ type Term {
   is_name: Bool = false,  // Someone wrote it like Control Panel, in the middle of a sentence.
 }
 
-// A term's position in `terms` is its number in `index`.
-pub type Lexicon {
-  index: Index,
-  terms: List<Term>,
-  compounds: Set<(Size, Breaks)> = Set(),  // How hyphens have divided terms that have common words.
-  spaced_names: Map<Size, Size> = Map(),   // From the term for MyAccount to the one for My Account.
-}
-
-// The length of each word but the last, which tells "no table" from "not able".
-type Breaks = List<Int>
-
-fn breaks_of(phrase: [Word]) -> Breaks {
-  phrase[..phrase.size - 1].map(word => word.text.char_count())
-}
+// A term's number is its position in `terms`. `index` finds it by its key.
+pub type Lexicon { terms: List<Term>, index: Index, exceptions: Exceptions }
 
 pub fn Lexicon.of(words: [Word], style: Glossary) -> Lexicon {
-  var lexicon = Lexicon { index: Index.new(), terms: [] }
+  var lexicon = Lexicon { terms: [], index: Index.new(), exceptions: Exceptions.new() }
   for key, rule in style.rules {
     term = lexicon.add(key)
     lexicon.terms[term] = Term {
@@ -72,7 +61,7 @@ pub fn Lexicon.allowed(self, term: Size) -> List<Text>? {
 }
 
 fn Lexicon.add(edit self, key: Str, is_guess: Bool = false) -> Size {
-  number = @index.add(key)
+  number = @index.add(key, @terms.size)
   if number == @terms.size { @terms.push(Term { is_guess: true }) }
   if is_guess or not @terms[number].is_guess { return number }
 
@@ -113,15 +102,15 @@ fn Lexicon.add_written_terms(edit self, words: [Word]) {
   }
 
   for (from, to) in runs(words, at => words[at].joint == :hyphen) {
-    if words[from..to].any(word => prose.has_letter(word.text)) { _ = @add_phrase(words[from..to]) }
+    if words[from..to].any(word => prose.has_letter(word.text)) {
+      _ = @add_compound(words[from..to])
+    }
   }
 
   for (from, to) in runs(words, at => {
     words[at].joint is :space | :hyphen and is_name_part(words[at - 1]) and is_name_part(words[at])
   }) {
-    term = @add_phrase(words[from..to])
-    @terms[term].is_name = true
-    if @spaced_names.get(term) is some(spaced) { @terms[spaced].is_name = true }
+    @add_name(words[from..to])
   }
 }
 
@@ -131,22 +120,42 @@ fn can_have_variants(word: Str) -> Bool {
   bare.char_count() > 1 and not english.is_common(word)
 }
 
-// Adds a hyphenated compound or a name. Either shows that its words are more than plain English.
-fn Lexicon.add_phrase(edit self, phrase: [Word]) -> Size {
+fn Lexicon.add_compound(edit self, phrase: [Word]) -> Size {
   term = @add(keys.key_of(phrase))
-  if not phrase.any(word => english.stands_alone(word.text)) { return term }
+  if plain_english.has_common_word(phrase) {
+    for variant in @variants_of(phrase) { @exceptions.add_compound(variant, phrase) }
+  }
 
-  for key in keys.variants(phrase) {
-    variant = @term_with_key(key) else continue
-    if is_plain_english(phrase) {
-      spaced = @add(" {key}")  // No phrase's own key has a space.
-      @spaced_names[variant] = spaced
-    } else {
-      @compounds.add((variant, breaks_of(phrase)))
+  term
+}
+
+fn Lexicon.add_name(edit self, phrase: [Word]) {
+  term = if plain_english.is_plain(phrase) {
+    @add_plain_name(phrase)
+  } else {
+    @add_compound(phrase)
+  }
+
+  @terms[term].is_name = true
+  if @exceptions.name_beside(term) is some(name) { @terms[name].is_name = true }
+}
+
+// Adds the term that has the phrase's key, and beside it a term for the spaced name.
+fn Lexicon.add_plain_name(edit self, phrase: [Word]) -> Size {
+  term = @add(keys.key_of(phrase))
+  for variant in @variants_of(phrase) {
+    if @exceptions.name_beside(variant) is none {
+      @exceptions.add_name(variant, @terms.size)
+      @terms.push(Term {})
     }
   }
 
   term
+}
+
+// Returns the terms that the phrase could spell, with or without an ending.
+fn Lexicon.variants_of(self, phrase: [Word]) -> List<Size> {
+  keys.variants(phrase).filter_map(key => @term_with_key(key))
 }
 
 fn is_name_part(word: Word) -> Bool {
@@ -218,24 +227,7 @@ pub fn Lexicon.find_matches(self, words: [Word]) -> List<Match> {
 // `phrase` has the key of `term`. Returns the term that it's really a use of, if any.
 fn Lexicon.term_used(self, term: Size, phrase: [Word]) -> Size? {
   if @terms[term].is_lookalike(phrase) { return none }
-  is_use = @is_in_glossary(term)
-    or not is_plain_english(phrase)
-    or @compounds.has((term, breaks_of(phrase)))
-  if is_use { term } else { try @spaced_names.get(term) }
-}
-
-// Returns true if only spaces join some common word to the rest of the phrase, as in "process or".
-fn is_plain_english(phrase: [Word]) -> Bool {
-  if phrase.size == 1 { return false }
-  for at, word in phrase {
-    is_spaced =
-      (at == 0 or word.joint == :space) and phrase.get(at + 1)?.joint is none | some(:space)
-    if is_spaced and english.stands_alone(word.text) {
-      return not prose.phrase_text(phrase).equals_no_case_ascii("can not")
-    }
-  }
-
-  false
+  if @is_in_glossary(term) { term } else { @exceptions.term_used(term, phrase) }
 }
 
 // Returns true for ordinary English that only happens to have this term's key.

@@ -14,3 +14,7 @@ pub fn groups_in(text: Str, rules: Str) -> List<Group> {
 pub fn counts(group: Group) -> Text {
   group.rows.map(row => "{row.spellings.join("|")} {row.count}").join(", ")
 }
+
+pub fn groups(text: Str, rules: Str = "") -> List<Text> {
+  groups_in(text, rules).map(group => counts(group))
+}
