@@ -7,6 +7,7 @@ import ./english
 import ./glossary { Ban, Glossary, Rule }
 import ./keys { Cursor, Index }
 import ./longest { Match }
+import ./names
 import ./plain_english { Exceptions }
 import ./prose { Word }
 
@@ -43,6 +44,8 @@ pub fn Lexicon.of(words: [Word], style: Glossary) -> Lexicon {
 pub fn Lexicon.term_count(self) -> Size { @terms.size }
 
 pub fn Lexicon.rule_for(self, term: Size) -> read Rule? { @terms[term].rule }
+
+pub fn Lexicon.is_name(self, term: Size) -> Bool { @terms[term].is_name }
 
 pub fn Lexicon.term_with_key(self, key: Str) -> Size? { @index.number_after(Cursor {}, key) }
 
@@ -101,17 +104,13 @@ fn Lexicon.add_written_terms(edit self, words: [Word]) {
     if endings.is_acronym_in_s(word.text) { @terms[term].is_acronym = true }
   }
 
-  for (from, to) in runs(words, at => words[at].joint == :hyphen) {
+  for (from, to) in prose.runs(words, at => words[at].joint == :hyphen) {
     if words[from..to].any(word => prose.has_letter(word.text)) {
       _ = @add_compound(words[from..to])
     }
   }
 
-  for (from, to) in runs(words, at => {
-    words[at].joint is :space | :hyphen and is_name_part(words[at - 1]) and is_name_part(words[at])
-  }) {
-    @add_name(words[from..to])
-  }
+  for (from, to) in names.find(words) { @add_name(words[from..to]) }
 }
 
 // "IT" isn't a variant of "it", nor the A of "Appendix A" of "a", nor "X's" of "x's".
@@ -156,40 +155,6 @@ fn Lexicon.add_plain_name(edit self, phrase: [Word]) -> Size {
 // Returns the terms that the phrase could spell, with or without an ending.
 fn Lexicon.variants_of(self, phrase: [Word]) -> List<Size> {
   keys.variants(phrase).filter_map(key => @term_with_key(key))
-}
-
-fn is_name_part(word: Word) -> Bool {
-  is_capitalized(word)
-    and prose.has_lower_case(word.text)
-    and not word.starts_sentence
-    and word.casing == :sentence
-}
-
-fn is_capitalized(word: Word) -> Bool { prose.has_capital(word.text.first_chars(1)) }
-
-// Says for each word whether it's part of a name that has all its capitals.
-pub fn Lexicon.words_in_names(self, words: [Word], matches: [Match]) -> List<Bool> {
-  var is_in_name = List.filled(words.size, false)
-  for found in matches {
-    phrase = words[found.from..found.to]
-    if @terms[found.term].is_name and phrase.size > 1 and phrase.all(word => is_capitalized(word)) {
-      for at in found.from..found.to { is_in_name[at] = true }
-    }
-  }
-
-  is_in_name
-}
-
-// Returns each longest stretch of two or more words in which all but the first continue it.
-fn runs(words: [Word], continues: fn(Int) -> Bool) -> List<(Int, Int)> {
-  var found = List<(Int, Int)>(), from = 0
-  for at in 1..=words.size {
-    if at < words.size and continues(at) { continue }
-    if at - from > 1 { found.push((from, at)) }
-    from = at
-  }
-
-  found
 }
 
 // Visits the last word of each phrase that starts at `from` and could be a term. The cursor has

@@ -42,6 +42,18 @@ pub fn phrase_text(words: [Word]) -> Text {
   text
 }
 
+// Returns each longest stretch of two or more words in which all but the first continue it.
+pub fn runs(words: [Word], continues: fn(Int) -> Bool) -> List<(Int, Int)> {
+  var found = List<(Int, Int)>(), from = 0
+  for at in 1..=words.size {
+    if at < words.size and continues(at) { continue }
+    if at - from > 1 { found.push((from, at)) }
+    from = at
+  }
+
+  found
+}
+
 // `gap` is all that was read since the last word, and is none at the start of a block. A block is a
 // paragraph or the like, which no phrase or sentence can leave.
 type Reader {

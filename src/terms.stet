@@ -4,6 +4,7 @@ import ./capitals
 import ./forms { Form, without_case }
 import ./lexicon { Lexicon }
 import ./longest { Match }
+import ./names
 import ./prose { Word }
 import ./tally { Group, Occurrence }
 import ./vote { Verdict }
@@ -24,7 +25,7 @@ fn Agreement.note(edit self, take form: Form) {
 // Returns the groups that have something to report, in the order of their first uses.
 pub fn find_groups(words: [Word], lexicon: Lexicon, ignore_case: Bool = false) -> List<Group> {
   var matches = lexicon.find_matches(words)
-  is_in_name = lexicon.words_in_names(words, matches)
+  is_in_name = names.words_in_names(words, matches, term => lexicon.is_name(term))
   var agreements = List.filled(lexicon.term_count(), Agreement.unseen)
   for found in matches {
     agreements[found.term].note(form_of(found, words, is_in_name))
