@@ -1,5 +1,5 @@
-// The simple English endings. A word only loses one if what's left is a term that someone wrote,
-// so these rules needn't know that "bus" isn't the plural of "bu".
+// The simple English endings. inflections.stet decides whether a word really loses one, so these
+// rules needn't know that "bus" isn't the plural of "bu".
 import ./english
 import ./prose
 
@@ -82,6 +82,3 @@ fn is_acronym_before(stem: Str, word: Str) -> Bool {
 fn ends_with_double_letter(stem: Str) -> Bool {
   stem.bytes.last() is some(last) and last.is_letter() and stem.get(stem.size - 2) == last
 }
-
-// The S of HTTPS or iOS isn't a plural. A longer word in capitals is more likely to be shouted.
-pub fn is_acronym_in_s(word: Str) -> Bool { word.ends_with("S") and word.size <= 5 }

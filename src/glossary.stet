@@ -6,10 +6,6 @@ import ./prose { Word }
 // `replace` holds the key of the preferred phrase to use instead.
 pub type Rule = prefer(List<Text>) | replace(Text) | ban
 
-// How a ban is written: "plain HTTP", "WHITE LIST" or "open bug". Each kind takes a capital S off
-// more phrases than the one before, so the later one stands if a phrase is banned twice.
-pub type Ban = ends_in_acronym | in_capitals | ends_in_small_word
-
 // There's one rule for each key, so it covers all the ways to write that phrase.
 pub type Glossary {
   pub readonly rules: Map<Text, Rule> = Map(),
@@ -18,7 +14,7 @@ pub type Glossary {
   named: Set<Text> = Set(),  // every spelling on a line that prefers or bans it
   dotted: Set<Text> = Set(),  // each preferred spelling that's written with a final dot
   in_small_letters: Set<Text> = Set(),  // each key that's preferred with a small letter
-  pub readonly bans: Map<Text, Ban> = Map(),  // even on a key that has a preferred spelling
+  banned: Map<Text, List<Text>> = Map(),  // each key's banned spellings, even if it prefers another
 }
 
 pub data Invalid { line: Int, problem: Problem }
@@ -54,6 +50,10 @@ pub fn Glossary.is_in_capitals(self, key: Str) -> Bool {
 }
 
 pub fn Glossary.has_small_letters(self, key: Str) -> Bool { @in_small_letters.has(key) }
+
+pub fn Glossary.banned_spellings(self, key: Str) -> [Text] {
+  if @banned.get(key) is some(spellings) { spellings } else { [] }
+}
 
 pub fn Glossary.prefers_or_bans(self, spelling: Str) -> Bool { @named.has(spelling) }
 
@@ -185,9 +185,7 @@ fn Glossary.abbreviate(edit self, short: Phrase, long: Phrase) {
 }
 
 fn Glossary.ban(edit self, phrase: Phrase, replacement: Phrase?) {
-  kind = kind_of_ban(phrase.spelling)
-  edit ban = @bans.get_or_insert(phrase.key, kind)
-  if Int(kind) > Int(ban) { ban = kind }
+  @banned.get_or_insert(phrase.key, []).push(phrase.spelling)
 
   rule: Rule = if replacement is some(better) { :replace(better.key) } else { :ban }
   match @rules.get(phrase.key) {
@@ -201,12 +199,6 @@ fn Glossary.ban(edit self, phrase: Phrase, replacement: Phrase?) {
     }
     some(earlier) => if earlier != rule { fail @conflict(phrase) }
   }
-}
-
-fn kind_of_ban(spelling: Str) -> Ban {
-  if not prose.has_lower_case(spelling) { return :in_capitals }
-  words = spelling.split_in(ascii_set(" -/"))
-  if prose.has_lower_case(words[words.size - 1]) { :ends_in_small_word } else { :ends_in_acronym }
 }
 
 fn Glossary.add(edit self, phrase: Phrase, rule: Rule) {

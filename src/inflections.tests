@@ -81,6 +81,43 @@ test "a ban finds a longer word in -eed" with scenarios {
   })
 }
 
+test "an acronym keeps its S" {
+  expect groups("use HTTP, HTTPS, HTTPS or https") == ["HTTPS 2, https 1"]
+}
+
+test "an acronym keeps its S at the end of a phrase, but a shouted phrase doesn't" {
+  rules = each("ban: PLAIN HTTP", "ban: plain HTTP", "prefer: plain HTTP")
+  expect groups("use plain{each(" ", "-")}HTTPS", rules) == []
+  expect groups("the WHITE LISTS, WHITE-LISTS or whitelists", "ban: whitelist")
+    == ["WHITE LIST 1, WHITE-LIST 1, whitelist 1"]
+}
+
+test "a ban whose last word has a small letter finds an acronym's S, unless the glossary has that acronym" {
+  expect groups("use HTTPS", "ban: http") == ["HTTP 1"]
+  expect groups("see open BUGS", "ban: open bug") == ["open BUG 1"]
+  rules =
+    each("ban: http -> HTTPS", "ban: http\nprefer: HTTPS", "ban: http\nabbreviation: HTTPS = a")
+  expect groups("use HTTPS", rules) == []
+}
+
+test "a banned phrase that ends in one letter is found with an ending" {
+  expect groups("take plan B's route, or two plan Bs", "ban: plan B") == ["plan B 2"]
+  expect groups("PLAN B'S ROUTE", "ban: plan B") == ["PLAN B 1"]
+  expect groups("TWO PLAN BS", each("ban: PLAN B", "prefer: plan-B")) == []
+  expect groups(each("we plan as we go", "We Plan As We Go"), "ban: plan A") == []
+}
+
+test "an acronym with no vowel is found with -ed or -ing" {
+  expect groups("we SSHed in, and are SSHing", "ban: SSH") == ["SSH 2"]
+  expect groups("a string, a STRING", "ban: STR") == ["STRING 1, string 1"]
+}
+
+test "a common word isn't an abbreviation with an ending" {
+  rules = each("", "abbreviation: HA = high availability", "ban: hi, WA")
+  expect groups("it has HA, as his was", rules) == []
+  expect groups("it does", "ban: do") == ["do 1"]
+}
+
 fn groups_among(phrases: [Text], rules: Str) -> List<Text> {
   groups("We like {phrases.join(", ")}.", rules)
 }

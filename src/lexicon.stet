@@ -4,7 +4,8 @@
 // have a term's key are a use of it, so "sign in" is noticed once there's a "signin".
 import ./endings { Ending }
 import ./english
-import ./glossary { Ban, Glossary, Rule }
+import ./glossary { Glossary, Rule }
+import ./inflections { Evidence, Reading }
 import ./keys { Cursor, Index }
 import ./longest { Match }
 import ./names
@@ -13,12 +14,9 @@ import ./prose { Word }
 
 type Term {
   rule: Rule? = none,
-  ban: Ban? = none,
-  has_small_letters: Bool = false,  // Someone wrote it with one, and with no ending.
-  is_guess: Bool = false,  // It's a term less an ending, and hasn't been seen without one.
+  evidence: Evidence = Evidence {},
   needs_capitals: Bool = false,  // The glossary has it as IT or US, which "it" and "us" aren't.
-  is_acronym: Bool = false,  // Someone wrote it like HTTPS, so its s isn't an ending.
-  is_name: Bool = false,  // Someone wrote it like Control Panel, in the middle of a sentence.
+  is_name: Bool = false,         // Someone wrote it like Control Panel, in mid-sentence.
 }
 
 // A term's number is its position in `terms`. `index` finds it by its key.
@@ -28,10 +26,15 @@ pub fn Lexicon.of(words: [Word], style: Glossary) -> Lexicon {
   var lexicon = Lexicon { terms: [], index: Index.new(), exceptions: Exceptions.new() }
   for key, rule in style.rules {
     term = lexicon.add(key)
+    banned = style.banned_spellings(key)
     lexicon.terms[term] = Term {
       rule,
-      ban: style.bans.get(key),
-      has_small_letters: style.has_small_letters(key),
+      evidence: Evidence {
+        is_in_glossary: true,
+        is_banned: not banned.is_empty(),
+        capital_s: inflections.capital_s_under(banned),
+        has_small_letters: style.has_small_letters(key),
+      },
       needs_capitals: english.is_common(key) and style.is_in_capitals(key),
     }
   }
@@ -65,10 +68,10 @@ pub fn Lexicon.allowed(self, term: Size) -> List<Text>? {
 
 fn Lexicon.add(edit self, key: Str, is_guess: Bool = false) -> Size {
   number = @index.add(key, @terms.size)
-  if number == @terms.size { @terms.push(Term { is_guess: true }) }
-  if is_guess or not @terms[number].is_guess { return number }
+  if number == @terms.size { @terms.push(Term { evidence: Evidence { is_guess: true } }) }
+  if is_guess or not @terms[number].evidence.is_guess { return number }
 
-  @terms[number].is_guess = false
+  @terms[number].evidence.is_guess = false
   for base in Ending.all.filter_map(ending => ending.base_of(key)) {
     if can_have_variants(base) { _ = @add(base, is_guess: true) }
   }
@@ -84,10 +87,10 @@ fn Lexicon.note_bare_uses(edit self, words: [Word]) {
     @each_phrase(words, from, (last, cursor) => {
       term = @index.number_after(cursor, words[last].text) else return
       phrase = words[from..last + 1]
-      edit noted = terms[term]
+      edit noted = terms[term].evidence
       if (noted.is_guess or not noted.has_small_letters) and @term_used(term, phrase) is not none {
         noted.is_guess = false
-        if has_lower_case(phrase) { noted.has_small_letters = true }
+        if prose.any_lower_case(phrase) { noted.has_small_letters = true }
       }
     })
   }
@@ -95,13 +98,11 @@ fn Lexicon.note_bare_uses(edit self, words: [Word]) {
   @terms = terms
 }
 
-fn has_lower_case(phrase: [Word]) -> Bool { phrase.any(word => prose.has_lower_case(word.text)) }
-
 fn Lexicon.add_written_terms(edit self, words: [Word]) {
   for at, word in words {
     if not prose.has_letter(word.text) or not can_have_variants(word.text) { continue }
     term = @add(keys.key_of(words[at..at + 1]))
-    if endings.is_acronym_in_s(word.text) { @terms[term].is_acronym = true }
+    if inflections.could_be_acronym(word.text) { @terms[term].evidence.is_acronym = true }
   }
 
   for (from, to) in prose.runs(words, at => words[at].joint == :hyphen) {
@@ -208,54 +209,20 @@ fn Term.is_lookalike(self, phrase: [Word]) -> Bool {
 fn Lexicon.is_in_glossary(self, term: Size) -> Bool { @terms[term].rule is not none }
 
 // Returns the term that `phrase` spells, and the ending that it has to lose for that. The cursor
-// has passed all but its last word.
+// has passed all but its last word. A glossary phrase is always itself, as "Windows" is if it's
+// preferred.
 fn Lexicon.term_spelled(self, cursor: Cursor, phrase: [Word]) -> (Size, Ending?)? {
   word = phrase[phrase.size - 1]
   whole = @index.number_after(cursor, word.text)
   if whole is some(term) and @is_in_glossary(term) { return (term, none) }
 
-  // One author's "BUGS" mustn't hide everyone's "bugs" from a rule about "bug".
-  is_acronym = whole is some(term) and @terms[term].is_acronym
+  unchanged = if whole is some(term) { @terms[term].evidence } else { Evidence {} }
   for ending in Ending.all {
     base = ending.base_of(word.text) else continue
-    term = @index.number_after(cursor, base) else continue
-    if @terms[term].is_guess { continue }
-
-    if @terms[term].leaves_capital_s(phrase) { continue }
-
-    // "added" isn't a use of AD, though "SSHed" is one of SSH.
-    if ending.makes_verb()
-        and @terms[term].is_short_in_capitals(cursor.letters + base.char_count())
-        and (prose.has_lower_case(base) or has_lower_case(phrase[..phrase.size - 1])) {
-      continue
-    }
-
-    if not is_acronym or @is_in_glossary(term) { return (term, ending) }
+    bare = @index.number_after(cursor, base) else continue
+    reading = Reading { phrase, base, ending, letters: cursor.letters + base.char_count() }
+    if inflections.loses_ending(reading, @terms[bare].evidence, unchanged) { return (bare, ending) }
   }
 
   (try whole, none)
-}
-
-// A ban is left out, since it has to find its phrase whatever the capitals are.
-fn Term.is_short_in_capitals(self, letters: Int) -> Bool {
-  letters <= 5 and not @has_small_letters and @ban is none
-}
-
-// A ban on "bug" finds "BUGS". One on "plain HTTP" passes "plain HTTPS", even if that's shouted,
-// but one on "vitamin D" finds "VITAMIN D'S".
-fn Term.leaves_capital_s(self, phrase: [Word]) -> Bool {
-  last = phrase[phrase.size - 1].text
-  match @ban {
-    some(:ends_in_small_word) => false
-    some(:ends_in_acronym) if not last.ends_with("'S") => endings.is_acronym_in_s(last)
-    else => ends_in_acronym(phrase)
-  }
-}
-
-// "plain HTTPS" ends in an acronym, but "WHITE LISTS" is just shouted. A word of two letters is
-// an acronym even then.
-fn ends_in_acronym(phrase: [Word]) -> Bool {
-  last = phrase[phrase.size - 1]
-  endings.is_acronym_in_s(last.text)
-    and (phrase.size == 1 or has_lower_case(phrase) or last.text.char_count() == 2)
 }

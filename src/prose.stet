@@ -170,7 +170,7 @@ fn Reader.end_block(edit self) {
 // Titles are told by their look, so that plain text, table headings and contents pages have them
 // too.
 fn casing_of(block: [Word], last_gap: Str) -> Casing {
-  if not block.any(word => has_lower_case(word.text)) { return :capitals }
+  if not any_lower_case(block) { return :capitals }
   is_title = not last_gap.has('.')
     and (has_capital(block[0].text) or not has_letter(block[0].text))
     and block.all(word => fits_title(word))
@@ -229,6 +229,8 @@ pub fn has_letter(text: Str) -> Bool { text.chars.any(c => unicode.is_letter(c))
 pub fn has_capital(text: Str) -> Bool { text.chars.any(c => unicode.is_upper(c)) }
 
 pub fn has_lower_case(text: Str) -> Bool { text.chars.any(c => unicode.is_lower(c)) }
+
+pub fn any_lower_case(words: [Word]) -> Bool { words.any(word => has_lower_case(word.text)) }
 
 fn is_alphanumeric(c: Char) -> Bool { unicode.is_letter(c) or unicode.is_digit(c) }
 
