@@ -251,6 +251,8 @@ fn capital_count(word: Str) -> Int {
   count
 }
 
+const max_plain_capitals = 5
+
 // With no definition or glossary to go by, only a few plain capitals are taken for an abbreviation,
 // and not if they're a Roman numeral, an ordinary word that's being stressed, or a word such as iOS
 // as it would start a sentence.
@@ -265,7 +267,7 @@ fn needs_spelling_out(
 
   first = abbreviation.first_chars(1)
   with_small_first = "{unicode.lower(first)}{abbreviation[first.size..]}"
-  abbreviation.char_count() <= 5
+  abbreviation.char_count() <= max_plain_capitals
     and abbreviation.chars.all(c => unicode.is_upper(c))
     and not abbreviation.chars.all(c => c is 'I' | 'V' | 'X')
     and not english.is_often_in_capitals(abbreviation)

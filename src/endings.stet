@@ -19,7 +19,10 @@ pub table Ending | suffix: Str | restored: Str {
 }
 
 // Returns the word without this ending, or none if it doesn't have it.
-pub fn Ending.base_of(self, word: Str) -> Text? {
+pub fn Ending.base_of(self, word: Str) -> Text? { @base_of_joined(word, last_word: word) }
+
+// `word` is several words run together, of which `last_word` is the last.
+pub fn Ending.base_of_joined(self, word: Str, last_word: Str) -> Text? {
   if not word.last_bytes(@suffix.size).equals_no_case_ascii(@suffix) { return none }
   stem = word[..word.size - @suffix.size]
   fits_stem = match stem.char_count() {
@@ -28,8 +31,8 @@ pub fn Ending.base_of(self, word: Str) -> Text? {
     // "B's", "Bs" and "BS" have endings, but "ms" and "As" don't.
     1 => self == :possessive
       or (self == :s and prose.has_capital(stem) and not english.is_common(word))
-    else =>
-      @can_follow(stem.lower_ascii()) or (self is :ed | :ing and is_acronym_before(stem, word))
+    else => @can_follow(stem.lower_ascii(), last_word)
+      or (self is :ed | :ing and is_acronym_before(stem, word))
   }
 
   if not fits_stem { return none }
@@ -53,14 +56,14 @@ pub fn Ending.added_to(self, base: Str) -> Text {
 pub fn Ending.makes_verb(self) -> Bool { @suffix is "ed" | "ied" | "ing" }
 
 // A shorter word that ends in "eed" has no ending.
-pub const fewest_letters_in_eed = 5
+const fewest_letters_in_eed = 5
 
 const vowels = ascii_set("aeiouy")
 
-fn Ending.can_follow(self, stem: Str) -> Bool {
-  // "freed" is "free" with an ending, but "feed" isn't "fee".
+fn Ending.can_follow(self, stem: Str, last_word: Str) -> Bool {
+  // "freed" is "free" with an ending, but "feed" isn't "fee", and nor is "data feed" "data fee".
   if @suffix == "ed" and stem.ends_with("e") {
-    return self == :ed_for_e and stem.char_count() + @suffix.size >= fewest_letters_in_eed
+    return self == :ed_for_e and last_word.char_count() >= fewest_letters_in_eed
   }
 
   // This keeps "thing" from "the".

@@ -16,11 +16,8 @@ pub fn key_of(words: [Word]) -> Text {
 // Returns the phrase's key, and then each that it could have without an ending.
 pub fn variants(words: [Word]) -> List<Text> {
   key = key_of(words)
-
-  // "data feed" keeps its d as "feed" does, however long the key is.
-  is_short = words[words.size - 1].text.char_count() < endings.fewest_letters_in_eed
-  if is_short and key.ends_with("eed") { return [key] }
-  [key] + Ending.all.filter_map(ending => ending.base_of(key))
+  last_word = words[words.size - 1].text
+  [key] + Ending.all.filter_map(ending => ending.base_of_joined(key, last_word))
 }
 
 // What a key has between two words. Numbers stay apart, since "1-2" isn't a way to write "12".
