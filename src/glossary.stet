@@ -36,10 +36,11 @@ pub fn Problem.message(self) -> Text {
 
 pub data Phrase { spelling: Text, key: Text, line: Int, has_final_dot: Bool }
 
+// One line of the file.
 type Entry =
-  | prefer(List<Phrase>)
-  | ban(phrases: List<Phrase>, replacement: Phrase?)
-  | abbreviation(short: Phrase, long: Phrase)
+  | prefer_line(List<Phrase>)
+  | ban_line(phrases: List<Phrase>, replacement: Phrase?)
+  | abbreviation_line(short: Phrase, long: Phrase)
 
 pub fn Glossary.empty() -> Glossary { Glossary {} }
 
@@ -74,20 +75,23 @@ pub fn parse(text: Str) -> Glossary {
   // Each kind of rule is checked against the kinds before it, so the order of lines doesn't matter.
   var glossary = Glossary {}
   for entry in entries {
-    if entry is :prefer(phrases) {
-      for phrase in phrases { glossary.prefer(phrase, phrases) }
+    if entry is :prefer_line(phrases) {
+      for phrase in phrases { glossary.add_preferred(phrase, phrases) }
       glossary.named.extend(phrases.map(phrase => phrase.spelling))
     }
   }
 
   for entry in entries {
-    if entry is :ban(_, some(replacement)) { glossary.prefer(replacement, [replacement]) }
-    if entry is :abbreviation(short, long) { glossary.abbreviate(short, long) }
+    if entry is :ban_line(_, some(replacement)) {
+      glossary.add_preferred(replacement, [replacement])
+    }
+
+    if entry is :abbreviation_line(short, long) { glossary.add_abbreviation(short, long) }
   }
 
   for entry in entries {
-    if entry is :ban(phrases, replacement) {
-      for phrase in phrases { glossary.ban(phrase, replacement) }
+    if entry is :ban_line(phrases, replacement) {
+      for phrase in phrases { glossary.add_banned(phrase, replacement) }
       glossary.named.extend(phrases.map(phrase => phrase.spelling))
     }
   }
@@ -97,15 +101,15 @@ pub fn parse(text: Str) -> Glossary {
 
 fn parse_entry(rule: Str, line: Int) -> Entry {
   match rule.cut(':') {
-    ("prefer", some(list)) => :prefer(parse_phrases(list, line))
+    ("prefer", some(list)) => :prefer_line(parse_phrases(list, line))
     ("ban", some(rest)) => {
       (list, replacement) = rest.cut_text("->")
       if replacement?.has(',') == true { fail Invalid { line, problem: :not_a_rule } }
       phrases = parse_phrases(list, line)
-      :ban(phrases, if replacement is some(text) { parse_phrase(text, line) } else { none })
+      :ban_line(phrases, if replacement is some(text) { parse_phrase(text, line) } else { none })
     }
     ("abbreviation", some(rest)) if rest.cut('=') is (short, some(long)) =>
-      :abbreviation(parse_word(short, line), parse_phrase(long, line))
+      :abbreviation_line(parse_word(short, line), parse_phrase(long, line))
     else => fail Invalid { line, problem: :not_a_rule }
   }
 }
@@ -158,7 +162,7 @@ fn is_phrase(text: Str, words: [Word]) -> Bool {
 
 // Spellings of one key are all allowed if they share a line, as "setup, set up" would. On separate
 // lines they're more likely to be a mistake.
-fn Glossary.prefer(edit self, phrase: Phrase, same_line: [Phrase]) {
+fn Glossary.add_preferred(edit self, phrase: Phrase, same_line: [Phrase]) {
   if prose.has_lower_case(phrase.spelling) { @in_small_letters.add(phrase.key) }
   if phrase.has_final_dot { @dotted.add(phrase.spelling) }
 
@@ -168,28 +172,28 @@ fn Glossary.prefer(edit self, phrase: Phrase, same_line: [Phrase]) {
   }
 
   match @rules.get(phrase.key) {
-    none => @add(phrase, :prefer(allowed))
+    none => @add_rule(phrase, :prefer(allowed))
     some(:prefer(spellings)) if spellings.has(phrase.spelling) => {}
     else => fail @conflict(phrase)
   }
 }
 
-fn Glossary.abbreviate(edit self, short: Phrase, long: Phrase) {
+fn Glossary.add_abbreviation(edit self, short: Phrase, long: Phrase) {
   if @long_forms.get(short.spelling) is some(earlier) and earlier.key != long.key {
     fail Invalid { line: long.line, problem: :conflict(long.spelling, earlier.line) }
   }
 
   @long_forms[short.spelling] = long
-  @prefer(short, [short])
-  @prefer(long, [long])
+  @add_preferred(short, [short])
+  @add_preferred(long, [long])
 }
 
-fn Glossary.ban(edit self, phrase: Phrase, replacement: Phrase?) {
+fn Glossary.add_banned(edit self, phrase: Phrase, replacement: Phrase?) {
   @banned.get_or_insert(phrase.key, []).push(phrase.spelling)
 
   rule: Rule = if replacement is some(better) { :replace(better.key) } else { :ban }
   match @rules.get(phrase.key) {
-    none => @add(phrase, rule)
+    none => @add_rule(phrase, rule)
 
     // Preferring "sign-in" has already ruled out "signin".
     some(:prefer(spellings)) => {
@@ -201,7 +205,7 @@ fn Glossary.ban(edit self, phrase: Phrase, replacement: Phrase?) {
   }
 }
 
-fn Glossary.add(edit self, phrase: Phrase, rule: Rule) {
+fn Glossary.add_rule(edit self, phrase: Phrase, rule: Rule) {
   @rules[phrase.key] = rule
   @sources[phrase.key] = phrase
 }
