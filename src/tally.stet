@@ -1,9 +1,14 @@
 // Counts the uses of one term under its competing spellings, and picks out those to list.
-import ./forms { Form }
+//
+// There are three ways to tally, and all of them end in `group_under`:
+// - `tally` lets the glossary decide, or else the votes.
+// - `tally_barring` holds a vote that some spellings can't win.
+// - `tally_ignoring_case` first merges the spellings that differ only in capitals.
+import ./forms { Form, without_case }
 import ./prose { Place }
 import ./vote { Candidate, Verdict }
 
-part proofs/tally
+part ignore_case, proofs/ignore_case, proofs/tally
 
 // `text` is the occurrence as the document has it.
 pub data Occurrence { form: Form, place: Place, text: Text }
@@ -129,12 +134,29 @@ pub fn tally(occurrences: [Occurrence], allowed: List<Text>?) -> Group {
   group
 }
 
+// Holds a vote that the `banned` spellings can't win or tie. They keep their rows.
+pub fn tally_barring(banned: Set<Text>, occurrences: [Occurrence]) -> Group {
+  claim result.total() == occurrences.size and is_fair_count(result.rivals, occurrences, [])
+
+  // The advice never names a banned spelling.
+  claim result.verdict is :glossary(named) | :tie(named)
+    and every spelling in named { not banned.has(spelling) }
+
+  // It names those of the others that have the most votes, and is the glossary's unless they tie.
+  claim result.verdict is :glossary(named) | :tie(named)
+    and named == vote.leaders(result.rivals.filter(rival => not banned.has(rival.spelling)))
+    and (result.verdict is :tie(_)) == (named.size >= 2)
+
+  claim every use in occurrences { result.lists(use) == not obeys(use.form, result.verdict) }
+
+  candidates = count_votes(occurrences, [])
+  leaders = vote.leading_spellings(candidates.filter(rival => not banned.has(rival.spelling)))
+  verdict: Verdict = if leaders.size >= 2 { :tie(leaders) } else { :glossary(leaders) }
+  group_under(verdict, candidates, occurrences)
+}
+
 // Decides among `candidates`, and counts each use under one of them.
-pub fn tally_among(
-  candidates: [Candidate],
-  occurrences: [Occurrence],
-  allowed: List<Text>?,
-) -> Group {
+fn tally_among(candidates: [Candidate], occurrences: [Occurrence], allowed: List<Text>?) -> Group {
   proved require is_fair_count(candidates, occurrences, allowed else [])
   claim result.rivals == candidates
 
@@ -167,36 +189,21 @@ pub fn tally_among(
     any row in result.rows { row.spellings == [winner] and is_largest(row, result.rows) }
   }
 
-  preferred = allowed else []
-  verdict = vote.decide(allowed, candidates)
-
-  var rows = count_rows(occurrences, verdict, candidates, preferred)
-  rows.sort_by(row => row.rank(preferred))
-  proof listed_just_if_wrong(rows, occurrences, verdict, candidates, preferred)
-  proof counts_back_the_verdict(rows, occurrences, verdict, candidates)
-  Group { verdict, rows, uses: proof_only(occurrences), rivals: proof_only(candidates) }
+  group = group_under(vote.decide(allowed, candidates), candidates, occurrences)
+  proof counts_back_the_verdict(group.rows, occurrences, group.verdict, candidates)
+  group
 }
 
-// Holds a vote that the `banned` spellings can't win or tie. They keep their rows.
-pub fn tally_barring(banned: Set<Text>, occurrences: [Occurrence]) -> Group {
-  claim result.total() == occurrences.size and is_fair_count(result.rivals, occurrences, [])
+// Counts each use in a row, and lists those that go against the verdict.
+fn group_under(verdict: Verdict, candidates: [Candidate], occurrences: [Occurrence]) -> Group {
+  claim result.verdict == verdict and result.rivals == candidates and result.uses == occurrences
+  claim are_rows_of(result.rows, occurrences, verdict, candidates, verdict.preferred())
+  claim result.total() == occurrences.size
+  claim result.rows.sum(row => row.listed.size)
+    == occurrences.count(use => not obeys(use.form, verdict))
+  claim every use in occurrences { result.lists(use) == not obeys(use.form, verdict) }
 
-  // The advice never names a banned spelling.
-  claim result.verdict is :glossary(named) | :tie(named)
-    and every spelling in named { not banned.has(spelling) }
-
-  // It names those of the others that have the most votes, and is the glossary's unless they tie.
-  claim result.verdict is :glossary(named) | :tie(named)
-    and named == vote.leaders(result.rivals.filter(rival => not banned.has(rival.spelling)))
-    and (result.verdict is :tie(_)) == (named.size >= 2)
-
-  claim every use in occurrences { result.lists(use) == not obeys(use.form, result.verdict) }
-
-  candidates = count_votes(occurrences, [])
-  leaders = vote.leading_spellings(candidates.filter(rival => not banned.has(rival.spelling)))
-  verdict: Verdict = if leaders.size >= 2 { :tie(leaders) } else { :glossary(leaders) }
-  preferred = if verdict is :glossary(allowed) { allowed } else { [] }
-
+  preferred = verdict.preferred()
   var rows = count_rows(occurrences, verdict, candidates, preferred)
   rows.sort_by(row => row.rank(preferred))
   proof listed_just_if_wrong(rows, occurrences, verdict, candidates, preferred)
@@ -210,7 +217,7 @@ fn Row.rank(self, preferred: [Text]) -> (Bool, Int, Text) {
 
 // A use votes for each spelling that it fits. So one that starts a sentence helps "sign-in" to beat
 // "signin", but doesn't help either of "sign-in" and "Sign-in" to beat the other.
-pub fn count_votes(occurrences: [Occurrence], preferred: [Text]) -> List<Candidate> {
+fn count_votes(occurrences: [Occurrence], preferred: [Text]) -> List<Candidate> {
   claim is_fair_count(result, occurrences, preferred)
   claim every spelling: Text {
     if preferred.is_empty() and every use in occurrences { use.form.could_be(spelling) } {

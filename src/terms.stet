@@ -1,6 +1,5 @@
 // Finds the terms that the documents write in more than one way, and groups their uses.
 import ./advice
-import ./capitals
 import ./forms { Form, without_case }
 import ./lexicon { Lexicon }
 import ./longest { Match }
@@ -214,7 +213,7 @@ fn tally_matches(
   }
 
   group = if ignore_case {
-    capitals.tally_ignoring_case(uses, allowed)
+    tally.tally_ignoring_case(uses, allowed)
   } else {
     tally.tally(uses, allowed)
   }

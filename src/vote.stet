@@ -15,6 +15,11 @@ pub spec fn Verdict.accepts(self, spelling: Str) -> Bool {
   }
 }
 
+// Returns the glossary's spellings, of which a vote has none.
+pub fn Verdict.preferred(self) -> [Text] {
+  if self is :glossary(allowed) { allowed } else { [] }
+}
+
 // `allowed` is none if the glossary says nothing about the term.
 pub fn decide(allowed: List<Text>?, candidates: [Candidate]) -> Verdict {
   // The glossary decides whenever it speaks, whatever the votes are.

@@ -1,5 +1,5 @@
-// The steps that prove the claims in capitals.stet.
-part of capitals
+// The steps that prove the claims in ignore_case.stet.
+part of tally
 
 spec fn is_ruled(caseless: [Char], preferred: [Text]) -> Bool {
   any spelling in preferred { without_case(spelling) == caseless }

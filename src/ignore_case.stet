@@ -1,15 +1,11 @@
 // Tallies a term for --ignore-case, so that spellings that differ only in capitals vote as one.
-import ./forms { Form, without_case }
-import ./tally { Group, Occurrence, is_fair_count, obeys, votes_for }
-import ./vote { Candidate, Verdict }
-
-part proofs/capitals
+part of tally
 
 // Maps a spelling without its capitals to the rival that stands for it.
 type Shown = Map<List<Char>, Candidate>
 
 // The use is written as `spelling`, but for any capitals.
-pub spec fn is_like(use: Occurrence, spelling: Str) -> Bool {
+spec fn is_like(use: Occurrence, spelling: Str) -> Bool {
   use.form.without_case() == without_case(spelling)
 }
 
@@ -33,7 +29,7 @@ spec fn has_most_uses(verdict: Verdict, uses: [Occurrence]) -> Bool {
 }
 
 // The option lets off no use that goes against the glossary.
-pub spec fn is_wrong(use: Occurrence, verdict: Verdict) -> Bool {
+spec fn is_wrong(use: Occurrence, verdict: Verdict) -> Bool {
   match verdict {
     :glossary(_) => not obeys(use.form, verdict)
     :majority(winner) => not is_like(use, winner)
@@ -82,12 +78,12 @@ pub fn tally_ignoring_case(occurrences: [Occurrence], allowed: List<Text>?) -> G
   }
 
   preferred = allowed else []
-  rivals = tally.count_votes(occurrences, preferred)
+  rivals = count_votes(occurrences, preferred)
   shown = spellings_shown(rivals, preferred)
   uses = respelled(occurrences, shown)
   left = merged(rivals, shown, uses)
   proof merging_is_fair(occurrences, rivals, preferred, shown, uses, left)
-  group = tally.tally_among(left, uses, allowed)
+  group = tally_among(left, uses, allowed)
   proof glossary_is_unmoved(occurrences, rivals, preferred, shown, uses)
   prove if allowed is none {
     has_most_uses(group.verdict, occurrences)
