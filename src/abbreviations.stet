@@ -302,9 +302,9 @@ fn compare_long_forms(
   if official is some(long) { return tally.tally(occurrences, [long.spelling]) }
 
   // A single way is no inconsistency, even if it's banned.
-  group = tally.tally(occurrences, none)
-  if banned.is_empty() or not group.has_findings() { return group }
-  tally.tally_barring(banned, occurrences)
+  has_rivals = occurrences.any(use => use.form != occurrences[0].form)
+  if has_rivals and not banned.is_empty() { return tally.tally_barring(banned, occurrences) }
+  tally.tally(occurrences, none)
 }
 
 fn way_of(edit ways: Map<Text, Text>, phrase: [Word], lexicon: Lexicon) -> Text {
