@@ -30,7 +30,7 @@ fn Page.opener_at(self, at: Int) -> Aside? {
 // its own hides nothing, or prose that mentions <style> would go unread.
 fn Page.aside_at(self, from: Int) -> (Int, Role)? {
   aside = try @opener_at(from)
-  if aside.is_element and @tag(from) is none { return none }
+  if aside.is_element and @tag_at(from) is none { return none }
   for at in from + 1..@bytes.size {
     if aside.opens(@bytes[at..]) { break }
     if starts_with_any_case(@bytes[at..], aside.closer) {

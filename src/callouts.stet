@@ -64,7 +64,7 @@ pub fn Nest.is_empty(self) -> Bool { @margins.is_empty() }
 // `lead` is what the opening line has before its marks. The body has spaces under a list marker.
 pub fn Nest.open(edit self, lead: Str) {
   var margin = ""
-  for c in without_tabs(lead).chars {
+  for c in with_four_space_tabs(lead).chars {
     margin.push(if c == '>' { '>' } else { ' ' })
   }
 
@@ -75,10 +75,11 @@ pub fn Nest.open(edit self, lead: Str) {
 pub fn Nest.end_at(edit self, margin: Str) -> Bool {
   if @is_empty() { return false }
   before = @margins.size
-  expanded = without_tabs(margin)
+  expanded = with_four_space_tabs(margin)
   while @margins.last() is some(least) and not expanded.starts_with(least) { _ = @margins.pop() }
 
   @margins.size < before
 }
 
-fn without_tabs(margin: Str) -> Text { margin.replace("\t", "    ") }
+// A callout's margin has no tab stops, unlike a list's, so a space and a tab are five columns wide.
+fn with_four_space_tabs(margin: Str) -> Text { margin.replace("\t", "    ") }

@@ -13,24 +13,24 @@ pub fn Stack.new() -> Stack { Stack { open: [] } }
 // Returns how far the line is indented in the innermost container. That's none if it leaves one, or
 // has marks that would open another.
 pub fn Stack.indent_of(self, lead: Str) -> Int? {
-  columns = without_tabs(lead)
+  columns = to_tab_stops(lead)
   (depth, at) = @follow(columns, is_blank: false)
   if depth == @open.size and columns[at..].is_blank() { columns.size - at } else { none }
 }
 
 pub fn Stack.holds(self, lead: Str, is_blank: Bool) -> Bool {
-  @follow(without_tabs(lead), is_blank).0 == @open.size
+  @follow(to_tab_stops(lead), is_blank).0 == @open.size
 }
 
 // Ends the containers that the line isn't in, and returns how far they had indented their text.
 pub fn Stack.leave(edit self, lead: Str, is_blank: Bool) -> Int {
-  ended = @open.split_off(@follow(without_tabs(lead), is_blank).0)
+  ended = @open.split_off(@follow(to_tab_stops(lead), is_blank).0)
   ended.sum(container => if container is :item(width) { width } else { 0 })
 }
 
 // Ends those too, opens any that the line begins, and returns its indent in the innermost.
 pub fn Stack.enter(edit self, lead: Str) -> Int {
-  columns = without_tabs(lead)
+  columns = to_tab_stops(lead)
   (depth, followed) = @follow(columns, is_blank: false)
   @open.truncate(depth)
 
@@ -72,8 +72,8 @@ fn after_quotation_mark(columns: Str, mark: Int) -> Int {
   if columns.get(mark + 1) == ' ' { mark + 2 } else { mark + 1 }
 }
 
-// There's a tab stop every four columns.
-fn without_tabs(lead: Str) -> Text {
+// Markdown has a tab stop every four columns, so a space and a tab are as wide as a tab alone.
+fn to_tab_stops(lead: Str) -> Text {
   var columns = ""
   for c in lead.chars {
     if c == '\t' { columns.add(" ".repeat(4 - columns.size % 4)) } else { columns.push_char(c) }

@@ -112,10 +112,7 @@ fn Page.markup_at(self, at: Int) -> (Int, Role)? {
   rest = @bytes[at..]
   match rest[0] {
     '`' => @code_span(at)
-    '<' => {
-      (size, role) = try @tag(at)
-      (at + size, role)
-    }
+    '<' => @tag_at(at)
     '&' => {
       size = rest.skip(1, entity_name) + 1
       if size == 2 or rest.get(size - 1) != ';' { return none }
@@ -191,22 +188,24 @@ fn link_target_size(rest: [u8]) -> Int {
 
 const angle_brackets = ascii_set("<>")
 
-// Measures the tag that starts here.
-fn Page.tag(self, at: Int) -> (Int, Role)? {
+// If a tag starts here, returns where it ends and how to read it.
+fn Page.tag_at(self, at: Int) -> (Int, Role)? {
   rest = @bytes[at..]
   name_from = if rest.starts_with("</") { 2 } else { 1 }
   if not (try rest.get(name_from)).is_letter() { return none }
-  size = (try @next_angle_bracket(at)) + 1 - at
+  to = (try @next_angle_bracket(at)) + 1
 
-  tag = rest[..size]
+  tag = @bytes[at..to]
   follows_word = at > 0 and is_word_byte(@bytes[at - 1])
-  if not tag.ends_with(">") or not is_tag(tag[name_from..size - 1], follows_word) { return none }
+  if not tag.ends_with(">") or not is_tag(tag[name_from..tag.size - 1], follows_word) {
+    return none
+  }
 
   name = tag[name_from..tag.skip(name_from, tag_name)].utf8_lossy().lower_ascii()
   match name {
-    "code" => (size, :opaque)
-    "a" | "abbr" | "b" | "em" | "i" | "span" | "strong" | "u" => (size, :invisible)
-    else => (size, :boundary)
+    "code" => (to, :opaque)
+    "a" | "abbr" | "b" | "em" | "i" | "span" | "strong" | "u" => (to, :invisible)
+    else => (to, :boundary)
   }
 }
 
