@@ -1,7 +1,7 @@
 // Reads the documents that the command line names.
 import cli
 import io
-import ./markup { Format }
+import ./lines { Format }
 
 pub data Document { name: Text, text: Text }
 

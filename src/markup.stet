@@ -2,6 +2,7 @@
 // replaced by one placeholder, so lines and columns stay as they were.
 import ./callouts
 import ./containers
+import ./lines { Format, Line }
 
 part asides, inline_markup
 
@@ -11,10 +12,6 @@ pub const opaque: Char = '\u{fdd1}'            // It ends a phrase, but not a se
 pub const boundary: Char = '\u{fdd2}'          // It ends a block, such as a heading or a list item.
 pub const bold_line_end: Char = '\u{fdd3}'     // It's invisible, and ends a line that's all bold.
 pub const picture_line_end: Char = '\u{fdd4}'  // It's invisible, and ends a line of only pictures.
-
-// MDX is Markdown with no indented code. Plain text has none either, and there a line of tildes is
-// an underline and not a fence.
-pub type Format = markdown | mdx | plain
 
 type Role =
   | prose
@@ -129,50 +126,6 @@ fn front_matter_size(text: Str, format: Format) -> Int {
   last = lines[1..].find_where(line => line.trim_end() == marks) else return 0
   lines[..last + 2].sum(line => line.size)
 }
-
-const margin_marks = ascii_set(" \t>")
-
-// What can be told about a line without the ones before it.
-type Line {
-  text: Str,
-  margin: Str,       // spaces, tabs and a quotation's marks
-  marker_size: Int,  // 0 unless it's a list item
-  lead: Str,         // the margin, the marker and any more of either, as in "- > 1. "
-  body: Str,         // what follows the lead, trimmed
-  callout: callouts.Opener?,
-}
-
-fn Line.of(text: Str, format: Format) -> Line {
-  indent = text.bytes.skip(0, margin_marks)
-  marker_size = list_marker_size(text[indent..])
-  lead = text[..lead_size(text)]
-  callout = match format {
-    :markdown | :mdx => callouts.opener(text[lead.size..].trim_end(), is_quoted: lead.has('>'))
-    :plain => none
-  }
-
-  Line { text, margin: text[..indent], marker_size, lead, body: text[lead.size..].trim(), callout }
-}
-
-fn lead_size(line: Str) -> Int {
-  var size = 0
-  loop {
-    size = line.bytes.skip(size, margin_marks)
-    marker_size = list_marker_size(line[size..])
-    if marker_size == 0 { return size }
-    size += marker_size
-  }
-}
-
-fn Line.is_blank(self) -> Bool { @marker_size == 0 and @body.is_empty() }
-
-fn Line.is_indented(self) -> Bool { @text.starts_with("    ") or @text.starts_with("\t") }
-
-fn Line.is_heading(self) -> Bool {
-  @body.starts_with("#") and @body.trim_start_chars("#").starts_with(" ")
-}
-
-fn Line.quote_depth(self) -> Int { @lead.count(">") }
 
 // Returns true unless the line goes on with a paragraph.
 fn Page.mark_line(edit self, from: Int, to: Int, edit context: Context) -> Bool {
@@ -325,55 +278,4 @@ fn Context.closes(self, fence: Fence, line: Line) -> Bool {
   line.could_close(fence.marks)
     and @open_containers.indent_of(line.lead) is some(indent)
     and (indent < margin + 4 or fence.is_in_component)
-}
-
-fn Line.fence_marks(self) -> Str { @body[..@body.bytes.skip(0, fence_marks)] }
-
-fn Line.opens_fence(self, format: Format) -> Bool {
-  marks = @fence_marks()
-  (marks.starts_with("~~~") and format != :plain)
-    or (marks.starts_with("```") and not @body[marks.size..].has('`'))
-}
-
-fn Line.could_close(self, marks: Str) -> Bool {
-  @body == @fence_marks() and @body.starts_with(marks)
-}
-
-const fence_marks = ascii_set("`~")
-const rule_marks = ascii_set("-=*_~|:+ \t")
-const digits = ascii_set("0123456789")
-
-// A blank line, a rule, a heading's underline or a link's definition.
-fn Line.has_no_prose(self) -> Bool {
-  if @callout is not none { return false }
-  if @body.trim_chars(rule_marks).is_empty() { return true }
-  (label, some(rest)) = @body.cut(']') else return false
-  target = rest.strip_prefix(":") else return false
-  label.starts_with("[") and not label.starts_with("[^") and is_link_target(target.trim())
-}
-
-// A definition has one address, and then perhaps a title. A sentence has more.
-fn is_link_target(text: Str) -> Bool {
-  (_, after_address) = text.cut(if text.starts_with("<") { '>' } else { ' ' })
-  title = (after_address else "").trim()
-  match title.get(0) {
-    none => true
-    some('"' | '\'') => title[1..].find(title[0]) == title.size - 2
-    some('(') => title.ends_with(")")
-    else => false
-  }
-}
-
-// Measures a marker such as "- ", "12. " or "* [x] ", and returns 0 if there's none.
-fn list_marker_size(line: Str) -> Int {
-  number = line.bytes.skip(0, digits)
-  is_marker = match line.get(number) {
-    some('-' | '*' | '+') => number == 0
-    some('.' | ')') => number > 0
-    else => false
-  }
-
-  if not is_marker or line.get(number + 1) is not some(' ' | '\t') { return 0 }
-  has_checkbox = ["[ ] ", "[x] ", "[X] "].any(box => line[number + 2..].starts_with(box))
-  number + if has_checkbox { 6 } else { 2 }
 }

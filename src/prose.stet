@@ -2,7 +2,8 @@
 // before, and whether it starts a sentence.
 import unicode
 import ./english
-import ./markup { Format }
+import ./lines { Format }
+import ./markup
 
 // Lines and columns count from 1, and columns count characters.
 pub data Place { document: Int, line: Int, column: Int }
