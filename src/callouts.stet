@@ -59,7 +59,7 @@ pub type Nest { margins: List<Text> }
 
 pub fn Nest.new() -> Nest { Nest { margins: [] } }
 
-pub fn Nest.is_empty(self) -> Bool { @margins.is_empty() }
+pub fn Nest.depth(self) -> Int { @margins.size }
 
 // `lead` is what the opening line has before its marks. The body has spaces under a list marker.
 pub fn Nest.open(edit self, lead: Str) {
@@ -71,15 +71,15 @@ pub fn Nest.open(edit self, lead: Str) {
   @margins.push("{margin} ")
 }
 
-// Ends the callouts that text with this margin isn't indented under. Returns true if there are any.
-pub fn Nest.end_at(edit self, margin: Str) -> Bool {
-  if @is_empty() { return false }
-  before = @margins.size
+// Returns how many callouts stay open for text with this margin.
+pub fn Nest.depth_at(self, margin: Str) -> Int {
+  if @margins.is_empty() { return 0 }
   expanded = with_four_space_tabs(margin)
-  while @margins.last() is some(least) and not expanded.starts_with(least) { _ = @margins.pop() }
-
-  @margins.size < before
+  innermost = @margins.find_last_where(least => expanded.starts_with(least)) else return 0
+  innermost + 1
 }
+
+pub fn Nest.truncate(edit self, depth: Int) { @margins.truncate(depth) }
 
 // A callout's margin has no tab stops, unlike a list's, so a space and a tab are five columns wide.
 fn with_four_space_tabs(margin: Str) -> Text { margin.replace("\t", "    ") }

@@ -10,25 +10,26 @@ pub type Stack { open: List<Container> }
 
 pub fn Stack.new() -> Stack { Stack { open: [] } }
 
-// Returns how far the line is indented in the innermost container. That's none if it leaves one, or
-// has marks that would open another.
-pub fn Stack.indent_of(self, lead: Str) -> Int? {
+pub fn Stack.depth(self) -> Int { @open.size }
+
+// Returns how many containers the line goes on in, and how far it's indented in the last of those.
+// The indent is none if the line has marks that would open another.
+pub fn Stack.locate(self, lead: Str, is_blank: Bool) -> (Int, Int?) {
+  if @open.is_empty() and lead.is_empty() { return (0, 0) }  // Most lines are like this.
   columns = to_tab_stops(lead)
-  (depth, at) = @follow(columns, is_blank: false)
-  if depth == @open.size and columns[at..].is_blank() { columns.size - at } else { none }
+  (depth, at) = @follow(columns, is_blank)
+  (depth, if columns[at..].is_blank() { columns.size - at } else { none })
 }
 
-pub fn Stack.holds(self, lead: Str, is_blank: Bool) -> Bool {
-  @follow(to_tab_stops(lead), is_blank).0 == @open.size
+// Returns how far the containers after the first `depth` indent their text.
+pub fn Stack.width_from(self, depth: Int) -> Int {
+  @open[depth..].sum(container => if container is :item(width) { width } else { 0 })
 }
 
-// Ends the containers that the line isn't in, and returns how far they had indented their text.
-pub fn Stack.leave(edit self, lead: Str, is_blank: Bool) -> Int {
-  ended = @open.split_off(@follow(to_tab_stops(lead), is_blank).0)
-  ended.sum(container => if container is :item(width) { width } else { 0 })
-}
+pub fn Stack.truncate(edit self, depth: Int) { @open.truncate(depth) }
 
-// Ends those too, opens any that the line begins, and returns its indent in the innermost.
+// Ends the containers that the line isn't in, opens any that it begins, and returns its indent in
+// the innermost.
 pub fn Stack.enter(edit self, lead: Str) -> Int {
   columns = to_tab_stops(lead)
   (depth, followed) = @follow(columns, is_blank: false)
@@ -74,6 +75,7 @@ fn after_quotation_mark(columns: Str, mark: Int) -> Int {
 
 // Markdown has a tab stop every four columns, so a space and a tab are as wide as a tab alone.
 fn to_tab_stops(lead: Str) -> Text {
+  if not lead.has('\t') { return lead }
   var columns = ""
   for c in lead.chars {
     if c == '\t' { columns.add(" ".repeat(4 - columns.size % 4)) } else { columns.push_char(c) }

@@ -23,7 +23,7 @@ pub fn Ending.base_of(self, word: Str) -> Text? { @base_of_joined(word, last_wor
 
 // `word` is several words run together, of which `last_word` is the last.
 pub fn Ending.base_of_joined(self, word: Str, last_word: Str) -> Text? {
-  if not word.last_bytes(@suffix.size).equals_no_case_ascii(@suffix) { return none }
+  if not word.bytes.last_items(@suffix.size).equals_no_case_ascii(@suffix) { return none }
   stem = word[..word.size - @suffix.size]
   fits_stem = match stem.char_count() {
     0 => false

@@ -15,7 +15,7 @@ table Container | lead: Str         | margin: Str | is_ended_by_twin: Bool {
 
 fn Container.around(self, body: Str) -> Text { "{@lead}{body.lines().join("\n{@margin}")}\n" }
 
-type Marks = backticks | tildes
+type Style = backticks | tildes
 
 // A line of code, which may be much like the one that would close its fence.
 table Code | before: Str | after: Str? {
@@ -28,9 +28,9 @@ table Code | before: Str | after: Str? {
   labeled  | ""          | "code"
 }
 
-data Fence { marks: Marks, lines: List<Code>, is_closed: Bool }
+data Example { marks: Style, lines: List<Code>, is_closed: Bool }
 
-fn Fence.text(self) -> Text {
+fn Example.text(self) -> Text {
   marks = if @marks == :backticks { "```" } else { "~~~" }
   lines = @lines.map(line => {
     if line.after is some(after) { "{line.before}{marks}{after}\n" } else { "{line.before}\n" }
@@ -40,10 +40,10 @@ fn Fence.text(self) -> Text {
 }
 
 // `containers` has the innermost first.
-data Sample { fence: Fence, containers: List<Container>, is_repeated: Bool }
+data Sample { fence: Example, containers: List<Container>, is_repeated: Bool }
 
 fn Sample.text(self) -> Text {
-  outermost = @containers.last() else return Fence { ..@fence, is_closed: true }.text()
+  outermost = @containers.last() else return Example { ..@fence, is_closed: true }.text()
   var text = @fence.text()
   for container in @containers { text = container.around(text) }
   if @is_repeated and outermost.is_ended_by_twin { text.repeat(2) } else { text }

@@ -19,7 +19,7 @@ pub type Line {
 pub fn Line.of(text: Str, format: Format) -> Line {
   indent = text.bytes.skip(0, margin_marks)
   marker_size = list_marker_size(text[indent..])
-  lead = text[..lead_size(text)]
+  lead = text[..if marker_size == 0 { indent } else { lead_size(text) }]
   callout = match format {
     :markdown | :mdx => callouts.opener(text[lead.size..].trim_end(), is_quoted: lead.has('>'))
     :plain => none
