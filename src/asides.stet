@@ -45,35 +45,15 @@ fn Page.aside_at(self, from: Int) -> (Int, Role)? {
 // A sentence may mention an opener, and a fenced example have its closer. If that were an aside,
 // the example's closing marks would open a fence.
 fn Page.is_only_mentioned(self, from: Int, to: Int) -> Bool {
-  marks = fence_left_open(@text[from..to], @format) else return false
-  if not @follows_prose(from) { return false }
-
-  var at = to, follows_blank_line = false
-  while at < @bytes.size and @opener_at(at) is none {
-    if @bytes[at - 1] == '\n' {
-      line = Line.of(@text[at..].cut('\n').0, @format)
-      if line.opens_fence(@format) { return line.could_close(marks) and not follows_blank_line }
-      follows_blank_line = line.is_blank()
-    }
-
-    at += 1
-  }
-
-  false
+  marks = fences.left_open(@text[from..to], @format) else return false
+  @follows_prose(from) and fences.is_closed_next(marks, @lines_before_opener(to), @format)
 }
 
-fn fence_left_open(text: Str, format: Format) -> Text? {
-  var open: Text? = none
-  for source in text.split('\n') {
-    line = Line.of(source, format)
-    if open is some(marks) {
-      if line.could_close(marks) { open = none }
-    } else if line.opens_fence(format) {
-      open = copy line.fence_marks()
-    }
-  }
-
-  open
+// Returns the lines that begin after `from`, and before the next opener.
+fn Page.lines_before_opener(self, from: Int) -> Str {
+  var until = from
+  while until < @bytes.size and @opener_at(until) is none { until += 1 }
+  @text[@line_end(from - 1)..@line_end(until - 1)]
 }
 
 fn Page.follows_prose(self, at: Int) -> Bool {

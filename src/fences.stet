@@ -101,3 +101,34 @@ fn after_cut(marks: Marks, line: Line, follows_blank_line: Bool) -> Step {
     next: if has_marks { :outside } else { :cut_short(marks) },
   }
 }
+
+// The next two functions look ahead, at text whose nesting isn't known yet. So unlike `State`, they
+// go by the marks alone.
+
+// Returns the marks of a fence that opens in `text`, and is still open at its end.
+pub fn left_open(text: Str, format: Format) -> Text? {
+  var open: Text? = none
+  for source in text.split('\n') {
+    line = Line.of(source, format)
+    if open is some(marks) {
+      if line.could_close(marks) { open = none }
+    } else if line.opens_fence(format) {
+      open = copy line.fence_marks()
+    }
+  }
+
+  open
+}
+
+// Returns true if the first marks in `text` close such a fence. After a blank line, they're more
+// likely to open another.
+pub fn is_closed_next(marks: Str, text: Str, format: Format) -> Bool {
+  var follows_blank_line = false
+  for source in text.split('\n') {
+    line = Line.of(source, format)
+    if line.opens_fence(format) { return line.could_close(marks) and not follows_blank_line }
+    follows_blank_line = line.is_blank()
+  }
+
+  false
+}

@@ -1,6 +1,7 @@
 // Hides whatever isn't prose, such as code and Markdown's own marks. Each hidden character is
 // replaced by one placeholder, so lines and columns stay as they were.
 import ./blocks
+import ./fences
 import ./lines { Format, Line }
 
 part asides, inline_markup
