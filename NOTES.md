@@ -103,8 +103,6 @@
 - A tie's advice names its spellings in the order that they'd have without the option.
 - A spelling that differs only in capitals from one that the glossary allows keeps the row that it
   has without the option. So do the two of `prefer: REST, rest`.
-- A phrase whose uses differ only in capitals still takes its words from shorter ones, though it
-  isn't reported.
 
 **Callouts**
 - Only Markdown files have callouts, so standard input has none. A bold first line counts in plain
@@ -119,8 +117,6 @@
 
 **Abbreviations**
 - The documents are read as one, so spelling it out in an earlier file is enough.
-- It's only spelled out in the three ways that README.md gives. So "Key Management Service (AWS
-  KMS)" and "**S**ingle **S**ign-**O**n (SSO)" are reported as never spelled out.
 - A long form has to supply the abbreviation's letters, unless it's the glossary's. Long forms that
   differ only as a term's variants do are one way of spelling it out.
 - A way of spelling out is shown as it was first written, but with the glossary's spellings and its
@@ -192,3 +188,48 @@
   closing tag, so long as that's its first line that's less indented.
 - Indented lines are code only in .md and .markdown files, and `~~~` fences only in those and .mdx
   files. Standard input is plain text.
+
+## Known limits
+These fall short of the rules above, or of what a reader would expect.
+
+**Misses**
+- A lone backtick in a table's cell hides the rows up to the next backtick.
+- A footnote's second paragraph is indented, so it's skipped as code in a .md file.
+- Front matter that ends in `...` hides the text up to the next `---`. In a .txt file, two lines of
+  `---` at the top hide what's between them, if its first line is like "Chapter 1: Setup".
+- `ban: SHALL, shall` passes "shall", though `ban: shall, SHALL` finds it. Other common words that
+  the glossary has in capitals first do the same: `ban: am -> AM` passes "9 am", and `ban: US`
+  passes "US's".
+- `ban: Python 2` passes the phrase if a line breaks before "2." or "2)", which looks like a list.
+- `prefer: Node.js` passes "NodeJS". A ban passes its word inside Chinese text with no spaces, and
+  in UTF-16 with no byte order mark, which isn't refused.
+- A glossary word turns off the check of each compound that has it. So `prefer: API` hides "API-key"
+  beside "API key".
+- "for loop" doesn't compete with "for-loop", nor "to do list" with "to-do list", since their spaced
+  words are taken for a chance pair.
+- With `-i`, a phrase whose uses differ only in capitals isn't reported, but still takes its words.
+  So "Sign-In-Page" and "sign-in-page" hide their "sign-in" from "signin".
+- "OSes" and "HTTP/1.1" aren't uses of OS and HTTP, so they're never listed as early.
+- Empty standard input counts as a document. So a check whose path was forgotten can pass, and
+  `--prune` then empties the baseline.
+
+**False alarms**
+- Some markup is read as prose, and votes: a tag with `>` or `<` in an attribute, `{#signin}` after
+  a heading, `{{< signin >}}`, and indented code in a list item. So does a report that's saved in
+  the manual's folder.
+- A capital that starts a sentence makes a variant after an `o` bullet, or under a heading that's
+  underlined with `^^^` or `───`. So do the capitals of "Proof of Concept", and the "Studio" of a
+  sentence that starts "Visual Studio".
+- A short plural in capitals can split a vote. With "TODOS" in a heading, "to-dos" is counted apart
+  from "to-do", which may then lose to "todo".
+- "IDs" competes with "IDS", even if the glossary has both ID and IDS.
+- An abbreviation is "never spelled out" in spite of any of these:
+  - "operating systems (OSes)", "cross-site scripting (XSS)" or "**S**ingle **S**ign-**O**n (SSO)"
+  - more in its bracket, as in "(SSO; see below)" and "(AWS KMS)", or code marks around it there
+  - a ™ or a footnote's label before its bracket
+  - a pair's long forms after it, as in "CI/CD (continuous integration/continuous delivery)"
+  - a sentence that starts "K8s (Kubernetes)", under `abbreviation: k8s = Kubernetes`
+- "point of sale (POS)" competes with "points of sale (POS)", and "command-line interface (CLI)"
+  with "Install the client (CLI)".
+- A winning long form is advised as it was first written, even as "single signon" where most wrote
+  "single sign-on", unless the glossary prefers a spelling.
