@@ -1,4 +1,4 @@
-// The findings that have been accepted, and the file that holds them. README.md gives its format.
+// The findings that have been accepted, and the file that holds them. NOTES.md gives its format.
 
 pub type Kind = early | glossary | undefined | variant
 
