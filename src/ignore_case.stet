@@ -132,7 +132,6 @@ fn merged(rivals: [Candidate], shown: Shown, uses: [Occurrence]) -> List<Candida
 
   var left = List<Candidate>()
   for at, rival in rivals {
-    invariant left.size <= at
     invariant every kept in left {
       any seen in rivals[..at] { seen.spelling == kept.spelling }
     }
